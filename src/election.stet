@@ -59,32 +59,38 @@ pub type Election {
   pub readonly projects: List<Project>,
   pub readonly rivals: List<List<Position>>,
   pub readonly ballots: List<List<Position>>,
+  // For each project, where its ballots are in `ballots`.
+  pub readonly supporters: List<List<Size>>,
 }
 
 pub fn Election.new(vote: Vote) -> Election fails Problem {
   index = index_by_id(vote.projects)
   check_rivals(vote.rivals, index)
   check_ballots(vote.ballots, index)
+  ballots = vote.ballots.map(ballot => positions_of(ballot.approves, index)).sorted()
 
   Election {
     budget: vote.budget,
     leftovers: vote.leftovers,
     projects: vote.projects,
     rivals: vote.rivals.map(ids => positions_of(ids, index)),
-    ballots: vote.ballots.map(ballot => positions_of(ballot.approves, index)).sorted(),
+    supporters: List.filled_by(vote.projects.size, project => supporters_of(project, ballots)),
+    ballots,
   }
 }
 
-// Returns one of the winners that needs the same site as this project.
-pub fn Election.winning_rival(self, project: Position, winners: [Position]) -> Position? {
-  for rivals in @rivals {
-    if not rivals.has(project) { continue }
-    if winners.first_where(winner => winner != project and rivals.has(winner)) is some(rival) {
-      return rival
-    }
-  }
+pub fn Election.cost(self, project: Position) -> Cost { @projects[project].cost }
+pub fn Election.approvals(self, project: Position) -> Size { @supporters[project].size }
 
-  none
+pub fn Election.are_rivals(self, a: Position, b: Position) -> Bool {
+  a != b and @rivals.any(rivals => rivals.has(a) and rivals.has(b))
+}
+
+// Breaks a tie by more approvals, then by lower cost, and then by the order of the list.
+pub fn Election.wins_tie(self, a: Position, b: Position) -> Bool {
+  if @approvals(a) != @approvals(b) { return @approvals(a) > @approvals(b) }
+  if @cost(a) != @cost(b) { return @cost(a) < @cost(b) }
+  a < b
 }
 
 fn index_by_id(projects: [Project]) -> Map<Text, Position> fails Problem {
@@ -124,4 +130,13 @@ fn positions_of(ids: [Text], index: Map<Text, Position>) -> List<Position> {
   positions.sort()
   positions.dedup()
   positions
+}
+
+fn supporters_of(project: Position, ballots: [List<Position>]) -> List<Size> {
+  var supporters = List<Size>()
+  for voter, ballot in ballots {
+    if ballot.has(project) { supporters.push(voter) }
+  }
+
+  supporters
 }

@@ -3,6 +3,7 @@ import ./samples { vote_of }
 test "ballots are sorted, and a project that's approved twice counts once" {
   election = Election(vote_of(9, [("a", 1), ("b", 1), ("c", 1)], ["c a c", "b", "", "a"]))
   expect election.ballots == [[], [0], [0, 2], [1]]
+  expect election.supporters == [[1, 2], [3], [2]]
 }
 
 test "a vote that can't be counted is refused" {
@@ -18,8 +19,8 @@ test "a vote that can't be counted is refused" {
 
 test "a rival's rival isn't a rival, and nor is the project itself" {
   election = Election(vote_of(9, [("a", 1), ("b", 1), ("c", 1)], ["a"], ["a b", "c b"]))
-  expect election.winning_rival(1, [0]) == 0
-  expect election.winning_rival(1, [2]) == 2
-  expect election.winning_rival(2, [0]) is none
-  expect election.winning_rival(0, [0]) is none
+  expect election.are_rivals(1, 0)
+  expect election.are_rivals(1, 2)
+  expect not election.are_rivals(2, 0)
+  expect not election.are_rivals(0, 0)
 }
