@@ -79,6 +79,10 @@ pub fn Election.new(vote: Vote) -> Election fails Problem {
   }
 }
 
+pub fn Election.positions(self) -> List<Position> {
+  List.filled_by(@projects.size, project => Position(project))
+}
+
 pub fn Election.cost(self, project: Position) -> Cost { @projects[project].cost }
 pub fn Election.approvals(self, project: Position) -> Size { @supporters[project].size }
 

@@ -24,7 +24,7 @@ pub fn run_rounds(election: Election) -> Ledger {
   voters = election.ballots.size
   var ledger = Ledger { scale: natural(voters), purse: natural(election.budget), rounds: [] }
   var purses = List.filled(voters, ledger.purse)
-  var candidates = List.filled_by(election.projects.size, project => Position(project))
+  var candidates = election.positions()
 
   while best_offer(election, candidates, purses, ledger.scale) is some(offer) {
     // Once each part is cut into `payers` smaller ones, the top contribution is `rest` of those.
