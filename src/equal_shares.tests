@@ -1,5 +1,7 @@
+import random
 import ./election { LeftoverRule }
-import ./samples { vote_of }
+import ./model { model_count }
+import ./samples { random_vote, vote_of }
 
 // Each of the ten purses holds 10, which leaves every project short in the main rounds.
 fn too_dear(leftovers: LeftoverRule, rivals: [Str] = []) -> Outcome {
@@ -47,4 +49,31 @@ test "costs that add up to more than an Int holds are still compared exactly" {
   most = Int.max_value()
   vote = vote_of(most, [("a", most), ("b", most - 1)], ["a b", "a b", ""], [], :best_value)
   expect count(vote).winner_ids() == ["b"]
+}
+
+test "the winners and top contributions match a plain model's" {
+  for seed in 0..3000 {
+    vote = random_vote(u64(seed))
+    outcome = count(vote)
+    model = model_count(vote)
+    tops = outcome.ledger.rounds.map(round => outcome.ledger.amount(round.top).exact())
+    expect (seed, outcome.winner_ids()) == (seed, model.winners.map(winner => winner.id))
+    expect (seed, tops) == (seed, model.tops.map(top => top.text()))
+  }
+}
+
+test "the winners fit the budget, and no site or project is used twice" (seed: u64) {
+  vote = random_vote(seed)
+  winners = count(vote).winner_ids()
+  expect Set.of(winners).size == winners.size
+  expect vote.projects.filter(project => winners.has(project.id)).sum(p => p.cost) <= vote.budget
+  expect vote.rivals.all(ids => ids.count(id => winners.has(id)) <= 1)
+}
+
+test "shuffling the ballots, or the approvals on them, changes nothing" (seed: u64, order: u64) {
+  vote = random_vote(seed)
+  var shuffled = copy vote, rng = random.new(order)
+  rng.shuffle(edit shuffled.ballots)
+  for edit ballot in shuffled.ballots { rng.shuffle(edit ballot.approves) }
+  expect count(shuffled) == count(vote)
 }

@@ -1,4 +1,5 @@
 // Short ways for tests to write a vote.
+import random
 import ./election { Ballot, Budget, Cost, LeftoverRule, Project, Vote }
 
 // A ballot or a set of rivals is written as ids with spaces between them. The voters are v0, v1
@@ -23,3 +24,23 @@ pub fn vote_of(
 }
 
 fn ids_in(text: Str) -> List<Text> { text.words().map(word => "{word}") }
+
+// A small vote, which has many ties and empty purses. Its seed picks the details.
+pub fn random_vote(seed: u64) -> Vote {
+  var rng = random.new(seed)
+  dearest = if rng.below(2) == 0 { 6 } else { 40 }
+  projects =
+    List.filled_by(rng.below(8), at => Project { id: "p{at}", cost: 1 + rng.below(dearest) })
+  ids = projects.map(project => project.id)
+
+  Vote {
+    budget: rng.below(dearest * 4),
+    leftovers: LeftoverRule.all[rng.below(3)],
+    projects,
+    rivals: List.filled_by(rng.below(3), _ => ids.filter(_ => rng.below(3) == 0)),
+    ballots: List.filled_by(1 + rng.below(7), at => Ballot {
+      voter: "v{at}",
+      approves: ids.filter(_ => rng.below(2) == 0),
+    }),
+  }
+}

@@ -1,0 +1,109 @@
+// A slow, plain count, written from SPEC.md and NOTES.md. It shares only the input's types with the
+// library, and keeps every purse as a fraction of its own.
+import ./election { Project, Vote }
+
+pub data Ratio { over: Int, under: Int }
+
+fn ratio(over: Int, under: Int = 1) -> Ratio {
+  common = over.gcd(under)
+  Ratio { over: over / common, under: under / common }
+}
+
+fn Ratio.plus(self, other: Ratio) -> Ratio {
+  ratio(@over * other.under + other.over * @under, @under * other.under)
+}
+
+fn Ratio.minus(self, other: Ratio) -> Ratio { @plus(ratio(-other.over, other.under)) }
+fn Ratio.is_below(self, other: Ratio) -> Bool { @minus(other).over < 0 }
+
+fn Ratio.at_most(self, limit: Ratio) -> Ratio {
+  if @is_below(limit) { self } else { limit }
+}
+
+pub fn Ratio.text(self) -> Text {
+  if @under == 1 { "{@over}" } else { "{@over}/{@under}" }
+}
+
+fn total(amounts: [Ratio]) -> Ratio {
+  var sum = ratio(0)
+  for amount in amounts { sum = sum.plus(amount) }
+  sum
+}
+
+pub data Voter { approves: List<Text>, purse: Ratio }
+pub data Model { voters: List<Voter>, winners: List<Project> = [], tops: List<Ratio> = [] }
+
+pub fn model_count(vote: Vote) -> Model {
+  purse = ratio(vote.budget, vote.ballots.size)
+  var model = Model {
+    voters: vote.ballots.map(ballot => Voter { approves: ballot.approves, purse }),
+  }
+
+  // Both sorts are stable, and a later project has to be strictly better, so this settles ties.
+  queue = vote.projects.sorted_by(project => (-approvals(vote, project), project.cost))
+  while model.next_round(vote, queue) is some((project, top)) {
+    for edit voter in model.voters {
+      if not voter.approves.has(project.id) { continue }
+      voter.purse = voter.purse.minus(voter.purse.at_most(top))
+    }
+
+    model.winners.push(project)
+    model.tops.push(top)
+  }
+
+  leftover_queue = match vote.leftovers {
+    :keep => List<Project>()
+    :most_approved => queue
+    :best_value => queue.sorted_by(project => -F64(approvals(vote, project)) / F64(project.cost))
+  }
+
+  for project in leftover_queue {
+    fits = model.winners.sum(winner => winner.cost) + project.cost <= vote.budget
+    if fits and approvals(vote, project) > 0 and model.is_open(vote, project) {
+      model.winners.push(project)
+    }
+  }
+
+  model
+}
+
+fn approvals(vote: Vote, project: Project) -> Int {
+  vote.ballots.count(ballot => ballot.approves.has(project.id))
+}
+
+fn Model.is_open(self, vote: Vote, project: Project) -> Bool {
+  not @winners.has(project)
+    and not vote.rivals.any(ids => ids.has(project.id) and @winners.any(w => ids.has(w.id)))
+}
+
+fn Model.next_round(self, vote: Vote, queue: [Project]) -> (Project, Ratio)? {
+  var best: (Project, Ratio)? = none
+  for project in queue {
+    if not @is_open(vote, project) { continue }
+    top = @smallest_top(project) else continue
+    if best is some((_, lowest)) and not top.is_below(lowest) { continue }
+    best = (project, top)
+  }
+
+  best
+}
+
+// Tries every group of supporters as the ones who pay the top contribution, while the others pay
+// all that they have, and keeps the smallest top that raises the cost.
+fn Model.smallest_top(self, project: Project) -> Ratio? {
+  purses = @voters.filter(voter => voter.approves.has(project.id)).map(voter => voter.purse)
+  var best: Ratio? = none
+  for group in 1..(1 << purses.size) {
+    var rest = ratio(project.cost), payers = 0
+    for at, purse in purses {
+      if (group >> at) % 2 == 1 { payers += 1 } else { rest = rest.minus(purse) }
+    }
+
+    top = ratio(rest.over, rest.under * payers)
+    if total(purses.map(purse => purse.at_most(top))) == ratio(project.cost) {
+      best = top.at_most(best else top)
+    }
+  }
+
+  best
+}
