@@ -1,8 +1,8 @@
 // Exact amounts of money.
 import big { Nat }
 
-// A whole number of parts, where `scale` parts make one unit of the budget's currency. All the
-// amounts of one count have the same scale, so they add up and compare as whole numbers.
+// A whole number of parts, where `scale` parts make one unit of the budget's currency. It needn't
+// be in lowest terms, so to compare amounts that have different scales, compare their `exact()`.
 pub data Amount { parts: Nat, scale: Nat } where not scale.is_zero()
 
 // Returns the amount in lowest terms, such as 100/3 or 25.

@@ -59,6 +59,7 @@ pub type Election {
   pub readonly projects: List<Project>,
   pub readonly rivals: List<List<Position>>,
   pub readonly ballots: List<List<Position>>,
+  index: Map<Text, Position>,
   // For each project, where its ballots are in `ballots`.
   pub readonly supporters: List<List<Size>>,
 }
@@ -76,6 +77,7 @@ pub fn Election.new(vote: Vote) -> Election fails Problem {
     rivals: vote.rivals.map(ids => positions_of(ids, index)),
     supporters: List.filled_by(vote.projects.size, project => supporters_of(project, ballots)),
     ballots,
+    index,
   }
 }
 
@@ -95,6 +97,14 @@ pub fn Election.wins_tie(self, a: Position, b: Position) -> Bool {
   if @approvals(a) != @approvals(b) { return @approvals(a) > @approvals(b) }
   if @cost(a) != @cost(b) { return @cost(a) < @cost(b) }
   a < b
+}
+
+// Returns the ballot that approves just these projects, or none if nobody cast it.
+pub fn Election.find_ballot(self, approves: [Text]) -> List<Position>? {
+  if not approves.all(id => @index.has(id)) { return none }
+  ballot = positions_of(approves, @index)
+  if @ballots.get(@ballots.partition_point(other => other < ballot)) != ballot { return none }
+  ballot
 }
 
 fn index_by_id(projects: [Project]) -> Map<Text, Position> fails Problem {

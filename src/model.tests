@@ -4,7 +4,7 @@ import ./election { Project, Vote }
 
 pub data Ratio { over: Int, under: Int }
 
-fn ratio(over: Int, under: Int = 1) -> Ratio {
+pub fn ratio(over: Int, under: Int = 1) -> Ratio {
   common = over.gcd(under)
   Ratio { over: over / common, under: under / common }
 }
@@ -24,13 +24,13 @@ pub fn Ratio.text(self) -> Text {
   if @under == 1 { "{@over}" } else { "{@over}/{@under}" }
 }
 
-fn total(amounts: [Ratio]) -> Ratio {
+pub fn total(amounts: [Ratio]) -> Ratio {
   var sum = ratio(0)
   for amount in amounts { sum = sum.plus(amount) }
   sum
 }
 
-pub data Voter { approves: List<Text>, purse: Ratio }
+pub data Voter { approves: List<Text>, purse: Ratio, paid: List<(Text, Ratio)> = [] }
 pub data Model { voters: List<Voter>, winners: List<Project> = [], tops: List<Ratio> = [] }
 
 pub fn model_count(vote: Vote) -> Model {
@@ -44,7 +44,9 @@ pub fn model_count(vote: Vote) -> Model {
   while model.next_round(vote, queue) is some((project, top)) {
     for edit voter in model.voters {
       if not voter.approves.has(project.id) { continue }
-      voter.purse = voter.purse.minus(voter.purse.at_most(top))
+      paid = voter.purse.at_most(top)
+      voter.paid.push((project.id, paid))
+      voter.purse = voter.purse.minus(paid)
     }
 
     model.winners.push(project)
