@@ -38,7 +38,7 @@ pub fn receipt_for(outcome: Outcome, approves: [Text]) -> Receipt? {
 }
 
 // Returns what a ballot paid in the main rounds, and the parts that it had left.
-fn replay(ledger: Ledger, ballot: [Position]) -> (List<Payment>, Nat) {
+pub fn replay(ledger: Ledger, ballot: [Position]) -> (List<Payment>, Nat) {
   var payments = List<Payment>(), left = ledger.purse
   for round in ledger.rounds {
     if not ballot.has(round.project) { continue }

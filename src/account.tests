@@ -1,0 +1,58 @@
+import ./equal_shares { count }
+import ./model { model_count, total }
+import ./samples { random_vote, vote_of }
+
+fn sample_account() -> Account {
+  ballots: List<Str> = ["a b d", "a d", "a", "b", "b c e"]
+  vote = vote_of(
+    200,
+    [("a", 70), ("b", 80), ("c", 45), ("d", 75), ("e", 60), ("f", 1)],
+    ballots,
+    ["a d", "b d"],
+    :most_approved,
+  )
+  account_of(count(vote))
+}
+
+test "each round says who paid, which rivals it ruled out and what's left" {
+  account = sample_account()
+  expect account.rounds.map(round => round.top_contribution.exact) == ["70/3", "95/3"]
+  expect account.rounds.map(round => round.top_payers) == [3, 2]
+
+  awards = account.rounds.map(round => round.award) + account.leftover_rounds
+  expect awards.map(award => award.project.id) == ["a", "b", "c"]
+  expect awards.map(award => award.rules_out) == [["d"], [], []]
+  expect awards.map(award => award.budget_left) == [130, 50, 5]
+  expect (account.leftovers, account.unspent) == (50, 5)
+}
+
+test "each project that lost has a reason" {
+  expect sample_account().unfunded.map(lost => (lost.project.id, lost.reason)) == [
+    ("d", :rival_won("a")),
+    ("e", :supporters_had(Figure { exact: "25/3", readable: "about 8.33" })),
+    ("f", :no_approvals),
+  ]
+}
+
+test "the account has every project once, and its figures match the model's" {
+  for seed in 0..1000 {
+    vote = random_vote(u64(seed))
+    account = account_of(count(vote))
+    voters = model_count(vote).voters
+    listed = account.winners + account.unfunded.map(lost => lost.project.id)
+    expect listed.sorted() == vote.projects.map(project => project.id)
+
+    for round in account.rounds {
+      (id, top) = (round.award.project.id, round.top_contribution.exact)
+      payers =
+        voters.count(voter => voter.paid.any(((to, paid)) => to == id and paid.text() == top))
+      expect round.top_payers == payers
+    }
+
+    for lost in account.unfunded {
+      :supporters_had(held) = lost.reason else continue
+      supporters = voters.filter(voter => voter.approves.has(lost.project.id))
+      expect held.exact == total(supporters.map(voter => voter.purse)).text()
+    }
+  }
+}
