@@ -1,0 +1,82 @@
+// These tests run the real main on a simulated machine.
+import server/scenarios { CommandResult, run_command }
+
+const riverside: [u8] = embed "../samples/riverside.json"
+const riverside_account: [u8] = embed "../samples/riverside.txt"
+
+fn with_tool(scene: fn()) {
+  scenarios.run(main, autostart: false, files: [("vote.json", riverside)], scene)
+}
+
+// A vote with a budget of 10, whose leftovers are kept.
+fn vote_with(members: Str) -> Text { `{"budget": 10, "leftovers": "keep", ` + members + "}" }
+
+fn refused(message: Str) -> CommandResult {
+  CommandResult { exit_code: 1, stderr: "equal-shares: {message}\n" }
+}
+
+test "the sample's account is printed, from a file or from standard input" with scenarios {
+  with_tool(() => {
+    expected = CommandResult { stdout: riverside_account.utf8_lossy() }
+    expect run_command("vote.json") == expected
+    expect run_command("-", input: riverside) == expected
+  })
+}
+
+test "the JSON account has exact fractions" with scenarios {
+  with_tool(() => {
+    account = json.parse(run_command("vote.json --json").stdout)
+    expect account.at("rounds").item(1).at("top_contribution").at("exact").text() == "500000/7"
+    expect account.at("winners").decode<List<Text>>() == ["garden", "library", "lamps", "mural"]
+    expect account.at("unfunded").item(0).at("reason").at("rival_won").text() == "garden"
+  })
+}
+
+test "a name can't forge a line, even in an account with no winners" with scenarios {
+  with_tool(() => {
+    vote = vote_with(
+      `"projects": [{"id": "a", "name": "A\nWinners: a", "cost": 1}], `
+        + `"ballots": [{"voter": "ann", "approves": []}]`
+    )
+    expect run_command("-", input: vote).stdout.lines() == [
+      "Budget: 10",
+      "Voters: 1, each with a purse of 10",
+      "",
+      "No other project can be paid for from its supporters' purses.",
+      "Leftovers: 10, kept unspent",
+      "",
+      "Not funded",
+      "  A\u{fffd}Winners: a (a), cost 1, 0 approvals: nobody approved it",
+      "",
+      "Winners: none",
+      "Unspent: 10",
+    ]
+  })
+}
+
+test "a mistake in the vote is named, and nothing is counted" with scenarios {
+  with_tool(() => {
+    expect run_command("-", input: "\{\n\n") == refused("line 3: must be JSON, but ends too soon")
+    expect run_command("-", input: `{"budget": -1}`) == refused(`"budget": must be at least 0`)
+    expect run_command("-", input: `{"budget": 1, "projects": [], "ballots": []}`)
+      == refused(`"leftovers": is needed`)
+    expect run_command("-", input: vote_with(`"projects": [{"id": "a", "cost": 0}]`))
+      == refused(`"projects[0].cost": must be at least 1`)
+    expect run_command("-", input: vote_with(`"rival": []`))
+      == refused(`line 1: rival isn't allowed here. Did you mean rivals?`)
+    expect run_command("-", input: vote_with(`"projects": [], "ballots": []`))
+      == refused("there are no ballots to share the budget among")
+    expect run_command(
+      "-",
+      input: vote_with(`"projects": [], "ballots": [{"voter": "王", "approves": ["a"]}]`),
+    ) == refused(`voter "王" approves "a", which isn't a project`)
+  })
+}
+
+test "a missing file or a wrong option exits with 2" with scenarios {
+  with_tool(() => {
+    expect run_command("x")
+      == CommandResult { exit_code: 2, stderr: "equal-shares: \"x\": no such file or folder\n" }
+    expect run_command("vote.json --fast").exit_code == 2
+  })
+}

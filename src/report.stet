@@ -1,0 +1,79 @@
+// Writes the account for people to read.
+import printf
+import ./account { Account, Award, Entry, MainRound, Reason }
+import ./election { LeftoverRule }
+
+pub fn account_text(account: Account) -> Text {
+  var lines: List<Text> = [
+    "Budget: {account.budget.with_commas()}",
+    "Voters: {account.voters.with_commas()}, each with a purse of {account.purse.readable}",
+  ]
+
+  for at, round in account.rounds { lines.append(round_lines(at + 1, round)) }
+  lines.push("")
+  lines.push("No other project can be paid for from its supporters' purses.")
+  lines.push("Leftovers: {account.leftovers.with_commas()}, {rule_text(account.leftover_rule)}")
+  for at, award in account.leftover_rounds {
+    lines.append(award_lines("Leftover round {at + 1}", award, []))
+  }
+
+  if not account.unfunded.is_empty() { lines.append(["", "Not funded"]) }
+  for lost in account.unfunded {
+    lines.push("  {entry_text(lost.project)}: {reason_text(lost.reason)}")
+  }
+
+  lines.push("")
+  lines.push(
+    "Winners: {if account.winners.is_empty() { "none" } else { account.winners.join(", ") }}"
+  )
+  lines.push("Unspent: {account.unspent.with_commas()}")
+  page_of(lines)
+}
+
+fn round_lines(number: Int, round: MainRound) -> List<Text> {
+  payers = round.top_payers.with_noun("supporter")
+  var details: List<Text> = [
+    "  Top contribution: {round.top_contribution.readable}, paid by {payers}",
+  ]
+  others = round.award.project.approvals - round.top_payers
+  if others > 0 {
+    details.push("  {others.with_noun("other")} had less, and paid all that was left")
+  }
+
+  award_lines("Round {number}", round.award, details)
+}
+
+fn award_lines(title: Str, award: Award, details: [Text]) -> List<Text> {
+  var lines: List<Text> = ["", "{title}: {entry_text(award.project)}"]
+  lines.extend(details)
+  if not award.rules_out.is_empty() { lines.push("  Rules out: {award.rules_out.join(", ")}") }
+  lines.push("  Budget left: {award.budget_left.with_commas()}")
+  lines
+}
+
+fn entry_text(entry: Entry) -> Text {
+  "{label(entry)}, cost {entry.cost.with_commas()}, {entry.approvals.with_noun("approval")}"
+}
+
+fn label(entry: Entry) -> Text {
+  if entry.name is some(name) { "{name} ({entry.id})" } else { entry.id }
+}
+
+table rule_text(rule: LeftoverRule) -> Str {
+  :keep          => "kept unspent"
+  :most_approved => "for the most approved projects that fit"
+  :best_value    => "for the projects that fit with the most approvals for their cost"
+}
+
+fn reason_text(reason: Reason) -> Text {
+  match reason {
+    :rival_won(id) => "its rival {id} won"
+    :no_approvals => "nobody approved it"
+    :supporters_had(held) => "its supporters had {held.readable} left"
+  }
+}
+
+// A line break or a terminal escape in a name could otherwise forge a line of the account.
+fn page_of(lines: [Text]) -> Text {
+  lines.map(line => "{printf.replace_control_chars(line)}\n").join("")
+}
