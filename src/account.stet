@@ -1,11 +1,12 @@
-// The round-by-round account that gets published, as plain data that can be written as JSON.
+// The account that gets published and each voter's statement, as plain data that can be written as
+// JSON.
 import big { Nat }
 import json { Json }
 import ./amount { Amount }
 import ./election { Budget, Cost, Election, LeftoverRule, Position }
 import ./equal_shares { Outcome }
 import ./leftovers { money_left }
-import ./receipt { replay }
+import ./receipt { Payment, Receipt, replay }
 
 pub data Account {
   budget: Budget,
@@ -38,6 +39,19 @@ pub type Reason =
   | no_approvals
   | supporters_had(Figure)  // What they had between them after the main rounds.
 
+// A Receipt, with its projects named and its amounts written out.
+pub data Statement {
+  purse: Figure,
+  payments: List<Charge>,
+  pooled: Figure,
+  leftover_shares: List<Charge>,
+  unspent: Figure,
+}
+
+pub Statement is Json
+
+pub data Charge { project: Entry, amount: Figure }
+
 pub fn account_of(outcome: Outcome) -> Account {
   election = outcome.election
   ledger = outcome.ledger
@@ -68,11 +82,28 @@ pub fn account_of(outcome: Outcome) -> Account {
   }
 }
 
-pub fn figure_of(amount: Amount) -> Figure {
+pub fn statement_of(outcome: Outcome, receipt: Receipt) -> Statement {
+  Statement {
+    purse: figure_of(receipt.purse),
+    payments: charges_of(outcome.election, receipt.payments),
+    pooled: figure_of(receipt.pooled),
+    leftover_shares: charges_of(outcome.election, receipt.leftover_shares),
+    unspent: figure_of(receipt.unspent),
+  }
+}
+
+fn charges_of(election: Election, payments: [Payment]) -> List<Charge> {
+  payments.map(payment => Charge {
+    project: entry_of(election, payment.project),
+    amount: figure_of(payment.amount),
+  })
+}
+
+fn figure_of(amount: Amount) -> Figure {
   Figure { exact: amount.exact(), readable: amount.readable() }
 }
 
-pub fn entry_of(election: Election, position: Position) -> Entry {
+fn entry_of(election: Election, position: Position) -> Entry {
   project = election.projects[position]
   Entry {
     id: project.id,

@@ -1,20 +1,22 @@
-// The command, which reads a vote from a JSON file and prints its account.
+// The command, which reads a vote from a JSON file and prints its account or a voter's receipt.
 import cli
 import io
 import json
 import system
-import ./account { account_of }
+import ./account { account_of, statement_of }
 import ./election { Vote }
 import ./equal_shares { count }
-import ./report { account_text }
+import ./receipt { receipt_for }
+import ./report { account_text, statement_text }
 
 // Counts a budget vote by the method of equal shares, and prints a round-by-round account.
 data Options {
   file: cli.FileOrDash,  // the vote as JSON, or - for standard input
+  voter: Text?,          // print where this voter's purse went, in place of the account
   as_json: Bool,         // print JSON, which has the exact fractions
 }
 
-Options is cli.Cli { file as "FILE", as_json as "--json" }
+Options is cli.Cli { file as "FILE", voter as "--voter ID", as_json as "--json" }
 
 type Refusal { message: Text }
 
@@ -34,6 +36,14 @@ fn read_vote(input: [u8]) -> Vote {
 fn output_for(input: [u8], options: Options) -> Text fails Refusal {
   vote = read_vote(input)
   outcome = count(vote) catch problem { fail Refusal { message: "{problem}" } }
+  if options.voter is some(voter) {
+    ballot = vote.ballots.first_where(cast => cast.voter == voter)
+      else fail Refusal { message: "voter {json.quote(voter)} has no ballot" }
+    receipt = receipt_for(outcome, ballot.approves) else panic("the ballot was counted")
+    statement = statement_of(outcome, receipt)
+    return if options.as_json { json_page(statement) } else { statement_text(statement) }
+  }
+
   account = account_of(outcome)
   if options.as_json { json_page(account) } else { account_text(account) }
 }

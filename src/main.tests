@@ -32,6 +32,23 @@ test "the JSON account has exact fractions" with scenarios {
   })
 }
 
+test "a voter sees where the purse went" with scenarios {
+  with_tool(() => {
+    expect run_command("vote.json --voter town-6").stdout.lines() == [
+      "Your purse: 100,000",
+      "  社區菜園 Community garden (garden): about 34,285.71",
+      "Left after the main rounds: about 65,714.29",
+      "  壁畫 Mural (mural): about 49,285.71",
+      "Unspent: about 16,428.57",
+    ]
+
+    statement = json.parse(run_command("vote.json --voter town-6 --json").stdout)
+    expect statement.at("payments").item(0).at("amount").at("exact").text() == "240000/7"
+    expect statement.at("leftover_shares").item(0).at("amount").at("exact").text() == "345000/7"
+    expect run_command("vote.json --voter town-9") == refused(`voter "town-9" has no ballot`)
+  })
+}
+
 test "a name can't forge a line, even in an account with no winners" with scenarios {
   with_tool(() => {
     vote = vote_with(

@@ -1,6 +1,6 @@
-// Writes the account for people to read.
+// Writes the account and statements for people to read.
 import printf
-import ./account { Account, Award, Entry, MainRound, Reason }
+import ./account { Account, Award, Charge, Entry, MainRound, Reason, Statement }
 import ./election { LeftoverRule }
 
 pub fn account_text(account: Account) -> Text {
@@ -29,6 +29,17 @@ pub fn account_text(account: Account) -> Text {
   lines.push("Unspent: {account.unspent.with_commas()}")
   page_of(lines)
 }
+
+pub fn statement_text(statement: Statement) -> Text {
+  var lines: List<Text> = ["Your purse: {statement.purse.readable}"]
+  lines.append(statement.payments.map(charge_line))
+  lines.push("Left after the main rounds: {statement.pooled.readable}")
+  lines.append(statement.leftover_shares.map(charge_line))
+  lines.push("Unspent: {statement.unspent.readable}")
+  page_of(lines)
+}
+
+fn charge_line(charge: Charge) -> Text { "  {label(charge.project)}: {charge.amount.readable}" }
 
 fn round_lines(number: Int, round: MainRound) -> List<Text> {
   payers = round.top_payers.with_noun("supporter")
