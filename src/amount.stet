@@ -41,6 +41,6 @@ pub fn minus(parts: Nat, less: Nat) -> Nat {
 
 pub fn is_less(a: Nat, b: Nat) -> Bool { a.compare(b) < 0 }
 
-fn quotient(dividend: Nat, divisor: Nat) -> Nat {
-  (dividend.div_rem(divisor) else panic("a scale is never zero")).quotient
+pub fn quotient(dividend: Nat, divisor: Nat) -> Nat {
+  (dividend.div_rem(divisor) else panic("no scale or number of payers is zero")).quotient
 }

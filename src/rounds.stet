@@ -18,19 +18,24 @@ pub data Ledger {
   rounds: List<Round>,
 }
 
+// A project that's still in the running. Purses only shrink, so a top contribution that was once
+// `too_low` to pay for it always will be, and most rounds needn't look at its supporters again.
+data Candidate { project: Position, too_low: Nat }
+
 data Offer { project: Position, split: Split }
 
 pub fn run_rounds(election: Election) -> Ledger {
   voters = election.ballots.size
   var ledger = Ledger { scale: natural(voters), purse: natural(election.budget), rounds: [] }
   var purses = List.filled(voters, ledger.purse)
-  var candidates = election.positions()
+  var candidates = election.positions().map(project => Candidate { project, too_low: Nat.zero() })
 
-  while best_offer(election, candidates, purses, ledger.scale) is some(offer) {
+  while best_offer(election, ledger, purses, edit candidates) is some(offer) {
     // Once each part is cut into `payers` smaller ones, the top contribution is `rest` of those.
     Split { rest: top, payers } = offer.split
     ledger.subdivide(payers)
     for edit purse in purses { purse = times(purse, payers) }
+    for edit candidate in candidates { candidate.too_low = times(candidate.too_low, payers) }
 
     for voter in election.supporters[offer.project] {
       purses[voter] = minus(purses[voter], contribution(purses[voter], top))
@@ -38,7 +43,8 @@ pub fn run_rounds(election: Election) -> Ledger {
 
     ledger.rounds.push(Round { project: offer.project, top, top_payers: payers })
     candidates.retain(
-      other => other != offer.project and not election.are_rivals(other, offer.project)
+      other => other.project != offer.project
+        and not election.are_rivals(other.project, offer.project)
     )
   }
 
@@ -60,11 +66,27 @@ fn Ledger.subdivide(edit self, factor: Payers) {
 }
 
 // Returns the offer with the smallest top contribution, or none if no candidate can be paid for.
-fn best_offer(election: Election, candidates: [Position], purses: [Nat], scale: Nat) -> Offer? {
+fn best_offer(
+  election: Election,
+  ledger: Ledger,
+  purses: [Nat],
+  edit candidates: List<Candidate>,
+) -> Offer? {
+  // The likeliest go first, so that more of the others can be skipped.
+  candidates.sort_with((a, b) => is_less(a.too_low, b.too_low))
+
   var best: Offer? = none
-  for project in candidates {
+  for edit candidate in candidates {
+    if best is some(leader) and leader.split.is_at_most(candidate.too_low) { continue }
+
+    project = candidate.project
     held = election.supporters[project].map(voter => purses[voter])
-    split = cheapest_split(held, times(scale, election.cost(project))) else continue
+    split = cheapest_split(held, times(ledger.scale, election.cost(project))) else {
+      candidate.too_low = ledger.purse
+      continue
+    }
+
+    candidate.too_low = split.just_below()
     offer = Offer { project, split }
     if best is some(leader) and not offer.beats(leader, election) { continue }
     best = offer

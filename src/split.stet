@@ -1,6 +1,6 @@
 // Splits a cost among its supporters as evenly as their purses allow.
 import big { Nat }
-import ./amount { is_less, minus, times }
+import ./amount { is_less, minus, natural, quotient, times }
 
 pub type Payers = Size where it >= 1
 
@@ -27,3 +27,8 @@ pub fn cheapest_split(take purses: List<Nat>, due: Nat) -> Split? {
 pub fn Split.compare(self, other: Split) -> Int {
   times(@rest, other.payers).compare(times(other.rest, @payers))
 }
+
+pub fn Split.is_at_most(self, parts: Nat) -> Bool { not is_less(times(parts, @payers), @rest) }
+
+// Returns the largest whole number of parts that's below the top contribution.
+pub fn Split.just_below(self) -> Nat { quotient(minus(@rest, natural(1)), natural(@payers)) }

@@ -23,3 +23,10 @@ test "splits compare by their top contributions" {
   expect shared(100, 4).compare(shared(25, 1)) == 0
   expect shared(100, 3).compare(shared(33, 1)) == 1
 }
+
+test "the number just below a top contribution is never equal to it" {
+  expect shared(100, 3).just_below() == natural(33)
+  expect shared(100, 4).just_below() == natural(24)
+  expect shared(100, 4).is_at_most(natural(25))
+  expect not shared(100, 3).is_at_most(natural(33))
+}
