@@ -75,7 +75,7 @@ pub fn Election.new(vote: Vote) -> Election fails Problem {
     leftovers: vote.leftovers,
     projects: vote.projects,
     rivals: vote.rivals.map(ids => positions_of(ids, index)),
-    supporters: List.filled_by(vote.projects.size, project => supporters_of(project, ballots)),
+    supporters: supporters_by_project(ballots, vote.projects.size),
     ballots,
     index,
   }
@@ -146,10 +146,10 @@ fn positions_of(ids: [Text], index: Map<Text, Position>) -> List<Position> {
   positions
 }
 
-fn supporters_of(project: Position, ballots: [List<Position>]) -> List<Size> {
-  var supporters = List<Size>()
+fn supporters_by_project(ballots: [List<Position>], projects: Size) -> List<List<Size>> {
+  var supporters = List.filled(projects, List<Size>())
   for voter, ballot in ballots {
-    if ballot.has(project) { supporters.push(voter) }
+    for project in ballot { supporters[project].push(voter) }
   }
 
   supporters
