@@ -1,0 +1,87 @@
+#!/usr/bin/env python3
+"""Runs the built program, $PROGRAM, on votes whose fractions outgrow any machine word."""
+import json
+import os
+import random
+import subprocess
+from fractions import Fraction
+
+
+def run(vote, *options):
+    command = [os.environ["PROGRAM"], "-", "--json", *options]
+    done = subprocess.run(command, input=json.dumps(vote).encode(), stdout=subprocess.PIPE, check=True)
+    return json.loads(done.stdout)
+
+
+def random_vote(rng, voters, projects):
+    costs = {f"p{at}": rng.randrange(50_000, 3_000_000) for at in range(projects)}
+    ids = list(costs)
+    popularity = [1 / (at + 5) for at in range(projects)]
+    return {
+        "budget": sum(costs.values()) // 2,
+        "leftovers": "most_approved",
+        "projects": [{"id": id, "cost": cost} for id, cost in costs.items()],
+        "rivals": [rng.sample(ids, 3) for _ in range(projects // 10)],
+        "ballots": [
+            {"voter": f"v{at}", "approves": rng.choices(ids, popularity, k=rng.randint(0, 20))}
+            for at in range(voters)
+        ],
+    }
+
+
+def smallest_top(purses, cost):
+    """Raises an equal share until nobody else falls short of it."""
+    while purses:
+        share = Fraction(cost, len(purses))
+        if min(purses) >= share:
+            return share
+        cost -= sum(purse for purse in purses if purse < share)
+        purses = [purse for purse in purses if purse >= share]
+    return None
+
+
+def plain_rounds(vote):
+    """Returns each main round's project and top contribution, and the purses afterward."""
+    ballots = vote["ballots"]
+    purses = {ballot["voter"]: Fraction(vote["budget"], len(ballots)) for ballot in ballots}
+    costs = {project["id"]: project["cost"] for project in vote["projects"]}
+    supporters = {id: [b["voter"] for b in ballots if id in b["approves"]] for id in costs}
+    running, rounds = list(costs), []
+    while True:
+        tops = {id: smallest_top([purses[v] for v in supporters[id]], costs[id]) for id in running}
+        affordable = [id for id in running if tops[id] is not None]
+        if not affordable:
+            return rounds, purses
+        winner = min(affordable, key=lambda id: (tops[id], -len(supporters[id]), costs[id]))
+        for voter in supporters[winner]:
+            purses[voter] -= min(purses[voter], tops[winner])
+        rounds.append((winner, tops[winner]))
+        out = {winner}.union(*(ids for ids in vote["rivals"] if winner in ids))
+        running = [id for id in running if id not in out]
+
+
+def check_against_plain_count(rng):
+    vote = random_vote(rng, voters=400, projects=80)
+    rounds, purses = plain_rounds(vote)
+    assert rounds[-1][1].denominator > 2**64
+    printed = [(r["award"]["project"]["id"], r["top_contribution"]["exact"]) for r in run(vote)["rounds"]]
+    assert printed == [(id, str(top)) for id, top in rounds]
+    for voter in rng.sample(list(purses), 5):
+        assert run(vote, "--voter", voter)["pooled"]["exact"] == str(purses[voter])
+
+
+def check_a_whole_city(rng):
+    vote = random_vote(rng, voters=100_000, projects=200)
+    account = run(vote)
+    winners = set(account["winners"])
+    spent = sum(project["cost"] for project in vote["projects"] if project["id"] in winners)
+    assert len(account["rounds"]) > 50
+    assert account["unspent"] == vote["budget"] - spent >= 0
+    assert all(len(winners.intersection(ids)) <= 1 for ids in vote["rivals"])
+    rng.shuffle(vote["ballots"])
+    assert run(vote) == account
+
+
+for seed in range(3):
+    check_against_plain_count(random.Random(seed))
+check_a_whole_city(random.Random(0))
