@@ -25,22 +25,32 @@ pub fn Amount.readable(self) -> Text {
 
 pub fn natural(number: Int) -> Nat {
   require number >= 0
+  claim result.value() == number
 
   Nat.from_u64(u64(number))
 }
 
 pub fn times(parts: Nat, factor: Int) -> Nat {
   require factor >= 0
+  claim result.value() == parts.value() * factor
 
   parts.mul(natural(factor))
 }
 
 pub fn minus(parts: Nat, less: Nat) -> Nat {
+  claim result.value() == parts.value() - less.value()
+
   parts.checked_sub(less) else panic("an amount is never negative")
 }
 
-pub fn is_less(a: Nat, b: Nat) -> Bool { a.compare(b) < 0 }
+pub fn is_less(a: Nat, b: Nat) -> Bool {
+  claim result == (a.value() < b.value())
+
+  a.compare(b) < 0
+}
 
 pub fn quotient(dividend: Nat, divisor: Nat) -> Nat {
+  claim divisor.value() > 0 and result.value() == dividend.value() / divisor.value()
+
   (dividend.div_rem(divisor) else panic("no scale or number of payers is zero")).quotient
 }

@@ -1,0 +1,71 @@
+// Facts about what a top contribution raises.
+part of split
+
+// In sorted purses, the price is found where the first purse can afford an equal share of the rest.
+proof fn price_at(sorted: [Int], due: Int, at: Int) {
+  spec rest = due - sorted[..at].sum()
+  spec payers = sorted.size - at
+
+  require 0 <= at < sorted.size
+  require every j in 0..sorted.size {
+    every i in 0..j { sorted[i] <= sorted[j] }
+  }
+
+  require at == 0 or sorted[at - 1] * payers < rest, sorted[at] * payers >= rest
+
+  claim is_price(sorted, due, rest, payers)
+  claim sorted.sum() >= due
+
+  prove every purse in sorted[..at] { purse * payers <= rest }
+  prove every purse in sorted[at..] { purse * payers >= rest }
+  all_pay_everything(sorted[..at], rest, payers)
+  all_pay_the_top(sorted[at..], rest, payers)
+  prove sorted == sorted[..at] + sorted[at..]
+  prove raised(sorted, rest, payers)
+    == raised(sorted[..at], rest, payers) + raised(sorted[at..], rest, payers)
+  raised_is_limited(sorted, rest, payers)
+}
+
+proof fn all_pay_everything(purses: [Int], top: Int, cut: Int) {
+  require every purse in purses { purse * cut <= top }
+  claim raised(purses, top, cut) == purses.sum() * cut
+}
+
+proof fn all_pay_the_top(purses: [Int], top: Int, cut: Int) {
+  require every purse in purses { purse * cut >= top }
+  claim raised(purses, top, cut) == purses.size * top
+}
+
+pub proof fn raised_is_limited(purses: [Int], top: Int, cut: Int) {
+  claim raised(purses, top, cut) <= purses.sum() * cut
+}
+
+proof fn price_ignores_order(a: [Int], b: [Int], due: Int, top: Int, cut: Int) {
+  require is_permutation(a, b), is_price(a, due, top, cut)
+  claim is_price(b, due, top, cut), a.sum() == b.sum()
+
+  permutation_sum(a, b, purse => min(purse * cut, top))
+}
+
+// A lower top contribution raises no more, and it raises less if somebody paid the higher one.
+proof fn raised_is_monotonic(purses: [Int], top: Int, cut: Int, low: Int, low_cut: Int) {
+  require cut > 0, low_cut > 0, low * cut <= top * low_cut
+  decreases purses.size
+  claim raised(purses, low, low_cut) * cut <= raised(purses, top, cut) * low_cut
+  claim if low * cut < top * low_cut and purses.any(purse => purse * cut >= top) {
+    raised(purses, low, low_cut) * cut < raised(purses, top, cut) * low_cut
+  }
+
+  if purses.last() is some(last) {
+    raised_is_monotonic(purses[..purses.size - 1], top, cut, low, low_cut)
+    payment_is_monotonic(last, top, cut, low, low_cut)
+  }
+}
+
+proof fn payment_is_monotonic(purse: Int, top: Int, cut: Int, low: Int, low_cut: Int) {
+  require cut > 0, low_cut > 0, low * cut <= top * low_cut
+  claim min(purse * low_cut, low) * cut <= min(purse * cut, top) * low_cut
+  claim if low * cut < top * low_cut and purse * cut >= top {
+    min(purse * low_cut, low) * cut < min(purse * cut, top) * low_cut
+  }
+}
