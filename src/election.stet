@@ -1,4 +1,6 @@
 // What the organizers supply, and the checked, anonymous form of it that gets counted.
+part lemmas/election
+
 import json { Json }
 
 // Budgets and costs are whole numbers of one unit, such as New Taiwan dollars.
@@ -51,6 +53,73 @@ pub Problem is Shown {
   }
 }
 
+// There's a ballot, no project or voter is there twice, and every id belongs to a project.
+pub spec fn is_valid(vote: Vote) -> Bool {
+  vote.ballots.size > 0
+    and has_distinct_ids(vote.projects)
+    and has_distinct_voters(vote.ballots)
+    and (every ids in vote.rivals { are_known(ids, vote.projects) })
+    and (every ballot in vote.ballots { are_known(ballot.approves, vote.projects) })
+}
+
+pub spec fn has_distinct_ids(projects: [Project]) -> Bool {
+  every j in 0..projects.size {
+    every i in 0..j { projects[i].id != projects[j].id }
+  }
+}
+
+spec fn has_distinct_voters(ballots: [Ballot]) -> Bool {
+  every j in 0..ballots.size {
+    every i in 0..j { ballots[i].voter != ballots[j].voter }
+  }
+}
+
+spec fn are_known(ids: [Text], projects: [Project]) -> Bool {
+  every id in ids { projects.any(project => project.id == id) }
+}
+
+// The positions of the projects that these ids name, in ascending order.
+pub spec fn named(ids: [Text], projects: [Project]) -> List<Position> {
+  require projects.size <= Size.max_items()
+  claim result.size <= projects.size
+  claim every at in result { 0 <= at < projects.size and ids.has(projects[at].id) }
+  claim every at, project in projects {
+    if ids.has(project.id) { result.has(at) }
+  }
+
+  claim is_ascending(result)
+
+  last = projects.last() else return []
+  earlier = named(ids, projects[..projects.size - 1])
+  if ids.has(last.id) { earlier + [projects.size - 1] } else { earlier }
+}
+
+// The positions of the ballots that approve a project, in ascending order.
+pub spec fn voters_for(project: Int, ballots: [[Int]]) -> [Int] {
+  claim every voter in result { 0 <= voter < ballots.size and ballots[voter].has(project) }
+  claim every voter, ballot in ballots {
+    if ballot.has(project) { result.has(voter) }
+  }
+
+  claim is_ascending(result)
+  claim result.size == ballots.count(ballot => ballot.has(project))
+
+  last = ballots.last() else return []
+  earlier = voters_for(project, ballots[..ballots.size - 1])
+  if last.has(project) { earlier + [ballots.size - 1] } else { earlier }
+}
+
+pub spec fn is_ascending(numbers: [Int]) -> Bool {
+  every j in 0..numbers.size {
+    every i in 0..j { numbers[i] < numbers[j] }
+  }
+}
+
+spec fn is_index(index: Map<Text, Position>, projects: [Project]) -> Bool {
+  (every id, at in index { at < projects.size and projects[at].id == id })
+    and (every at, project in projects { index.get(project.id) == at })
+}
+
 // A vote that can be counted. Its ballots are sorted and have no voters' names, so nothing that's
 // worked out from it can depend on who cast them, or in what order.
 pub type Election {
@@ -63,22 +132,42 @@ pub type Election {
   // For each project, where its ballots are in `ballots`.
   pub readonly supporters: List<List<Size>>,
 }
+  claim @ballots.size > 0 and is_index(@index, @projects)
+  claim @ballots.sorted((a, b) => a < b)
+  claim @supporters.size == @projects.size
+  claim every project, voters in @supporters { voters == voters_for(project, @ballots) }
 
 pub fn Election.new(vote: Vote) -> Election fails Problem {
+  claim succeeds == is_valid(vote)
+  claim if succeeds { result.stands_for(vote) }
+
   index = index_by_id(vote.projects)
   check_rivals(vote.rivals, index)
   check_ballots(vote.ballots, index)
-  ballots = vote.ballots.map(ballot => positions_of(ballot.approves, index)).sorted()
+  ballots = anonymous_ballots(vote, index)
 
   Election {
     budget: vote.budget,
     leftovers: vote.leftovers,
     projects: vote.projects,
-    rivals: vote.rivals.map(ids => positions_of(ids, index)),
+    rivals: rival_sets(vote, index),
     supporters: supporters_by_project(ballots, vote.projects.size),
     ballots,
     index,
   }
+}
+
+// The election has the vote's terms, and each of its ballots once.
+pub spec fn Election.stands_for(self, vote: Vote) -> Bool {
+  @budget == vote.budget
+    and @leftovers == vote.leftovers
+    and @projects == vote.projects
+    and @rivals == vote.rivals.map(ids => named(ids, vote.projects))
+    and are_ballots_of(@ballots, vote)
+}
+
+pub spec fn are_ballots_of(ballots: [List<Position>], vote: Vote) -> Bool {
+  is_permutation(ballots, vote.ballots.map(ballot => named(ballot.approves, vote.projects)))
 }
 
 pub fn Election.positions(self) -> List<Position> {
@@ -108,8 +197,13 @@ pub fn Election.find_ballot(self, approves: [Text]) -> List<Position>? {
 }
 
 fn index_by_id(projects: [Project]) -> Map<Text, Position> fails Problem {
+  claim succeeds == has_distinct_ids(projects)
+  claim if succeeds { is_index(result, projects) }
+
   var index = Map<Text, Position>()
   for position, project in projects {
+    invariant is_index(index, projects[..position])
+
     if index.has(project.id) { fail :repeated_project(project.id) }
     index[project.id] = position
   }
@@ -118,6 +212,8 @@ fn index_by_id(projects: [Project]) -> Map<Text, Position> fails Problem {
 }
 
 fn check_rivals(rivals: [List<Text>], index: Map<Text, Position>) fails Problem {
+  claim succeeds == every ids in rivals { ids.all(id => index.has(id)) }
+
   for ids in rivals {
     for id in ids {
       if not index.has(id) { fail :unknown_rival(id) }
@@ -126,10 +222,19 @@ fn check_rivals(rivals: [List<Text>], index: Map<Text, Position>) fails Problem 
 }
 
 fn check_ballots(ballots: [Ballot], index: Map<Text, Position>) fails Problem {
+  claim succeeds
+    == (ballots.size > 0
+      and has_distinct_voters(ballots)
+      and every ballot in ballots { ballot.approves.all(id => index.has(id)) })
+
   if ballots.is_empty() { fail :no_ballots }
 
   var voters = Set<Text>()
-  for ballot in ballots {
+  for at, ballot in ballots {
+    invariant has_distinct_voters(ballots[..at])
+    invariant every earlier in ballots[..at] { voters.has(earlier.voter) }
+    invariant every voter in voters { ballots[..at].any(earlier => earlier.voter == voter) }
+
     if voters.has(ballot.voter) { fail :repeated_voter(ballot.voter) }
     voters.add(ballot.voter)
     for id in ballot.approves {
@@ -138,8 +243,44 @@ fn check_ballots(ballots: [Ballot], index: Map<Text, Position>) fails Problem {
   }
 }
 
+fn rival_sets(vote: Vote, index: Map<Text, Position>) -> List<List<Position>> {
+  proved require is_index(index, vote.projects)
+  claim result == vote.rivals.map(ids => named(ids, vote.projects))
+
+  rivals = vote.rivals.map(ids => positions_of(ids, index))
+  prove every at, ids in vote.rivals { rivals[at] == named(ids, vote.projects) } by {
+    positions_are_named(rivals[at], ids, index, vote.projects)
+  }
+
+  rivals
+}
+
+fn anonymous_ballots(vote: Vote, index: Map<Text, Position>) -> List<List<Position>> {
+  proved require is_index(index, vote.projects)
+  claim are_ballots_of(result, vote) and result.size == vote.ballots.size
+  claim result.sorted((a, b) => a < b)
+  claim every ballot in result { is_ascending(ballot) }
+
+  var ballots = vote.ballots.map(ballot => positions_of(ballot.approves, index))
+  prove every at, ballot in vote.ballots {
+    ballots[at] == named(ballot.approves, vote.projects)
+  } by {
+    positions_are_named(ballots[at], ballot.approves, index, vote.projects)
+  }
+
+  prove ballots == vote.ballots.map(ballot => named(ballot.approves, vote.projects))
+  spec unsorted = ballots
+  ballots.sort()
+  prove is_permutation(ballots, unsorted)
+  ballots
+}
+
 // Returns the positions in ascending order, each once.
 fn positions_of(ids: [Text], index: Map<Text, Position>) -> List<Position> {
+  claim is_ascending(result)
+  claim every at in result { ids.any(id => index.get(id) == at) }
+  claim every id in ids { index.get(id) is some(at) and result.has(at) }
+
   var positions = ids.map(id => index.get(id) else panic("the ids have been checked"))
   positions.sort()
   positions.dedup()
@@ -147,9 +288,26 @@ fn positions_of(ids: [Text], index: Map<Text, Position>) -> List<Position> {
 }
 
 fn supporters_by_project(ballots: [List<Position>], projects: Size) -> List<List<Size>> {
+  proved require every ballot in ballots { is_ascending(ballot) }
+  claim result.size == projects
+  claim every project, voters in result { voters == voters_for(project, ballots) }
+
   var supporters = List.filled(projects, List<Size>())
   for voter, ballot in ballots {
-    for project in ballot { supporters[project].push(voter) }
+    invariant supporters.size == projects
+    invariant every project, voters in supporters {
+      voters == voters_for(project, ballots[..voter])
+    }
+
+    spec before = supporters
+    for at, project in ballot {
+      invariant supporters.size == projects
+      invariant every other, voters in supporters {
+        voters == if ballot[..at].has(other) { before[other] + [voter] } else { before[other] }
+      }
+
+      supporters[project].push(voter)
+    }
   }
 
   supporters
