@@ -140,6 +140,7 @@ pub type Election {
 pub fn Election.new(vote: Vote) -> Election fails Problem {
   claim succeeds == is_valid(vote)
   claim if succeeds { result.stands_for(vote) }
+  claim if succeeds { identical(result.index, index_by_id(vote.projects)) }
 
   index = index_by_id(vote.projects)
   check_rivals(vote.rivals, index)
@@ -168,6 +169,15 @@ pub spec fn Election.stands_for(self, vote: Vote) -> Bool {
 
 pub spec fn are_ballots_of(ballots: [List<Position>], vote: Vote) -> Bool {
   is_permutation(ballots, vote.ballots.map(ballot => named(ballot.approves, vote.projects)))
+}
+
+// The two votes differ only in the order of their ballots.
+pub spec fn is_shuffle(a: Vote, b: Vote) -> Bool {
+  a.budget == b.budget
+    and a.leftovers == b.leftovers
+    and a.projects == b.projects
+    and a.rivals == b.rivals
+    and is_permutation(a.ballots, b.ballots)
 }
 
 pub fn Election.positions(self) -> List<Position> {

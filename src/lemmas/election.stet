@@ -17,3 +17,37 @@ proof fn positions_are_named(
 
   same_members_sorted(positions, named(ids, projects), (a, b) => a < b)
 }
+
+pub proof fn shuffle_is_valid(a: Vote, b: Vote) {
+  require is_shuffle(a, b)
+  claim if is_valid(a) { is_valid(b) }
+
+  permutation_size(a.ballots, b.ballots)
+  permutation_all_pairs(b.ballots, a.ballots, (x, y) => x.voter != y.voter)
+  permutation_all(b.ballots, a.ballots, ballot => are_known(ballot.approves, a.projects))
+}
+
+pub proof fn shuffle_gives_same_election(a: Vote, b: Vote) {
+  require is_shuffle(a, b)
+  claim if Election(a) returns first and Election(b) returns second { identical(first, second) }
+
+  if Election(a) returns first and Election(b) returns second {
+    shuffle_gives_same_ballots(a, b, first.ballots, second.ballots)
+    prove first.supporters == second.supporters
+  }
+}
+
+proof fn shuffle_gives_same_ballots(
+  a: Vote,
+  b: Vote,
+  first: [List<Position>],
+  second: [List<Position>],
+) {
+  require is_shuffle(a, b), are_ballots_of(first, a), are_ballots_of(second, b)
+  require first.sorted((x, y) => x < y), second.sorted((x, y) => x < y)
+  claim first == second
+
+  permutation_map(a.ballots, b.ballots, ballot => named(ballot.approves, a.projects))
+  prove is_permutation(first, second)
+  permutation_sorted(first, second, (x, y) => x < y)
+}
