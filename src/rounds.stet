@@ -1,8 +1,14 @@
 // The main rounds of the method of equal shares.
+part lemmas/rounds
+
 import big { Nat }
 import ./amount { Amount, is_less, minus, natural, times }
-import ./election { Election, Position }
-import ./split { Payers, Split, cheapest_split }
+import ./election { Election, Position, is_ascending }
+import ./method {
+  cost_in_parts, extends, holdings, is_open, is_paid_round, purse_after, purse_is_cut,
+  rounds_stay_paid, shares_budget,
+}
+import ./split { Payers, Split, cheapest_split, is_price, values }
 
 // Each supporter of the project paid `top`, or all that they had left if that was less.
 pub data Round { project: Position, top: Nat, top_payers: Payers }
@@ -25,44 +31,83 @@ data Candidate { project: Position, too_low: Nat }
 data Offer { project: Position, split: Split }
 
 pub fn run_rounds(election: Election) -> Ledger {
+  claim shares_budget(election, result)
+  claim every at in 0..result.rounds.size { is_paid_round(election, result, at) }
+
   voters = election.ballots.size
   var ledger = Ledger { scale: natural(voters), purse: natural(election.budget), rounds: [] }
   var purses = List.filled(voters, ledger.purse)
   var candidates = election.positions().map(project => Candidate { project, too_low: Nat.zero() })
 
-  while best_offer(election, ledger, purses, edit candidates) is some(offer) {
-    // Once each part is cut into `payers` smaller ones, the top contribution is `rest` of those.
-    Split { rest: top, payers } = offer.split
-    ledger.subdivide(payers)
-    for edit purse in purses { purse = times(purse, payers) }
-    for edit candidate in candidates { candidate.too_low = times(candidate.too_low, payers) }
+  loop {
+    invariant shares_budget(election, ledger) and are_purses(election, ledger, purses)
+    invariant are_candidates(election, ledger, candidates)
+    invariant every at in 0..ledger.rounds.size { is_paid_round(election, ledger, at) }
 
-    for voter in election.supporters[offer.project] {
-      purses[voter] = minus(purses[voter], contribution(purses[voter], top))
+    offer = best_offer(election, ledger, purses, edit candidates) else return ledger
+    spec earlier = ledger
+    spec earlier_purses = purses
+    spec earlier_candidates = candidates
+    ledger.add_round(offer)
+    charge(edit purses, election.supporters[offer.project], offer.split)
+    candidates = still_running(election, candidates, offer)
+
+    proof {
+      rounds_stay_paid(election, ledger, earlier, offer.split.payers)
+      purses_follow(election, ledger, earlier, offer, purses, earlier_purses)
+      candidates_follow(election, ledger, earlier, offer, candidates, earlier_candidates)
     }
-
-    ledger.rounds.push(Round { project: offer.project, top, top_payers: payers })
-    candidates.retain(
-      other => other.project != offer.project
-        and not election.are_rivals(other.project, offer.project)
-    )
   }
-
-  ledger
 }
 
 // What a supporter pays from a purse that holds `held`.
 pub fn contribution(held: Nat, top: Nat) -> Nat {
+  claim result.value() == min(held.value(), top.value())
+
   if is_less(held, top) { held } else { top }
 }
 
 pub fn Ledger.winners(self) -> List<Position> { @rounds.map(round => round.project) }
 pub fn Ledger.amount(self, parts: Nat) -> Amount { Amount { parts, scale: @scale } }
 
-fn Ledger.subdivide(edit self, factor: Payers) {
-  @scale = times(@scale, factor)
-  @purse = times(@purse, factor)
-  for edit round in @rounds { round.top = times(round.top, factor) }
+// Once each part is cut into `payers` smaller ones, the top contribution is `rest` of those.
+fn Ledger.add_round(edit self, offer: Offer) {
+  claim adds_round(self, old self, offer)
+
+  Split { rest, payers } = offer.split
+  @scale = times(@scale, payers)
+  @purse = times(@purse, payers)
+  for edit round in @rounds { round.top = times(round.top, payers) }
+  @rounds.push(Round { project: offer.project, top: rest, top_payers: payers })
+}
+
+// Cuts the parts in every purse as the ledger's are cut, and takes the supporters' contributions.
+fn charge(edit purses: List<Nat>, supporters: [Size], split: Split) {
+  proved require is_ascending(supporters)
+  claim are_charged(purses, old purses, supporters, split)
+
+  for edit purse in purses { purse = times(purse, split.payers) }
+  for at, voter in supporters {
+    invariant are_charged(purses, old purses, supporters[..at], split)
+
+    purses[voter] = minus(purses[voter], contribution(purses[voter], split.rest))
+  }
+}
+
+// Drops the winner and its rivals, and cuts the others' parts as the ledger's are cut.
+fn still_running(
+  election: Election,
+  take candidates: List<Candidate>,
+  winning: Offer,
+) -> List<Candidate> {
+  claim are_survivors(election, result, old candidates, winning)
+
+  candidates
+    .filter(
+      other => other.project != winning.project
+        and not election.are_rivals(other.project, winning.project)
+    )
+    .map(other => Candidate { ..other, too_low: times(other.too_low, winning.split.payers) })
 }
 
 // Returns the offer with the smallest top contribution, or none if no candidate can be paid for.
@@ -72,27 +117,44 @@ fn best_offer(
   purses: [Nat],
   edit candidates: List<Candidate>,
 ) -> Offer? {
+  proved require shares_budget(election, ledger), are_purses(election, ledger, purses)
+  proved require are_candidates(election, ledger, candidates)
+  claim are_candidates(election, ledger, candidates)
+  claim if result is some(offer) { is_offer(election, ledger, offer) }
+
   // The likeliest go first, so that more of the others can be skipped.
   candidates.sort_with((a, b) => is_less(a.too_low, b.too_low))
 
   var best: Offer? = none
   for edit candidate in candidates {
+    invariant are_candidates(election, ledger, candidates)
+    invariant if best is some(leader) { is_offer(election, ledger, leader) }
+
     if best is some(leader) and leader.split.is_at_most(candidate.too_low) { continue }
 
-    project = candidate.project
-    held = election.supporters[project].map(voter => purses[voter])
-    split = cheapest_split(held, times(ledger.scale, election.cost(project))) else {
+    offer = offer_for(election, ledger, purses, candidate.project) else {
       candidate.too_low = ledger.purse
       continue
     }
 
-    candidate.too_low = split.just_below()
-    offer = Offer { project, split }
+    candidate.too_low = offer.split.just_below()
     if best is some(leader) and not offer.beats(leader, election) { continue }
     best = offer
   }
 
   best
+}
+
+fn offer_for(election: Election, ledger: Ledger, purses: [Nat], project: Position) -> Offer? {
+  proved require shares_budget(election, ledger), are_purses(election, ledger, purses)
+  proved require is_open(election, ledger, ledger.rounds.size, project)
+  claim if result is some(offer) {
+    offer.project == project and is_offer(election, ledger, offer)
+  }
+
+  held = election.supporters[project].map(voter => purses[voter])
+  prove values(held) == holdings(election, ledger, ledger.rounds.size, project)
+  Offer { project, split: try cheapest_split(held, times(ledger.scale, election.cost(project))) }
 }
 
 fn Offer.beats(self, other: Offer, election: Election) -> Bool {

@@ -69,3 +69,30 @@ proof fn payment_is_monotonic(purse: Int, top: Int, cut: Int, low: Int, low_cut:
     min(purse * low_cut, low) * cut < min(purse * cut, top) * low_cut
   }
 }
+
+// It doesn't matter how a top contribution is written as a fraction.
+pub proof fn equal_tops_agree(
+  purses: [Int],
+  due: Int,
+  top: Int,
+  cut: Int,
+  same: Int,
+  same_cut: Int,
+) {
+  require cut > 0, same_cut > 0, same * cut == top * same_cut
+  claim is_price(purses, due, top, cut) == is_price(purses, due, same, same_cut)
+  claim falls_short(purses, due, top, cut) == falls_short(purses, due, same, same_cut)
+
+  raised_is_monotonic(purses, top, cut, same, same_cut)
+  raised_is_monotonic(purses, same, same_cut, top, cut)
+  prove every purse in purses { (purse * cut >= top) == (purse * same_cut >= same) }
+}
+
+pub proof fn cutting_purses(finer: [Int], purses: [Int], due: Int, top: Int, cut: Int) {
+  require finer.size == purses.size, every at, purse in purses { finer[at] == purse * cut }
+  claim is_price(finer, due * cut, top, 1) == is_price(purses, due, top, cut)
+  claim falls_short(finer, due * cut, top, 1) == falls_short(purses, due, top, cut)
+
+  prove finer == purses.map(purse => purse * cut)
+  prove raised(finer, top, 1) == raised(purses, top, cut)
+}
