@@ -4,7 +4,7 @@ part lemmas/method
 
 import ./election { Election, Position, voters_for }
 import ./rounds { Ledger }
-import ./split { cutting_purses, equal_tops_agree, falls_short, is_price }
+import ./split { cutting_purses, equal_tops_agree, falls_short, is_price, raised }
 
 // What's left in a ballot's purse. In each round whose project it approves, it pays the top
 // contribution, or all that it has if that's less.
@@ -60,4 +60,60 @@ pub spec fn is_paid_round(election: Election, ledger: Ledger, at: Int) -> Bool {
       round.top.value(),
       1,
     )
+}
+
+// The round's top contribution wouldn't pay for any other open project, unless it's that project's
+// price too and the tie goes to the winner.
+pub spec fn is_best_round(election: Election, ledger: Ledger, at: Int) -> Bool {
+  require 0 <= at < ledger.rounds.size
+
+  round = ledger.rounds[at]
+  round.project < election.projects.size and every other in 0..election.projects.size {
+    if other != round.project and is_open(election, ledger, at, other) {
+      loses_to(election, ledger, at, other, round.project, round.top.value(), 1)
+    }
+  }
+}
+
+pub spec fn loses_to(
+  election: Election,
+  ledger: Ledger,
+  done: Int,
+  other: Int,
+  winner: Int,
+  top: Int,
+  cut: Int,
+) -> Bool {
+  require done <= ledger.rounds.size
+  require 0 <= other < election.projects.size, 0 <= winner < election.projects.size
+
+  held = holdings(election, ledger, done, other)
+  due = cost_in_parts(election, ledger, other)
+  falls_short(held, due, top, cut)
+    or (is_price(held, due, top, cut) and is_preferred(election, winner, other))
+}
+
+// A tie goes to more approvals, then to lower cost, and then to the project that's listed first.
+pub spec fn is_preferred(election: Election, a: Int, b: Int) -> Bool {
+  require 0 <= a < election.projects.size, 0 <= b < election.projects.size
+
+  lead = voters_for(a, election.ballots).size - voters_for(b, election.ballots).size
+  saving = election.projects[b].cost - election.projects[a].cost
+  lead > 0 or (lead == 0 and (saving > 0 or (saving == 0 and a < b)))
+}
+
+// No open project's supporters can pay for it after the last round.
+pub spec fn is_finished(election: Election, ledger: Ledger) -> Bool {
+  every project in 0..election.projects.size {
+    if is_open(election, ledger, ledger.rounds.size, project) {
+      is_unaffordable(election, ledger, project)
+    }
+  }
+}
+
+pub spec fn is_unaffordable(election: Election, ledger: Ledger, project: Int) -> Bool {
+  require 0 <= project < election.projects.size
+
+  holdings(election, ledger, ledger.rounds.size, project).sum()
+    < cost_in_parts(election, ledger, project)
 }

@@ -5,10 +5,14 @@ import big { Nat }
 import ./amount { Amount, is_less, minus, natural, times }
 import ./election { Election, Position, is_ascending }
 import ./method {
-  cost_in_parts, extends, holdings, is_open, is_paid_round, purse_after, purse_is_cut,
-  rounds_stay_paid, shares_budget,
+  is_best_round, is_finished, is_preferred, is_too_low, is_unaffordable, loses_to, rounds_stay_best,
+  stays_too_low, cost_in_parts, extends, holdings, is_open, is_paid_round, purse_after,
+  purse_is_cut, rounds_stay_paid, shares_budget,
 }
-import ./split { Payers, Split, cheapest_split, is_price, values }
+import ./split {
+  Payers, Split, cheapest_split, equal_tops_agree, falls_short, is_price, lower_falls_short_too,
+  nothing_lower_pays, raised, too_little_falls_short, values,
+}
 
 // Each supporter of the project paid `top`, or all that they had left if that was less.
 pub data Round { project: Position, top: Nat, top_payers: Payers }
@@ -33,16 +37,24 @@ data Offer { project: Position, split: Split }
 pub fn run_rounds(election: Election) -> Ledger {
   claim shares_budget(election, result)
   claim every at in 0..result.rounds.size { is_paid_round(election, result, at) }
+  claim every at in 0..result.rounds.size { is_best_round(election, result, at) }
+  claim is_finished(election, result)
 
   voters = election.ballots.size
   var ledger = Ledger { scale: natural(voters), purse: natural(election.budget), rounds: [] }
   var purses = List.filled(voters, ledger.purse)
   var candidates = election.positions().map(project => Candidate { project, too_low: Nat.zero() })
+  prove every project in 0..election.projects.size {
+    is_too_low(election, ledger, project, 0) and candidates[project].project == project
+  } by {
+    nothing_is_too_low(election, ledger, project)
+  }
 
   loop {
     invariant shares_budget(election, ledger) and are_purses(election, ledger, purses)
     invariant are_candidates(election, ledger, candidates)
     invariant every at in 0..ledger.rounds.size { is_paid_round(election, ledger, at) }
+    invariant every at in 0..ledger.rounds.size { is_best_round(election, ledger, at) }
 
     offer = best_offer(election, ledger, purses, edit candidates) else return ledger
     spec earlier = ledger
@@ -54,6 +66,7 @@ pub fn run_rounds(election: Election) -> Ledger {
 
     proof {
       rounds_stay_paid(election, ledger, earlier, offer.split.payers)
+      rounds_stay_best(election, ledger, earlier, offer.split.payers)
       purses_follow(election, ledger, earlier, offer, purses, earlier_purses)
       candidates_follow(election, ledger, earlier, offer, candidates, earlier_candidates)
     }
@@ -121,24 +134,49 @@ fn best_offer(
   proved require are_candidates(election, ledger, candidates)
   claim are_candidates(election, ledger, candidates)
   claim if result is some(offer) { is_offer(election, ledger, offer) }
+  claim every project in 0..election.projects.size {
+    if is_open(election, ledger, ledger.rounds.size, project) {
+      is_settled(election, ledger, project, result)
+    }
+  }
 
   // The likeliest go first, so that more of the others can be skipped.
   candidates.sort_with((a, b) => is_less(a.too_low, b.too_low))
 
+  prove are_candidates(election, ledger, candidates)
+  spec sorted = candidates
   var best: Offer? = none
-  for edit candidate in candidates {
-    invariant are_candidates(election, ledger, candidates)
-    invariant if best is some(leader) { is_offer(election, ledger, leader) }
+  for at, edit candidate in candidates {
+    invariant candidates.size == sorted.size
+    invariant every i, other in candidates {
+      other.project == sorted[i].project and is_candidate(election, ledger, other)
+    }
 
-    if best is some(leader) and leader.split.is_at_most(candidate.too_low) { continue }
+    invariant if best is some(leader) { is_offer(election, ledger, leader) }
+    invariant every i in 0..at { is_settled(election, ledger, sorted[i].project, best) }
+
+    if best is some(leader) and leader.split.is_at_most(candidate.too_low) {
+      proof skipped_is_settled(election, ledger, candidate, leader)
+      continue
+    }
 
     offer = offer_for(election, ledger, purses, candidate.project) else {
+      proof unaffordable_is_settled(election, ledger, candidate.project, best)
       candidate.too_low = ledger.purse
       continue
     }
 
     candidate.too_low = offer.split.just_below()
-    if best is some(leader) and not offer.beats(leader, election) { continue }
+    proof below_offer_is_too_low(election, ledger, offer, candidate.too_low.value())
+    if best is some(leader) and not offer.beats(leader, election) {
+      proof stays_settled(election, ledger, offer.project, offer, leader)
+      continue
+    }
+
+    prove every i in 0..at { is_settled(election, ledger, sorted[i].project, offer) } by {
+      stays_settled(election, ledger, sorted[i].project, best, offer)
+    }
+
     best = offer
   }
 
@@ -158,6 +196,9 @@ fn offer_for(election: Election, ledger: Ledger, purses: [Nat], project: Positio
 }
 
 fn Offer.beats(self, other: Offer, election: Election) -> Bool {
+  proved require @project < election.projects.size, other.project < election.projects.size
+  claim if result { is_no_worse(election, self, other) } else { is_no_worse(election, other, self) }
+
   order = @split.compare(other.split)
   order < 0 or (order == 0 and election.wins_tie(@project, other.project))
 }

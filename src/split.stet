@@ -68,7 +68,11 @@ pub fn Split.compare(self, other: Split) -> Int {
 pub fn Split.is_at_most(self, parts: Nat) -> Bool { not is_less(times(parts, @payers), @rest) }
 
 // Returns the largest whole number of parts that's below the top contribution.
-pub fn Split.just_below(self) -> Nat { quotient(minus(@rest, natural(1)), natural(@payers)) }
+pub fn Split.just_below(self) -> Nat {
+  claim result.value() * @payers < @rest.value()
+
+  quotient(minus(@rest, natural(1)), natural(@payers))
+}
 
 // A price is the smallest top contribution that pays for a project: any lower one falls short.
 pub proof fn nothing_lower_pays(

@@ -93,3 +93,110 @@ proof fn round_stays_paid(election: Election, later: Ledger, earlier: Ledger, cu
     cut,
   )
 }
+
+pub proof fn rounds_stay_best(election: Election, later: Ledger, earlier: Ledger, cut: Int) {
+  spec done = earlier.rounds.size
+  spec newest = later.rounds[done]
+
+  require extends(later, earlier, cut), newest.project < election.projects.size
+  require every at in 0..done { is_best_round(election, earlier, at) }
+  require every other in 0..election.projects.size {
+    if other != newest.project and is_open(election, earlier, done, other) {
+      loses_to(election, earlier, done, other, newest.project, newest.top.value(), cut)
+    }
+  }
+
+  claim every at in 0..later.rounds.size { is_best_round(election, later, at) }
+
+  prove every at in 0..done { is_best_round(election, later, at) } by {
+    round_stays_best(election, later, earlier, cut, at)
+  }
+
+  prove every other in 0..election.projects.size {
+    if other != newest.project and is_open(election, later, done, other) {
+      loses_to(election, later, done, other, newest.project, newest.top.value(), 1)
+    }
+  } by {
+    prove is_open(election, earlier, done, other)
+    price_is_cut(election, later, earlier, cut, done, other, newest.top.value())
+  }
+
+  prove is_best_round(election, later, done)
+}
+
+proof fn round_stays_best(election: Election, later: Ledger, earlier: Ledger, cut: Int, at: Int) {
+  require extends(later, earlier, cut),
+    0 <= at < earlier.rounds.size,
+    is_best_round(election, earlier, at)
+  claim is_best_round(election, later, at)
+
+  winner = earlier.rounds[at].project
+  top = earlier.rounds[at].top.value()
+  prove every other in 0..election.projects.size {
+    if other != winner and is_open(election, later, at, other) {
+      loses_to(election, later, at, other, winner, top * cut, 1)
+    }
+  } by {
+    prove is_open(election, earlier, at, other)
+    price_is_cut(election, later, earlier, cut, at, other, top * cut)
+    equal_tops_agree(
+      holdings(election, earlier, at, other),
+      cost_in_parts(election, earlier, other),
+      top,
+      1,
+      top * cut,
+      cut,
+    )
+  }
+}
+
+pub spec fn is_too_low(election: Election, ledger: Ledger, project: Int, top: Int) -> Bool {
+  require 0 <= project < election.projects.size
+
+  falls_short(
+    holdings(election, ledger, ledger.rounds.size, project),
+    cost_in_parts(election, ledger, project),
+    top,
+    1,
+  )
+}
+
+// Purses only shrink.
+pub proof fn stays_too_low(
+  election: Election,
+  later: Ledger,
+  earlier: Ledger,
+  cut: Int,
+  project: Int,
+  top: Int,
+) {
+  require extends(later, earlier, cut), 0 <= project < election.projects.size
+  require is_too_low(election, earlier, project, top)
+  claim is_too_low(election, later, project, top * cut)
+
+  done = earlier.rounds.size
+  equal_tops_agree(
+    holdings(election, earlier, done, project),
+    cost_in_parts(election, earlier, project),
+    top,
+    1,
+    top * cut,
+    cut,
+  )
+  price_is_cut(election, later, earlier, cut, done, project, top * cut)
+  less_raises_less(
+    holdings(election, later, done + 1, project),
+    holdings(election, later, done, project),
+    top * cut,
+  )
+}
+
+proof fn less_raises_less(less: [Int], more: [Int], top: Int) {
+  require less.size == more.size, every at, purse in more { less[at] <= purse }
+  decreases less.size
+  claim raised(less, top, 1) <= raised(more, top, 1)
+
+  if less.size > 0 {
+    less_raises_less(less[..less.size - 1], more[..more.size - 1], top)
+  }
+}

@@ -7,10 +7,36 @@ spec fn are_purses(election: Election, ledger: Ledger, purses: [Nat]) -> Bool {
   }
 }
 
+spec fn is_candidate(election: Election, ledger: Ledger, candidate: Candidate) -> Bool {
+  is_open(election, ledger, ledger.rounds.size, candidate.project)
+    and is_too_low(election, ledger, candidate.project, candidate.too_low.value())
+}
+
+// The candidates are the open projects.
 spec fn are_candidates(election: Election, ledger: Ledger, candidates: [Candidate]) -> Bool {
-  every candidate in candidates {
-    is_open(election, ledger, ledger.rounds.size, candidate.project)
-  }
+  (every candidate in candidates { is_candidate(election, ledger, candidate) })
+    and every project in 0..election.projects.size {
+      if is_open(election, ledger, ledger.rounds.size, project) {
+        candidates.any(candidate => candidate.project == project)
+      }
+    }
+}
+
+// The project doesn't beat the best offer, or if there's none, it can't be paid for.
+spec fn is_settled(election: Election, ledger: Ledger, project: Int, best: Offer?) -> Bool {
+  if not 0 <= project < election.projects.size { return false }
+  offer = best else return is_unaffordable(election, ledger, project)
+  offer.project < election.projects.size
+    and (project == offer.project
+      or loses_to(
+        election,
+        ledger,
+        ledger.rounds.size,
+        project,
+        offer.project,
+        offer.split.rest.value(),
+        offer.split.payers,
+      ))
 }
 
 spec fn is_offer(election: Election, ledger: Ledger, offer: Offer) -> Bool {
@@ -48,10 +74,18 @@ spec fn are_survivors(
   before: [Candidate],
   winning: Offer,
 ) -> Bool {
-  every survivor in after {
+  (every survivor in after {
     survives(election, survivor.project, winning)
-      and before.any(candidate => candidate.project == survivor.project)
-  }
+      and before.any(
+        candidate => candidate.project == survivor.project
+          and survivor.too_low.value() == candidate.too_low.value() * winning.split.payers
+      )
+  })
+    and every candidate in before {
+      if survives(election, candidate.project, winning) {
+        after.any(survivor => survivor.project == candidate.project)
+      }
+    }
 }
 
 proof fn purses_follow(
@@ -86,4 +120,117 @@ proof fn candidates_follow(
   require adds_round(later, earlier, offer), are_candidates(election, earlier, before)
   require are_survivors(election, after, before, offer)
   claim are_candidates(election, later, after)
+
+  prove every candidate in before {
+    is_too_low(election, later, candidate.project, candidate.too_low.value() * offer.split.payers)
+  } by {
+    stays_too_low(
+      election,
+      later,
+      earlier,
+      offer.split.payers,
+      candidate.project,
+      candidate.too_low.value(),
+    )
+  }
+
+  prove every project in 0..election.projects.size {
+    is_open(election, later, later.rounds.size, project)
+      == (is_open(election, earlier, earlier.rounds.size, project)
+        and survives(election, project, offer))
+  }
+}
+
+proof fn nothing_is_too_low(election: Election, ledger: Ledger, project: Int) {
+  require shares_budget(election, ledger), 0 <= project < election.projects.size
+  claim is_too_low(election, ledger, project, 0)
+
+  prove raised(holdings(election, ledger, ledger.rounds.size, project), 0, 1) <= 0
+}
+
+// What it takes to keep, skip or replace the best offer so far.
+proof fn skipped_is_settled(
+  election: Election,
+  ledger: Ledger,
+  candidate: Candidate,
+  leader: Offer,
+) {
+  require is_candidate(election, ledger, candidate), is_offer(election, ledger, leader)
+  require leader.split.rest.value() <= candidate.too_low.value() * leader.split.payers
+  claim is_settled(election, ledger, candidate.project, leader)
+
+  held = holdings(election, ledger, ledger.rounds.size, candidate.project)
+  due = cost_in_parts(election, ledger, candidate.project)
+  lower_falls_short_too(
+    held,
+    due,
+    candidate.too_low.value(),
+    1,
+    leader.split.rest.value(),
+    leader.split.payers,
+  )
+}
+
+proof fn unaffordable_is_settled(election: Election, ledger: Ledger, project: Int, best: Offer?) {
+  require 0 <= project < election.projects.size, is_unaffordable(election, ledger, project)
+  require if best is some(leader) { is_offer(election, ledger, leader) }
+  claim is_settled(election, ledger, project, best)
+  claim is_too_low(election, ledger, project, ledger.purse.value())
+
+  held = holdings(election, ledger, ledger.rounds.size, project)
+  due = cost_in_parts(election, ledger, project)
+  too_little_falls_short(held, due, ledger.purse.value(), 1)
+  if best is some(leader) {
+    too_little_falls_short(held, due, leader.split.rest.value(), leader.split.payers)
+  }
+}
+
+proof fn below_offer_is_too_low(election: Election, ledger: Ledger, offer: Offer, low: Int) {
+  require is_offer(election, ledger, offer), low * offer.split.payers < offer.split.rest.value()
+  claim is_too_low(election, ledger, offer.project, low)
+
+  held = holdings(election, ledger, ledger.rounds.size, offer.project)
+  due = cost_in_parts(election, ledger, offer.project)
+  nothing_lower_pays(held, due, offer.split.rest.value(), offer.split.payers, low, 1)
+}
+
+spec fn is_no_worse(election: Election, a: Offer, b: Offer) -> Bool {
+  require a.project < election.projects.size, b.project < election.projects.size
+
+  saving = b.split.rest.value() * a.split.payers - a.split.rest.value() * b.split.payers
+  saving > 0 or (saving == 0 and not is_preferred(election, b.project, a.project))
+}
+
+// A project that's settled by one offer is settled by any that's no worse.
+proof fn stays_settled(
+  election: Election,
+  ledger: Ledger,
+  project: Int,
+  worse: Offer?,
+  better: Offer,
+) {
+  require is_offer(election, ledger, better), is_settled(election, ledger, project, worse)
+  require if worse is some(offer) {
+    is_offer(election, ledger, offer) and is_no_worse(election, better, offer)
+  }
+
+  claim is_settled(election, ledger, project, better)
+
+  if worse is some(offer) {
+    held = holdings(election, ledger, ledger.rounds.size, project)
+    due = cost_in_parts(election, ledger, project)
+    high = offer.split.rest.value()
+    low = better.split.rest.value()
+    if falls_short(held, due, high, offer.split.payers) {
+      lower_falls_short_too(held, due, high, offer.split.payers, low, better.split.payers)
+    } else {
+      if low * offer.split.payers < high * better.split.payers {
+        nothing_lower_pays(held, due, high, offer.split.payers, low, better.split.payers)
+      } else {
+        equal_tops_agree(held, due, high, offer.split.payers, low, better.split.payers)
+      }
+    }
+  } else {
+    unaffordable_is_settled(election, ledger, project, better)
+  }
 }

@@ -36,7 +36,7 @@ proof fn all_pay_the_top(purses: [Int], top: Int, cut: Int) {
   claim raised(purses, top, cut) == purses.size * top
 }
 
-pub proof fn raised_is_limited(purses: [Int], top: Int, cut: Int) {
+proof fn raised_is_limited(purses: [Int], top: Int, cut: Int) {
   claim raised(purses, top, cut) <= purses.sum() * cut
 }
 
@@ -95,4 +95,25 @@ pub proof fn cutting_purses(finer: [Int], purses: [Int], due: Int, top: Int, cut
 
   prove finer == purses.map(purse => purse * cut)
   prove raised(finer, top, 1) == raised(purses, top, cut)
+}
+
+pub proof fn lower_falls_short_too(
+  purses: [Int],
+  due: Int,
+  top: Int,
+  cut: Int,
+  low: Int,
+  low_cut: Int,
+) {
+  require cut > 0, low_cut > 0, low * cut <= top * low_cut, falls_short(purses, due, top, cut)
+  claim falls_short(purses, due, low, low_cut)
+
+  raised_is_monotonic(purses, top, cut, low, low_cut)
+}
+
+pub proof fn too_little_falls_short(purses: [Int], due: Int, top: Int, cut: Int) {
+  require cut > 0, purses.sum() < due
+  claim falls_short(purses, due, top, cut)
+
+  raised_is_limited(purses, top, cut)
 }
