@@ -191,6 +191,22 @@ pub fn Election.are_rivals(self, a: Position, b: Position) -> Bool {
   a != b and @rivals.any(rivals => rivals.has(a) and rivals.has(b))
 }
 
+pub spec fn Election.total_cost(self, winners: [Position]) -> Int {
+  winners.sum(winner => if winner < @projects.size { @projects[winner].cost } else { 0 })
+}
+
+// These projects can all be funded: they fit the budget, somebody approved each of them, and none
+// is there twice or with a rival.
+pub spec fn Election.can_fund(self, winners: [Position]) -> Bool {
+  @total_cost(winners) <= @budget
+    and (every winner in winners { winner < @projects.size and @supporters[winner].size > 0 })
+    and every j in 0..winners.size {
+      every i in 0..j {
+        winners[i] != winners[j] and not @are_rivals(winners[j], winners[i])
+      }
+    }
+}
+
 // Breaks a tie by more approvals, then by lower cost, and then by the order of the list.
 pub fn Election.wins_tie(self, a: Position, b: Position) -> Bool {
   if @approvals(a) != @approvals(b) { return @approvals(a) > @approvals(b) }

@@ -3,7 +3,10 @@ import ./election {
   Budget, Election, Position, Problem, Vote, is_shuffle, is_valid, shuffle_gives_same_election,
   shuffle_is_valid,
 }
-import ./leftovers { money_left, spend_leftovers }
+import ./leftovers { is_full, money_left, spend_leftovers }
+import ./method {
+  is_best_round, is_finished, is_paid_round, main_winners_can_be_funded, shares_budget,
+}
 import ./rounds { Ledger, run_rounds }
 
 // The result of a vote. It has no voters' names.
@@ -12,14 +15,46 @@ pub type Outcome {
   pub readonly ledger: Ledger,
   pub readonly leftover_winners: List<Position>,
 }
+  claim shares_budget(@election, @ledger)
+  claim every at in 0..@ledger.rounds.size {
+    is_paid_round(@election, @ledger, at) and is_best_round(@election, @ledger, at)
+  }
+  claim is_finished(@election, @ledger)
+  claim @election.can_fund(@ledger.winners() + @leftover_winners)
+  claim if @election.leftovers is :keep {
+    @leftover_winners.is_empty()
+  } else {
+    is_full(@election, @ledger.winners() + @leftover_winners)
+  }
 
 pub fn count(vote: Vote) -> Outcome fails Problem {
   claim succeeds == is_valid(vote)
+  claim if succeeds { result.election.stands_for(vote) }
 
   election = Election(vote)
   ledger = run_rounds(election)
+  proof main_winners_can_be_funded(election, ledger)
   leftover_winners = spend_leftovers(election, ledger.winners())
   Outcome { election, ledger, leftover_winners }
+}
+
+// In the organizers' own terms, the winners cost no more than the budget, and no set of rivals has
+// two of them.
+pub proof fn winners_fit_budget_and_sites(vote: Vote, outcome: Outcome) {
+  spec winners = outcome.winners()
+
+  require outcome.election.stands_for(vote)
+
+  claim every winner in winners { winner < vote.projects.size }
+  claim winners.sum(winner => vote.projects[winner].cost) <= vote.budget
+  claim every j in 0..winners.size {
+    every i in 0..j {
+      winners[i] != winners[j]
+        and not vote.rivals.any(
+          ids => ids.has(vote.projects[winners[i]].id) and ids.has(vote.projects[winners[j]].id)
+        )
+    }
+  }
 }
 
 // Shuffling the ballots changes neither the winners nor anything else in the outcome, and doesn't

@@ -18,6 +18,12 @@ pub spec fn purse_after(ledger: Ledger, done: Int, ballot: [Int]) -> Int {
   if ballot.has(round.project) { before - min(before, round.top.value()) } else { before }
 }
 
+pub spec fn paid_in(ledger: Ledger, at: Int, ballot: [Int]) -> Int {
+  require 0 <= at < ledger.rounds.size
+
+  purse_after(ledger, at, ballot) - purse_after(ledger, at + 1, ballot)
+}
+
 // What's left in the purse of each supporter of a project.
 pub spec fn holdings(election: Election, ledger: Ledger, done: Int, project: Int) -> [Int] {
   require done <= ledger.rounds.size
@@ -116,4 +122,36 @@ pub spec fn is_unaffordable(election: Election, ledger: Ledger, project: Int) ->
 
   holdings(election, ledger, ledger.rounds.size, project).sum()
     < cost_in_parts(election, ledger, project)
+}
+
+// Over all the ballots, a round takes exactly its project's cost, and takes it only from
+// supporters.
+pub proof fn round_is_paid_whole(election: Election, ledger: Ledger, at: Int) {
+  require 0 <= at < ledger.rounds.size, is_paid_round(election, ledger, at)
+
+  spec project = ledger.rounds[at].project
+  claim election.ballots.sum(ballot => paid_in(ledger, at, ballot))
+    == cost_in_parts(election, ledger, project)
+  claim every ballot in election.ballots { paid_in(ledger, at, ballot) == 0 or ballot.has(project) }
+
+  only_supporters_pay(election.ballots, ledger, at)
+}
+
+// The main rounds can't spend more than the budget, since no purse goes below zero.
+pub proof fn main_winners_can_be_funded(election: Election, ledger: Ledger) {
+  require shares_budget(election, ledger)
+  require every at in 0..ledger.rounds.size { is_paid_round(election, ledger, at) }
+  claim election.can_fund(ledger.rounds.map(round => round.project))
+
+  winners = ledger.rounds.map(round => round.project)
+  money_is_conserved(election, ledger, ledger.rounds.size)
+  prove winners[..ledger.rounds.size] == winners
+  prove election.ballots.sum(ballot => purse_after(ledger, ledger.rounds.size, ballot)) >= 0
+  prove election.total_cost(winners) <= election.budget
+  prove every at, winner in winners {
+    winner < election.projects.size and election.supporters[winner].size > 0
+  } by {
+    prove is_paid_round(election, ledger, at)
+    prove holdings(election, ledger, at, winner).size > 0
+  }
 }

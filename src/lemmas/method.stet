@@ -1,4 +1,5 @@
-// Shows that what was true of the earlier rounds is still true once the parts are made smaller.
+// Shows that what was true of the earlier rounds is still true once the parts are made smaller, and
+// that no money is made or lost.
 part of method
 
 // `later` has the rounds of `earlier` and one more, with each part cut into `cut`.
@@ -198,5 +199,48 @@ proof fn less_raises_less(less: [Int], more: [Int], top: Int) {
 
   if less.size > 0 {
     less_raises_less(less[..less.size - 1], more[..more.size - 1], top)
+  }
+}
+
+proof fn only_supporters_pay(ballots: [List<Position>], ledger: Ledger, at: Int) {
+  require 0 <= at < ledger.rounds.size
+  decreases ballots.size
+
+  spec round = ledger.rounds[at]
+  claim ballots.sum(ballot => paid_in(ledger, at, ballot)) == raised(
+    voters_for(round.project, ballots).map(voter => purse_after(ledger, at, ballots[voter])),
+    round.top.value(),
+    1,
+  )
+
+  if ballots.last() is some(last) {
+    others = ballots[..ballots.size - 1]
+    only_supporters_pay(others, ledger, at)
+    held = voters_for(round.project, others).map(voter => purse_after(ledger, at, others[voter]))
+    prove voters_for(round.project, ballots).map(voter => purse_after(ledger, at, ballots[voter]))
+      == if last.has(round.project) { held + [purse_after(ledger, at, last)] } else { held }
+  }
+}
+
+proof fn money_is_conserved(election: Election, ledger: Ledger, done: Int) {
+  require shares_budget(election, ledger), 0 <= done <= ledger.rounds.size
+  require every at in 0..ledger.rounds.size { is_paid_round(election, ledger, at) }
+  decreases done
+
+  spec winners = ledger.rounds.map(round => round.project)
+  claim election.ballots.sum(ballot => purse_after(ledger, done, ballot))
+    == ledger.scale.value() * (election.budget - election.total_cost(winners[..done]))
+
+  if done > 0 {
+    money_is_conserved(election, ledger, done - 1)
+    round_is_paid_whole(election, ledger, done - 1)
+    prove election.total_cost(winners[..done])
+      == election.total_cost(winners[..done - 1]) + election.projects[winners[done - 1]].cost
+    prove election.ballots.sum(ballot => paid_in(ledger, done - 1, ballot))
+      == election.ballots.sum(ballot => purse_after(ledger, done - 1, ballot))
+        - election.ballots.sum(ballot => purse_after(ledger, done, ballot))
+  } else {
+    prove election.ballots.sum(ballot => purse_after(ledger, done, ballot))
+      == ledger.purse.value() * election.ballots.size
   }
 }
