@@ -216,8 +216,13 @@ pub fn Election.wins_tie(self, a: Position, b: Position) -> Bool {
 
 // Returns the ballot that approves just these projects, or none if nobody cast it.
 pub fn Election.find_ballot(self, approves: [Text]) -> List<Position>? {
+  claim if result is some(ballot) {
+    ballot == named(approves, @projects) and @ballots.has(ballot)
+  }
+
   if not approves.all(id => @index.has(id)) { return none }
   ballot = positions_of(approves, @index)
+  proof positions_are_named(ballot, approves, @index, @projects)
   if @ballots.get(@ballots.partition_point(other => other < ballot)) != ballot { return none }
   ballot
 }

@@ -1,8 +1,9 @@
 // Shows where one voter's slice of the budget went.
 import big { Nat }
 import ./amount { Amount, minus, times }
-import ./election { Budget, Position }
+import ./election { Budget, Position, named }
 import ./equal_shares { Outcome }
+import ./method { paid_in, purse_after }
 import ./rounds { Ledger, contribution }
 
 pub data Payment { project: Position, amount: Amount }
@@ -16,9 +17,43 @@ pub data Receipt {
   unspent: Amount,
 }
 
+// Each payment is what the ballot paid in one of the first `done` rounds, in the ledger's parts.
+spec fn are_payments(ledger: Ledger, done: Int, ballot: [Int], payments: [Payment]) -> Bool {
+  require done <= ledger.rounds.size
+
+  every payment in payments {
+    ballot.has(payment.project) and payment.amount.scale == ledger.scale and any at in 0..done {
+      ledger.rounds[at].project == payment.project
+        and payment.amount.parts.value() == paid_in(ledger, at, ballot)
+    }
+  }
+}
+
+spec fn total_paid(payments: [Payment]) -> Int {
+  payments.sum(payment => payment.amount.parts.value())
+}
+
 // Returns the receipt of a voter who approved these projects, or none if nobody cast such a ballot.
 // Voters with the same approvals pay the same, so it needs no name.
 pub fn receipt_for(outcome: Outcome, approves: [Text]) -> Receipt? {
+  claim if result is some(receipt) {
+    are_payments(
+      outcome.ledger,
+      outcome.ledger.rounds.size,
+      named(approves, outcome.election.projects),
+      receipt.payments,
+    )
+  }
+
+  // I pay only for what I approved, and each part of my purse is either paid or pooled.
+  claim if result is some(receipt) {
+    receipt.payments.all(payment => approves.has(outcome.election.projects[payment.project].id))
+      and receipt.purse.parts == outcome.ledger.purse
+      and receipt.purse.scale == outcome.ledger.scale
+      and receipt.pooled.scale == receipt.purse.scale
+      and total_paid(receipt.payments) + receipt.pooled.parts.value() == receipt.purse.parts.value()
+  }
+
   ballot = try outcome.election.find_ballot(approves)
   ledger = outcome.ledger
   (payments, left) = replay(ledger, ballot)
@@ -39,8 +74,16 @@ pub fn receipt_for(outcome: Outcome, approves: [Text]) -> Receipt? {
 
 // Returns what a ballot paid in the main rounds, and the parts that it had left.
 pub fn replay(ledger: Ledger, ballot: [Position]) -> (List<Payment>, Nat) {
+  claim are_payments(ledger, ledger.rounds.size, ballot, result.0)
+  claim result.1.value() == purse_after(ledger, ledger.rounds.size, ballot)
+  claim total_paid(result.0) + result.1.value() == ledger.purse.value()
+
   var payments = List<Payment>(), left = ledger.purse
-  for round in ledger.rounds {
+  for at, round in ledger.rounds {
+    invariant left.value() == purse_after(ledger, at, ballot)
+    invariant total_paid(payments) + left.value() == ledger.purse.value()
+    invariant are_payments(ledger, at, ballot, payments)
+
     if not ballot.has(round.project) { continue }
     paid = contribution(left, round.top)
     left = minus(left, paid)
