@@ -262,7 +262,6 @@ fn check_ballots(ballots: [Ballot], index: Map<Text, Position>) fails Problem {
 
   var voters = Set<Text>()
   for at, ballot in ballots {
-    invariant has_distinct_voters(ballots[..at])
     invariant every earlier in ballots[..at] { voters.has(earlier.voter) }
     invariant every voter in voters { ballots[..at].any(earlier => earlier.voter == voter) }
 
@@ -299,10 +298,7 @@ fn anonymous_ballots(vote: Vote, index: Map<Text, Position>) -> List<List<Positi
     positions_are_named(ballots[at], ballot.approves, index, vote.projects)
   }
 
-  prove ballots == vote.ballots.map(ballot => named(ballot.approves, vote.projects))
-  spec unsorted = ballots
   ballots.sort()
-  prove is_permutation(ballots, unsorted)
   ballots
 }
 
@@ -326,13 +322,14 @@ fn supporters_by_project(ballots: [List<Position>], projects: Size) -> List<List
   var supporters = List.filled(projects, List<Size>())
   for voter, ballot in ballots {
     invariant supporters.size == projects
+
+    // The lists are complete for the ballots so far.
     invariant every project, voters in supporters {
       voters == voters_for(project, ballots[..voter])
     }
 
     spec before = supporters
     for at, project in ballot {
-      invariant supporters.size == projects
       invariant every other, voters in supporters {
         voters == if ballot[..at].has(other) { before[other] + [voter] } else { before[other] }
       }

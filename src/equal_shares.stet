@@ -1,7 +1,6 @@
 // Chooses community projects by the method of equal shares. Start with `count`.
 import ./election {
   Budget, Election, Position, Problem, Vote, is_shuffle, is_valid, shuffle_gives_same_election,
-  shuffle_is_valid,
 }
 import ./leftovers { is_full, money_left, spend_leftovers }
 import ./method {
@@ -64,8 +63,6 @@ pub proof fn shuffling_changes_nothing(vote: Vote, shuffled: Vote) {
   claim is_valid(vote) == is_valid(shuffled)
   claim if count(vote) returns first and count(shuffled) returns second { identical(first, second) }
 
-  shuffle_is_valid(vote, shuffled)
-  shuffle_is_valid(shuffled, vote)
   shuffle_gives_same_election(vote, shuffled)
 }
 

@@ -143,15 +143,5 @@ pub proof fn main_winners_can_be_funded(election: Election, ledger: Ledger) {
   require every at in 0..ledger.rounds.size { is_paid_round(election, ledger, at) }
   claim election.can_fund(ledger.rounds.map(round => round.project))
 
-  winners = ledger.rounds.map(round => round.project)
   money_is_conserved(election, ledger, ledger.rounds.size)
-  prove winners[..ledger.rounds.size] == winners
-  prove election.ballots.sum(ballot => purse_after(ledger, ledger.rounds.size, ballot)) >= 0
-  prove election.total_cost(winners) <= election.budget
-  prove every at, winner in winners {
-    winner < election.projects.size and election.supporters[winner].size > 0
-  } by {
-    prove is_paid_round(election, ledger, at)
-    prove holdings(election, ledger, at, winner).size > 0
-  }
 }

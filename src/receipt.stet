@@ -82,7 +82,6 @@ pub fn replay(ledger: Ledger, ballot: [Position]) -> (List<Payment>, Nat) {
   for at, round in ledger.rounds {
     invariant left.value() == purse_after(ledger, at, ballot)
     invariant total_paid(payments) + left.value() == ledger.purse.value()
-    invariant are_payments(ledger, at, ballot, payments)
 
     if not ballot.has(round.project) { continue }
     paid = contribution(left, round.top)

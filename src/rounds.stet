@@ -5,9 +5,9 @@ import big { Nat }
 import ./amount { Amount, is_less, minus, natural, times }
 import ./election { Election, Position, is_ascending }
 import ./method {
-  is_best_round, is_finished, is_preferred, is_too_low, is_unaffordable, loses_to, rounds_stay_best,
-  stays_too_low, cost_in_parts, extends, holdings, is_open, is_paid_round, purse_after,
-  purse_is_cut, rounds_stay_paid, shares_budget,
+  cost_in_parts, extends, holdings, is_best_round, is_finished, is_open, is_paid_round,
+  is_preferred, is_too_low, is_unaffordable, loses_to, purse_after, purse_is_cut, rounds_stay_best,
+  rounds_stay_paid, shares_budget, stays_too_low,
 }
 import ./split {
   Payers, Split, cheapest_split, equal_tops_agree, falls_short, is_price, lower_falls_short_too,
@@ -143,15 +143,9 @@ fn best_offer(
   // The likeliest go first, so that more of the others can be skipped.
   candidates.sort_with((a, b) => is_less(a.too_low, b.too_low))
 
-  prove are_candidates(election, ledger, candidates)
   spec sorted = candidates
   var best: Offer? = none
   for at, edit candidate in candidates {
-    invariant candidates.size == sorted.size
-    invariant every i, other in candidates {
-      other.project == sorted[i].project and is_candidate(election, ledger, other)
-    }
-
     invariant if best is some(leader) { is_offer(election, ledger, leader) }
     invariant every i in 0..at { is_settled(election, ledger, sorted[i].project, best) }
 
@@ -173,6 +167,7 @@ fn best_offer(
       continue
     }
 
+    // Whatever lost to the old leader loses to the new one too.
     prove every i in 0..at { is_settled(election, ledger, sorted[i].project, offer) } by {
       stays_settled(election, ledger, sorted[i].project, best, offer)
     }

@@ -40,7 +40,6 @@ pub fn cheapest_split(take purses: List<Nat>, due: Nat) -> Split? {
 
   purses.sort_with(is_less)
   spec sorted = values(purses)
-  proof permutation_map(purses, old purses, purse => purse.value())
 
   var rest = due
   for at, purse in purses {

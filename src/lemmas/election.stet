@@ -12,19 +12,7 @@ proof fn positions_are_named(
   require every id in ids { index.get(id) is some(at) and positions.has(at) }
   claim positions == named(ids, projects)
 
-  prove every at in positions { named(ids, projects).has(at) }
-  prove every at in named(ids, projects) { positions.has(at) }
-
   same_members_sorted(positions, named(ids, projects), (a, b) => a < b)
-}
-
-pub proof fn shuffle_is_valid(a: Vote, b: Vote) {
-  require is_shuffle(a, b)
-  claim if is_valid(a) { is_valid(b) }
-
-  permutation_size(a.ballots, b.ballots)
-  permutation_all_pairs(b.ballots, a.ballots, (x, y) => x.voter != y.voter)
-  permutation_all(b.ballots, a.ballots, ballot => are_known(ballot.approves, a.projects))
 }
 
 pub proof fn shuffle_gives_same_election(a: Vote, b: Vote) {
@@ -33,7 +21,6 @@ pub proof fn shuffle_gives_same_election(a: Vote, b: Vote) {
 
   if Election(a) returns first and Election(b) returns second {
     shuffle_gives_same_ballots(a, b, first.ballots, second.ballots)
-    prove first.supporters == second.supporters
   }
 }
 
@@ -47,7 +34,7 @@ proof fn shuffle_gives_same_ballots(
   require first.sorted((x, y) => x < y), second.sorted((x, y) => x < y)
   claim first == second
 
-  permutation_map(a.ballots, b.ballots, ballot => named(ballot.approves, a.projects))
   prove is_permutation(first, second)
+
   permutation_sorted(first, second, (x, y) => x < y)
 }

@@ -48,9 +48,6 @@ proof fn price_is_cut(
   } by {
     purse_is_cut(later, earlier, cut, done, election.ballots[voter])
   }
-
-  prove new_due == due * cut
-  cutting_purses(new_held, held, due, top, cut)
 }
 
 pub proof fn rounds_stay_paid(election: Election, later: Ledger, earlier: Ledger, cut: Int) {
@@ -73,7 +70,6 @@ pub proof fn rounds_stay_paid(election: Election, later: Ledger, earlier: Ledger
   }
 
   price_is_cut(election, later, earlier, cut, done, newest.project, newest.top.value())
-  prove is_paid_round(election, later, done)
 }
 
 proof fn round_stays_paid(election: Election, later: Ledger, earlier: Ledger, cut: Int, at: Int) {
@@ -118,11 +114,8 @@ pub proof fn rounds_stay_best(election: Election, later: Ledger, earlier: Ledger
       loses_to(election, later, done, other, newest.project, newest.top.value(), 1)
     }
   } by {
-    prove is_open(election, earlier, done, other)
     price_is_cut(election, later, earlier, cut, done, other, newest.top.value())
   }
-
-  prove is_best_round(election, later, done)
 }
 
 proof fn round_stays_best(election: Election, later: Ledger, earlier: Ledger, cut: Int, at: Int) {
@@ -138,7 +131,6 @@ proof fn round_stays_best(election: Election, later: Ledger, earlier: Ledger, cu
       loses_to(election, later, at, other, winner, top * cut, 1)
     }
   } by {
-    prove is_open(election, earlier, at, other)
     price_is_cut(election, later, earlier, cut, at, other, top * cut)
     equal_tops_agree(
       holdings(election, earlier, at, other),

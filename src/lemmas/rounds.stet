@@ -105,7 +105,6 @@ proof fn purses_follow(
     purses[voter].value() == purse_after(later, later.rounds.size, ballot)
   } by {
     purse_is_cut(later, earlier, offer.split.payers, earlier.rounds.size, ballot)
-    prove election.supporters[offer.project].has(voter) == ballot.has(offer.project)
   }
 }
 
@@ -133,19 +132,11 @@ proof fn candidates_follow(
       candidate.too_low.value(),
     )
   }
-
-  prove every project in 0..election.projects.size {
-    is_open(election, later, later.rounds.size, project)
-      == (is_open(election, earlier, earlier.rounds.size, project)
-        and survives(election, project, offer))
-  }
 }
 
 proof fn nothing_is_too_low(election: Election, ledger: Ledger, project: Int) {
   require shares_budget(election, ledger), 0 <= project < election.projects.size
   claim is_too_low(election, ledger, project, 0)
-
-  prove raised(holdings(election, ledger, ledger.rounds.size, project), 0, 1) <= 0
 }
 
 // What it takes to keep, skip or replace the best offer so far.
@@ -180,9 +171,6 @@ proof fn unaffordable_is_settled(election: Election, ledger: Ledger, project: In
   held = holdings(election, ledger, ledger.rounds.size, project)
   due = cost_in_parts(election, ledger, project)
   too_little_falls_short(held, due, ledger.purse.value(), 1)
-  if best is some(leader) {
-    too_little_falls_short(held, due, leader.split.rest.value(), leader.split.payers)
-  }
 }
 
 proof fn below_offer_is_too_low(election: Election, ledger: Ledger, offer: Offer, low: Int) {

@@ -16,13 +16,8 @@ proof fn price_at(sorted: [Int], due: Int, at: Int) {
   claim is_price(sorted, due, rest, payers)
   claim sorted.sum() >= due
 
-  prove every purse in sorted[..at] { purse * payers <= rest }
-  prove every purse in sorted[at..] { purse * payers >= rest }
   all_pay_everything(sorted[..at], rest, payers)
   all_pay_the_top(sorted[at..], rest, payers)
-  prove sorted == sorted[..at] + sorted[at..]
-  prove raised(sorted, rest, payers)
-    == raised(sorted[..at], rest, payers) + raised(sorted[at..], rest, payers)
   raised_is_limited(sorted, rest, payers)
 }
 
@@ -43,8 +38,6 @@ proof fn raised_is_limited(purses: [Int], top: Int, cut: Int) {
 proof fn price_ignores_order(a: [Int], b: [Int], due: Int, top: Int, cut: Int) {
   require is_permutation(a, b), is_price(a, due, top, cut)
   claim is_price(b, due, top, cut), a.sum() == b.sum()
-
-  permutation_sum(a, b, purse => min(purse * cut, top))
 }
 
 // A lower top contribution raises no more, and it raises less if somebody paid the higher one.
@@ -92,9 +85,6 @@ pub proof fn cutting_purses(finer: [Int], purses: [Int], due: Int, top: Int, cut
   require finer.size == purses.size, every at, purse in purses { finer[at] == purse * cut }
   claim is_price(finer, due * cut, top, 1) == is_price(purses, due, top, cut)
   claim falls_short(finer, due * cut, top, 1) == falls_short(purses, due, top, cut)
-
-  prove finer == purses.map(purse => purse * cut)
-  prove raised(finer, top, 1) == raised(purses, top, cut)
 }
 
 pub proof fn lower_falls_short_too(
