@@ -207,6 +207,13 @@ pub spec fn Election.can_fund(self, winners: [Position]) -> Bool {
     }
 }
 
+// Other claims rely on `are_rivals`, so this ties it to what the organizers wrote.
+pub proof fn rivals_are_as_listed(vote: Vote, election: Election, a: Position, b: Position) {
+  require election.stands_for(vote), a < vote.projects.size, b < vote.projects.size, a != b
+  claim election.are_rivals(a, b)
+    == vote.rivals.any(ids => ids.has(vote.projects[a].id) and ids.has(vote.projects[b].id))
+}
+
 // Breaks a tie by more approvals, then by lower cost, and then by the order of the list.
 pub fn Election.wins_tie(self, a: Position, b: Position) -> Bool {
   if @approvals(a) != @approvals(b) { return @approvals(a) > @approvals(b) }
