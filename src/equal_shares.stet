@@ -2,7 +2,7 @@
 import ./election {
   Budget, Election, Position, Problem, Vote, is_shuffle, is_valid, shuffle_gives_same_election,
 }
-import ./leftovers { is_full, money_left, spend_leftovers }
+import ./leftovers { follows_rule, is_full, money_left, spend_leftovers }
 import ./method {
   is_best_round, is_finished, is_paid_round, main_winners_can_be_funded, shares_budget,
 }
@@ -25,6 +25,7 @@ pub type Outcome {
   } else {
     is_full(@election, @ledger.winners() + @leftover_winners)
   }
+  claim follows_rule(@election, @ledger.winners() + @leftover_winners, @ledger.rounds.size)
 
 pub fn count(vote: Vote) -> Outcome fails Problem {
   claim succeeds == is_valid(vote)

@@ -33,6 +33,17 @@ test "leftovers can go to the most approvals for the money" {
   expect too_dear(:best_value).winner_ids() == ["medium", "small"]
 }
 
+test "a tie for the leftovers goes to more approvals, then to lower cost, then to the first listed" {
+  // Each purse holds 25, which is too little for the main rounds.
+  ballots: List<Str> = ["a b", "b", "c", "d"]
+  same_value = vote_of(100, [("a", 30), ("b", 60), ("c", 99), ("d", 99)], ballots, [], :best_value)
+  expect count(same_value).winner_ids() == ["b", "a"]
+
+  rule = each(LeftoverRule.most_approved, LeftoverRule.best_value)
+  same_approvals = vote_of(100, [("a", 31), ("b", 101), ("d", 30), ("c", 30)], ballots, [], rule)
+  expect count(same_approvals).winner_ids() == ["d", "c", "a"]
+}
+
 test "leftovers never fund two rivals" {
   expect too_dear(:most_approved, ["small large"]).winner_ids() == ["large"]
 }

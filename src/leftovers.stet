@@ -1,5 +1,8 @@
 // Spends what the main rounds leave, by the rule that the vote declared.
-import ./election { Budget, Election, Position }
+part lemmas/leftovers
+
+import ./election { Budget, Election, Position, voters_for }
+import ./method { is_preferred }
 
 // Returns the projects that the leftovers fund, in the order that they're chosen.
 pub fn spend_leftovers(election: Election, main_winners: [Position]) -> List<Position> {
@@ -11,28 +14,27 @@ pub fn spend_leftovers(election: Election, main_winners: [Position]) -> List<Pos
     is_full(election, main_winners + result)
   }
 
+  claim follows_rule(election, main_winners + result, main_winners.size)
+
   if election.leftovers is :keep { return [] }
 
-  var queue = election.positions()
-  queue.sort_with((a, b) => goes_first(election, a, b))
-
+  queue = ranked_projects(election)
   var winners = copy main_winners, left = money_left(election, main_winners)
   for at, project in queue {
     invariant main_winners.is_prefix_of(winners) and election.can_fund(winners)
     invariant left == election.budget - election.total_cost(winners)
     invariant every seen in queue[..at] { not has_room(election, winners, seen) }
+    invariant follows_rule(election, winners, main_winners.size)
 
     if can_add(election, winners, left, project) {
+      prove is_first_choice(election, winners, project)
+      proof rule_is_still_followed(election, winners, main_winners.size, project)
       winners.push(project)
       left -= election.cost(project)
     }
   }
 
   prove winners == main_winners + winners[main_winners.size..]
-  prove every project in 0..election.projects.size { queue.has(project) } by {
-    prove election.positions()[project] == project
-  }
-
   prove is_full(election, winners)
   winners.split_off(main_winners.size)
 }
@@ -51,6 +53,51 @@ spec fn has_room(election: Election, winners: [Position], project: Position) -> 
     }
 }
 
+// Each winner from position `first` on was the declared rule's first choice at its turn.
+pub spec fn follows_rule(election: Election, winners: [Position], first: Size) -> Bool {
+  every at in first..winners.size { is_first_choice(election, winners[..at], winners[at]) }
+}
+
+spec fn is_first_choice(election: Election, earlier: [Position], choice: Position) -> Bool {
+  choice < election.projects.size and every other in 0..election.projects.size {
+    if other != choice and has_room(election, earlier, other) {
+      ranks_above(election, choice, other)
+    }
+  }
+}
+
+spec fn ranks_above(election: Election, a: Int, b: Int) -> Bool {
+  opaque
+
+  require 0 <= a < election.projects.size, 0 <= b < election.projects.size
+
+  for_a = voters_for(a, election.ballots).size
+  for_b = voters_for(b, election.ballots).size
+  lead = match election.leftovers {
+    :keep => 0
+    :most_approved => for_a - for_b
+    // This has the sign of `for_a / cost of a - for_b / cost of b`.
+    :best_value => for_a * election.projects[b].cost - for_b * election.projects[a].cost
+  }
+
+  lead > 0 or (lead == 0 and is_preferred(election, a, b))
+}
+
+// Whichever rule was declared, the leftovers never pass over a project that had room for one that
+// fewer voters want and that costs no less.
+pub proof fn better_project_is_not_passed_over(
+  election: Election,
+  winners: [Position],
+  first: Size,
+  at: Int,
+  other: Position,
+) {
+  require follows_rule(election, winners, first), first <= at < winners.size
+  require has_room(election, winners[..at], other)
+  claim election.approvals(other) <= election.approvals(winners[at])
+    or election.cost(other) > election.cost(winners[at])
+}
+
 pub fn money_left(election: Election, winners: [Position]) -> Budget {
   claim result == election.budget - election.total_cost(winners)
 
@@ -64,7 +111,25 @@ fn can_add(election: Election, winners: [Position], left: Budget, project: Posit
     and not winners.any(winner => winner == project or election.are_rivals(project, winner))
 }
 
+fn ranked_projects(election: Election) -> List<Position> {
+  claim every project in result { project < election.projects.size }
+  claim every project in 0..election.projects.size { result.has(project) }
+  claim every j in 0..result.size {
+    every i in 0..j { not ranks_above(election, result[j], result[i]) }
+  }
+
+  var projects = election.positions()
+  prove every project in 0..election.projects.size { projects[project] == project }
+  proof ranking_is_an_order(election, projects)
+  prove is_strict_weak_order(projects, (a, b) => goes_first(election, a, b))
+  projects.sort_with((a, b) => goes_first(election, a, b))
+  prove projects.sorted((a, b) => goes_first(election, a, b))
+  projects
+}
+
 fn goes_first(election: Election, a: Position, b: Position) -> Bool {
+  claim result == ranks_above(election, a, b)
+
   if election.leftovers is :best_value {
     // These compare approvals per unit of cost, without dividing.
     value_of_a = i128(election.approvals(a)) * election.cost(b)
