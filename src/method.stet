@@ -4,7 +4,7 @@ part lemmas/method
 
 import ./election { Election, Position, voters_for }
 import ./rounds { Ledger }
-import ./split { cutting_purses, equal_tops_agree, falls_short, is_price, raised }
+import ./split { cutting_purses, equal_tops_agree, falls_short, is_price, paying_top, raised }
 
 // What's left in a ballot's purse. In each round whose project it approves, it pays the top
 // contribution, or all that it has if that's less.
@@ -54,18 +54,16 @@ pub spec fn is_open(election: Election, ledger: Ledger, done: Int, project: Posi
   }
 }
 
-// The round funds an open project, and its supporters pay exactly what that costs.
+// The round funds an open project, its supporters pay exactly what that costs, and `top_payers` of
+// them pay the top contribution.
 pub spec fn is_paid_round(election: Election, ledger: Ledger, at: Int) -> Bool {
   require 0 <= at < ledger.rounds.size
 
   round = ledger.rounds[at]
+  held = holdings(election, ledger, at, round.project)
   is_open(election, ledger, at, round.project)
-    and is_price(
-      holdings(election, ledger, at, round.project),
-      cost_in_parts(election, ledger, round.project),
-      round.top.value(),
-      1,
-    )
+    and is_price(held, cost_in_parts(election, ledger, round.project), round.top.value(), 1)
+    and round.top_payers == paying_top(held, round.top.value(), 1)
 }
 
 // The round's top contribution wouldn't pay for any other open project, unless it's that project's
@@ -135,6 +133,22 @@ pub proof fn round_is_paid_whole(election: Election, ledger: Ledger, at: Int) {
   claim every ballot in election.ballots { paid_in(ledger, at, ballot) == 0 or ballot.has(project) }
 
   only_supporters_pay(election.ballots, ledger, at)
+}
+
+// `top_payers` is the number of voters whom the round charged its top contribution. Each of its
+// other supporters paid less, and has nothing left.
+pub proof fn top_payers_paid_the_top(election: Election, ledger: Ledger, at: Int) {
+  require 0 <= at < ledger.rounds.size, is_paid_round(election, ledger, at)
+
+  spec round = ledger.rounds[at]
+  spec supporters = voters_for(round.project, election.ballots)
+  claim round.top_payers
+    == supporters.count(voter => paid_in(ledger, at, election.ballots[voter]) == round.top.value())
+  claim every ballot in election.ballots {
+    if ballot.has(round.project) and paid_in(ledger, at, ballot) != round.top.value() {
+      paid_in(ledger, at, ballot) < round.top.value() and purse_after(ledger, at + 1, ballot) == 0
+    }
+  }
 }
 
 // The main rounds can't spend more than the budget, since no purse goes below zero.

@@ -11,7 +11,7 @@ import ./method {
 }
 import ./split {
   Payers, Split, cheapest_split, equal_tops_agree, falls_short, is_price, lower_falls_short_too,
-  nothing_lower_pays, raised, too_little_falls_short, values,
+  nothing_lower_pays, paying_top, raised, too_little_falls_short, values,
 }
 
 // Each supporter of the project paid `top`, or all that they had left if that was less.

@@ -25,6 +25,11 @@ pub spec fn is_price(purses: [Int], due: Int, top: Int, cut: Int) -> Bool {
   raised(purses, top, cut) == due * cut and purses.any(purse => purse * cut >= top)
 }
 
+// How many purses can pay a top contribution of `top / cut` in full.
+pub spec fn paying_top(purses: [Int], top: Int, cut: Int) -> Int {
+  purses.count(purse => purse * cut >= top)
+}
+
 pub spec fn values(purses: [Nat]) -> [Int] { purses.map(purse => purse.value()) }
 
 // Returns the split of `due` that has the smallest top contribution, or none if the purses hold too
@@ -36,6 +41,7 @@ pub fn cheapest_split(take purses: List<Nat>, due: Nat) -> Split? {
   claim (result is none) == (held.sum() < due.value())
   claim if result is some(split) {
     is_price(held, due.value(), split.rest.value(), split.payers)
+      and split.payers == paying_top(held, split.rest.value(), split.payers)
   }
 
   purses.sort_with(is_less)

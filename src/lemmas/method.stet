@@ -11,6 +11,7 @@ pub spec fn extends(later: Ledger, earlier: Ledger, cut: Int) -> Bool {
     and every at, round in earlier.rounds {
       later.rounds[at].project == round.project
         and later.rounds[at].top.value() == round.top.value() * cut
+        and later.rounds[at].top_payers == round.top_payers
     }
 }
 
@@ -42,26 +43,26 @@ proof fn price_is_cut(
 
   claim is_price(new_held, new_due, top, 1) == is_price(held, due, top, cut)
   claim falls_short(new_held, new_due, top, 1) == falls_short(held, due, top, cut)
+  claim paying_top(new_held, top, 1) == paying_top(held, top, cut)
 
   prove every at, voter in voters_for(project, election.ballots) {
     new_held[at] == held[at] * cut
   } by {
     purse_is_cut(later, earlier, cut, done, election.ballots[voter])
   }
+
+  cutting_purses(new_held, held, due, top, cut)
 }
 
 pub proof fn rounds_stay_paid(election: Election, later: Ledger, earlier: Ledger, cut: Int) {
   spec done = earlier.rounds.size
   spec newest = later.rounds[done]
+  spec held = holdings(election, earlier, done, newest.project)
 
   require extends(later, earlier, cut), is_open(election, earlier, done, newest.project)
   require every at in 0..done { is_paid_round(election, earlier, at) }
-  require is_price(
-    holdings(election, earlier, done, newest.project),
-    cost_in_parts(election, earlier, newest.project),
-    newest.top.value(),
-    cut,
-  )
+  require is_price(held, cost_in_parts(election, earlier, newest.project), newest.top.value(), cut)
+  require newest.top_payers == paying_top(held, newest.top.value(), cut)
 
   claim every at in 0..later.rounds.size { is_paid_round(election, later, at) }
 

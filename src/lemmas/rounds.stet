@@ -41,19 +41,18 @@ spec fn is_settled(election: Election, ledger: Ledger, project: Int, best: Offer
 
 spec fn is_offer(election: Election, ledger: Ledger, offer: Offer) -> Bool {
   done = ledger.rounds.size
-  is_open(election, ledger, done, offer.project)
-    and is_price(
-      holdings(election, ledger, done, offer.project),
-      cost_in_parts(election, ledger, offer.project),
-      offer.split.rest.value(),
-      offer.split.payers,
-    )
+  if not is_open(election, ledger, done, offer.project) { return false }
+  held = holdings(election, ledger, done, offer.project)
+  Split { rest, payers } = offer.split
+  is_price(held, cost_in_parts(election, ledger, offer.project), rest.value(), payers)
+    and payers == paying_top(held, rest.value(), payers)
 }
 
 spec fn adds_round(later: Ledger, earlier: Ledger, offer: Offer) -> Bool {
   extends(later, earlier, offer.split.payers)
     and later.rounds[earlier.rounds.size].project == offer.project
     and later.rounds[earlier.rounds.size].top == offer.split.rest
+    and later.rounds[earlier.rounds.size].top_payers == offer.split.payers
 }
 
 spec fn are_charged(purses: [Nat], before: [Nat], supporters: [Int], split: Split) -> Bool {

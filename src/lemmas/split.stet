@@ -15,10 +15,14 @@ proof fn price_at(sorted: [Int], due: Int, at: Int) {
 
   claim is_price(sorted, due, rest, payers)
   claim sorted.sum() >= due
+  claim paying_top(sorted, rest, payers) == payers
 
   all_pay_everything(sorted[..at], rest, payers)
   all_pay_the_top(sorted[at..], rest, payers)
   raised_is_limited(sorted, rest, payers)
+  prove every purse in sorted[..at] { purse * payers < rest }
+  prove paying_top(sorted[..at], rest, payers) == 0
+  prove paying_top(sorted[at..], rest, payers) == payers
 }
 
 proof fn all_pay_everything(purses: [Int], top: Int, cut: Int) {
@@ -38,6 +42,7 @@ proof fn raised_is_limited(purses: [Int], top: Int, cut: Int) {
 proof fn price_ignores_order(a: [Int], b: [Int], due: Int, top: Int, cut: Int) {
   require is_permutation(a, b), is_price(a, due, top, cut)
   claim is_price(b, due, top, cut), a.sum() == b.sum()
+  claim paying_top(a, top, cut) == paying_top(b, top, cut)
 }
 
 // A lower top contribution raises no more, and it raises less if somebody paid the higher one.
@@ -75,6 +80,7 @@ pub proof fn equal_tops_agree(
   require cut > 0, same_cut > 0, same * cut == top * same_cut
   claim is_price(purses, due, top, cut) == is_price(purses, due, same, same_cut)
   claim falls_short(purses, due, top, cut) == falls_short(purses, due, same, same_cut)
+  claim paying_top(purses, top, cut) == paying_top(purses, same, same_cut)
 
   raised_is_monotonic(purses, top, cut, same, same_cut)
   raised_is_monotonic(purses, same, same_cut, top, cut)
@@ -85,6 +91,7 @@ pub proof fn cutting_purses(finer: [Int], purses: [Int], due: Int, top: Int, cut
   require finer.size == purses.size, every at, purse in purses { finer[at] == purse * cut }
   claim is_price(finer, due * cut, top, 1) == is_price(purses, due, top, cut)
   claim falls_short(finer, due * cut, top, 1) == falls_short(purses, due, top, cut)
+  claim paying_top(finer, top, 1) == paying_top(purses, top, cut)
 }
 
 pub proof fn lower_falls_short_too(
