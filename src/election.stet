@@ -74,7 +74,7 @@ spec fn has_distinct_voters(ballots: [Ballot]) -> Bool {
   }
 }
 
-spec fn are_known(ids: [Text], projects: [Project]) -> Bool {
+pub spec fn are_known(ids: [Text], projects: [Project]) -> Bool {
   every id in ids { projects.any(project => project.id == id) }
 }
 
@@ -221,8 +221,14 @@ pub fn Election.wins_tie(self, a: Position, b: Position) -> Bool {
   a < b
 }
 
+// Somebody approved just these projects.
+pub spec fn Election.was_cast(self, approves: [Text]) -> Bool {
+  are_known(approves, @projects) and @ballots.has(named(approves, @projects))
+}
+
 // Returns the ballot that approves just these projects, or none if nobody cast it.
 pub fn Election.find_ballot(self, approves: [Text]) -> List<Position>? {
+  claim (result is not none) == @was_cast(approves)
   claim if result is some(ballot) {
     ballot == named(approves, @projects) and @ballots.has(ballot)
   }
@@ -230,6 +236,7 @@ pub fn Election.find_ballot(self, approves: [Text]) -> List<Position>? {
   if not approves.all(id => @index.has(id)) { return none }
   ballot = positions_of(approves, @index)
   proof positions_are_named(ballot, approves, @index, @projects)
+  prove @ballots.is_partitioned(other => other < ballot)
   if @ballots.get(@ballots.partition_point(other => other < ballot)) != ballot { return none }
   ballot
 }

@@ -1,7 +1,7 @@
 // Shows where one voter's slice of the budget went.
 import big { Nat }
 import ./amount { Amount, minus, times }
-import ./election { Budget, Position, named }
+import ./election { Budget, Position, Vote, is_ascending, is_valid, named }
 import ./equal_shares { Outcome }
 import ./method { paid_in, purse_after }
 import ./rounds { Ledger, contribution }
@@ -17,15 +17,30 @@ pub data Receipt {
   unspent: Amount,
 }
 
-// Each payment is what the ballot paid in one of the first `done` rounds, in the ledger's parts.
+// Which of the first `done` rounds funded a project that the ballot approves, in order.
+spec fn approved_rounds(ledger: Ledger, done: Int, ballot: [Int]) -> [Int] {
+  require done <= ledger.rounds.size
+  claim every at in result { 0 <= at < done and ballot.has(ledger.rounds[at].project) }
+  claim every at in 0..done {
+    if ballot.has(ledger.rounds[at].project) { result.has(at) }
+  }
+
+  claim is_ascending(result)
+
+  if done <= 0 { return [] }
+  earlier = approved_rounds(ledger, done - 1, ballot)
+  if ballot.has(ledger.rounds[done - 1].project) { earlier + [done - 1] } else { earlier }
+}
+
+// There's one payment for each of those rounds, even if it's 0, and it's what the ballot paid then.
 spec fn are_payments(ledger: Ledger, done: Int, ballot: [Int], payments: [Payment]) -> Bool {
   require done <= ledger.rounds.size
 
-  every payment in payments {
-    ballot.has(payment.project) and payment.amount.scale == ledger.scale and any at in 0..done {
-      ledger.rounds[at].project == payment.project
-        and payment.amount.parts.value() == paid_in(ledger, at, ballot)
-    }
+  rounds = approved_rounds(ledger, done, ballot)
+  payments.size == rounds.size and every line, at in rounds {
+    payments[line].project == ledger.rounds[at].project
+      and payments[line].amount.scale == ledger.scale
+      and payments[line].amount.parts.value() == paid_in(ledger, at, ballot)
   }
 }
 
@@ -36,6 +51,7 @@ spec fn total_paid(payments: [Payment]) -> Int {
 // Returns the receipt of a voter who approved these projects, or none if nobody cast such a ballot.
 // Voters with the same approvals pay the same, so it needs no name.
 pub fn receipt_for(outcome: Outcome, approves: [Text]) -> Receipt? {
+  claim (result is not none) == outcome.election.was_cast(approves)
   claim if result is some(receipt) {
     are_payments(
       outcome.ledger,
@@ -72,6 +88,16 @@ pub fn receipt_for(outcome: Outcome, approves: [Text]) -> Receipt? {
   }
 }
 
+pub proof fn every_voter_has_a_receipt(vote: Vote, outcome: Outcome, voter: Size) {
+  require is_valid(vote), outcome.election.stands_for(vote), voter < vote.ballots.size
+  claim if receipt_for(outcome, vote.ballots[voter].approves) returns receipt {
+    receipt is not none
+  }
+
+  prove vote.ballots.map(ballot => named(ballot.approves, vote.projects))[voter]
+    == named(vote.ballots[voter].approves, vote.projects)
+}
+
 // Returns what a ballot paid in the main rounds, and the parts that it had left.
 pub fn replay(ledger: Ledger, ballot: [Position]) -> (List<Payment>, Nat) {
   claim are_payments(ledger, ledger.rounds.size, ballot, result.0)
@@ -80,6 +106,7 @@ pub fn replay(ledger: Ledger, ballot: [Position]) -> (List<Payment>, Nat) {
 
   var payments = List<Payment>(), left = ledger.purse
   for at, round in ledger.rounds {
+    invariant are_payments(ledger, at, ballot, payments)
     invariant left.value() == purse_after(ledger, at, ballot)
     invariant total_paid(payments) + left.value() == ledger.purse.value()
 

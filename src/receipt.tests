@@ -23,6 +23,12 @@ test "a receipt follows the whole purse, through the main rounds and the leftove
   expect receipt.unspent.exact() == "5/3"
 }
 
+test "a receipt lists a project that the voter approved but had nothing left for" {
+  outcome = count(vote_of(24, [("a", 4), ("b", 4), ("c", 4), ("d", 12)], ["a b c d", "d"]))
+  receipt = receipt_for(outcome, ["a", "b", "c", "d"]) else panic("v0 cast it")
+  expect listed(outcome, receipt.payments) == [("a", "4"), ("b", "4"), ("c", "4"), ("d", "0")]
+}
+
 test "there's no receipt for a ballot that nobody cast" {
   outcome = count(vote_of(10, [("a", 5), ("b", 5)], ["a", "b a"]))
   expect receipt_for(outcome, ["a", "b", "a"]) is not none
