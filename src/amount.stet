@@ -5,6 +5,11 @@ import big { Nat }
 // be in lowest terms, so to compare amounts that have different scales, compare their `exact()`.
 pub data Amount { parts: Nat, scale: Nat } where not scale.is_zero()
 
+// The amount is `over / under`.
+pub spec fn Amount.equals(self, over: Int, under: Int) -> Bool {
+  under > 0 and @parts.value() * under == over * @scale.value()
+}
+
 // Returns the amount in lowest terms, such as 100/3 or 25.
 pub fn Amount.exact(self) -> Text {
   common = @parts.gcd(@scale)

@@ -151,6 +151,16 @@ pub proof fn top_payers_paid_the_top(election: Election, ledger: Ledger, at: Int
   }
 }
 
+// What the main rounds didn't spend of the budget is what's left in the purses.
+pub proof fn leftovers_are_in_the_purses(election: Election, ledger: Ledger) {
+  require shares_budget(election, ledger)
+  require every at in 0..ledger.rounds.size { is_paid_round(election, ledger, at) }
+  claim election.ballots.sum(ballot => purse_after(ledger, ledger.rounds.size, ballot))
+    == ledger.scale.value() * (election.budget - election.total_cost(ledger.winners()))
+
+  money_is_conserved(election, ledger, ledger.rounds.size)
+}
+
 // The main rounds can't spend more than the budget, since no purse goes below zero.
 pub proof fn main_winners_can_be_funded(election: Election, ledger: Ledger) {
   require shares_budget(election, ledger)

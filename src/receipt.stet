@@ -1,9 +1,11 @@
 // Shows where one voter's slice of the budget went.
+part lemmas/receipt
+
 import big { Nat }
 import ./amount { Amount, minus, times }
-import ./election { Budget, Position, Vote, is_ascending, is_valid, named }
+import ./election { Budget, Election, Position, Vote, is_ascending, is_valid, named }
 import ./equal_shares { Outcome }
-import ./method { paid_in, purse_after }
+import ./method { leftovers_are_in_the_purses, paid_in, purse_after }
 import ./rounds { Ledger, contribution }
 
 pub data Payment { project: Position, amount: Amount }
@@ -48,17 +50,49 @@ spec fn total_paid(payments: [Payment]) -> Int {
   payments.sum(payment => payment.amount.parts.value())
 }
 
+// What the ballot put into the pool, in the ledger's parts.
+spec fn pooled_by(outcome: Outcome, ballot: [Int]) -> Int {
+  purse_after(outcome.ledger, outcome.ledger.rounds.size, ballot)
+}
+
+// What all the ballots put into the pool, in the ledger's parts.
+spec fn pooled_by_all(outcome: Outcome) -> Int {
+  outcome.election.ballots.sum(ballot => pooled_by(outcome, ballot))
+}
+
+// The ballot's share of `money` is in proportion to what it put into the pool.
+spec fn is_share(outcome: Outcome, ballot: [Int], money: Int, share: Amount) -> Bool {
+  if pooled_by_all(outcome) == 0 { return share.parts.value() == 0 }
+  share.equals(money * pooled_by(outcome, ballot), pooled_by_all(outcome))
+}
+
+// There's one share for each project that the leftovers funded, in order.
+spec fn are_shares(outcome: Outcome, ballot: [Int], shares: [Payment]) -> Bool {
+  shares.size == outcome.leftover_winners.size and every at, project in outcome.leftover_winners {
+    shares[at].project == project
+      and project < outcome.election.projects.size
+      and is_share(outcome, ballot, outcome.election.projects[project].cost, shares[at].amount)
+  }
+}
+
+// Every line of the receipt is right for the ballot.
+pub spec fn is_receipt(outcome: Outcome, ballot: [Int], receipt: Receipt) -> Bool {
+  election = outcome.election
+  ledger = outcome.ledger
+  unspent = election.budget - election.total_cost(outcome.winners())
+  receipt.purse.equals(election.budget, election.ballots.size)
+    and are_payments(ledger, ledger.rounds.size, ballot, receipt.payments)
+    and receipt.pooled.equals(pooled_by(outcome, ballot), ledger.scale.value())
+    and are_shares(outcome, ballot, receipt.leftover_shares)
+    and is_share(outcome, ballot, unspent, receipt.unspent)
+}
+
 // Returns the receipt of a voter who approved these projects, or none if nobody cast such a ballot.
 // Voters with the same approvals pay the same, so it needs no name.
 pub fn receipt_for(outcome: Outcome, approves: [Text]) -> Receipt? {
   claim (result is not none) == outcome.election.was_cast(approves)
   claim if result is some(receipt) {
-    are_payments(
-      outcome.ledger,
-      outcome.ledger.rounds.size,
-      named(approves, outcome.election.projects),
-      receipt.payments,
-    )
+    is_receipt(outcome, named(approves, outcome.election.projects), receipt)
   }
 
   // I pay only for what I approved, and each part of my purse is either paid or pooled.
@@ -70,20 +104,33 @@ pub fn receipt_for(outcome: Outcome, approves: [Text]) -> Receipt? {
       and total_paid(receipt.payments) + receipt.pooled.parts.value() == receipt.purse.parts.value()
   }
 
+  // Each part that I pooled is either spent on a leftover project or unspent.
+  claim if result is some(receipt) {
+    receipt.leftover_shares.all(share => share.amount.scale == receipt.unspent.scale)
+      and receipt.pooled.equals(
+        total_paid(receipt.leftover_shares) + receipt.unspent.parts.value(),
+        receipt.unspent.scale.value(),
+      )
+  }
+
   ballot = try outcome.election.find_ballot(approves)
   ledger = outcome.ledger
   (payments, left) = replay(ledger, ballot)
   pooled = ledger.amount(left)
   pool = outcome.leftovers()
+  proof pool_is_the_leftovers(outcome, ballot)
+  leftover_shares = outcome.leftover_winners.map(project => Payment {
+    project,
+    amount: share_of(outcome.election.cost(project), pooled, pool),
+  })
+
+  proof shares_add_up(outcome.election, outcome.leftover_winners, leftover_shares, left.value())
 
   Receipt {
     purse: ledger.amount(ledger.purse),
     payments,
     pooled,
-    leftover_shares: outcome.leftover_winners.map(project => Payment {
-      project,
-      amount: share_of(outcome.election.cost(project), pooled, pool),
-    }),
+    leftover_shares,
     unspent: share_of(outcome.unspent(), pooled, pool),
   }
 }
@@ -121,6 +168,13 @@ pub fn replay(ledger: Ledger, ballot: [Position]) -> (List<Payment>, Nat) {
 
 // Voters share money from the pool in proportion to what they put in.
 fn share_of(money: Budget, pooled: Amount, pool: Budget) -> Amount {
+  claim if pool == 0 {
+    result == pooled
+  } else {
+    result.parts.value() == pooled.parts.value() * money
+      and result.scale == times(pooled.scale, pool)
+  }
+
   if pool == 0 { return pooled }  // Nobody put anything in.
   Amount { parts: times(pooled.parts, money), scale: times(pooled.scale, pool) }
 }

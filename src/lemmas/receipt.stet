@@ -1,0 +1,30 @@
+// Facts about the pool that the leftovers are spent from.
+part of receipt
+
+proof fn pool_is_the_leftovers(outcome: Outcome, ballot: List<Position>) {
+  spec election = outcome.election
+
+  require election.ballots.has(ballot)
+
+  claim pooled_by_all(outcome)
+    == outcome.ledger.scale.value()
+      * (election.budget - election.total_cost(outcome.ledger.winners()))
+  claim pooled_by(outcome, ballot) <= pooled_by_all(outcome)
+
+  leftovers_are_in_the_purses(election, outcome.ledger)
+}
+
+proof fn shares_add_up(election: Election, projects: [Position], shares: [Payment], pooled: Int) {
+  require shares.size == projects.size
+  require every at, project in projects {
+    project < election.projects.size
+      and shares[at].amount.parts.value() == pooled * election.projects[project].cost
+  }
+
+  decreases projects.size
+  claim total_paid(shares) == pooled * election.total_cost(projects)
+
+  if projects.size > 0 {
+    shares_add_up(election, projects[..projects.size - 1], shares[..shares.size - 1], pooled)
+  }
+}
