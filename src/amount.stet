@@ -1,4 +1,6 @@
 // Exact amounts of money.
+part lemmas/amount
+
 import big { Nat }
 
 // A whole number of parts, where `scale` parts make one unit of the budget's currency. It needn't
@@ -10,11 +12,46 @@ pub spec fn Amount.equals(self, over: Int, under: Int) -> Bool {
   under > 0 and @parts.value() * under == over * @scale.value()
 }
 
+spec data Fraction { over: Int, under: Int }
+
+spec fn Fraction.is_in_lowest_terms(self) -> Bool {
+  @over >= 0
+    and @under > 0
+    and every factor in 2..=@under { @over % factor != 0 or @under % factor != 0 }
+}
+
+spec fn Fraction.text(self) -> [u8] {
+  if @under == 1 {
+    signed_decimal(@over)
+  } else {
+    signed_decimal(@over) + ['/'] + signed_decimal(@under)
+  }
+}
+
+// The text is a fraction in lowest terms that equals `over / under`.
+pub spec fn is_exact(text: [u8], over: Int, under: Int) -> Bool {
+  opaque
+  under > 0 and any fraction: Fraction {
+    text == fraction.text()
+      and fraction.over * under == over * fraction.under
+      and fraction.is_in_lowest_terms()
+  }
+}
+
 // Returns the amount in lowest terms, such as 100/3 or 25.
 pub fn Amount.exact(self) -> Text {
-  common = @parts.gcd(@scale)
-  numerator = quotient(@parts, common)
-  if common == @scale { "{numerator}" } else { "{numerator}/{quotient(@scale, common)}" }
+  claim is_exact(result, @parts.value(), @scale.value())
+
+  common = greatest_common_divisor(@parts, @scale)
+  over = quotient(@parts, common)
+  under = quotient(@scale, common)
+  text = if under == natural(1) { over.decimal() } else { "{over.decimal()}/{under.decimal()}" }
+  proof reduced_is_exact(text, @parts.value(), @scale.value(), Fraction {
+    over: over.value(),
+    under: under.value(),
+  })
+
+  text
 }
 
 // Returns the amount as people would write it, such as 1,200 or 12.50, and says so if it's rounded.
@@ -58,4 +95,18 @@ pub fn quotient(dividend: Nat, divisor: Nat) -> Nat {
   claim divisor.value() > 0 and result.value() == dividend.value() / divisor.value()
 
   (dividend.div_rem(divisor) else panic("no scale or number of payers is zero")).quotient
+}
+
+// `Nat.gcd` gives the same answer, but it has no proof for `exact` to rely on.
+fn greatest_common_divisor(a: Nat, b: Nat) -> Nat {
+  claim result.value() == euclid(a.value(), b.value())
+
+  var dividend = a, divisor = b
+  loop {
+    invariant euclid(dividend.value(), divisor.value()) == euclid(a.value(), b.value())
+
+    division = dividend.div_rem(divisor) else return dividend
+    dividend = divisor
+    divisor = division.remainder
+  }
 }
