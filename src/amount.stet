@@ -54,15 +54,48 @@ pub fn Amount.exact(self) -> Text {
   text
 }
 
+// The nearest number of hundredths to `over / under`, where a half goes up.
+spec fn nearest_hundredths(over: Int, under: Int) -> Int {
+  require over >= 0, under > 0
+  claim result >= 0
+  claim (2 * result - 1) * under <= 200 * over < (2 * result + 1) * under
+
+  (200 * over + under) / (2 * under)
+}
+
+// The text is `over / under` to two places, and says so unless that's exact.
+pub spec fn is_readable(text: [u8], over: Int, under: Int) -> Bool {
+  opaque
+  if over < 0 or under <= 0 { return false }
+  hundredths = nearest_hundredths(over, under)
+  whole = decimal_with_commas(hundredths / 100)
+  places = "." + zero_padded(hundredths % 100, 2)
+  if hundredths * under == 100 * over {
+    text == if hundredths % 100 == 0 { whole } else { whole + places }
+  } else {
+    text == if hundredths == 0 { "less than 0.01" } else { "about " + whole + places }
+  }
+}
+
 // Returns the amount as people would write it, such as 1,200 or 12.50, and says so if it's rounded.
 pub fn Amount.readable(self) -> Text {
+  claim is_readable(result, @parts.value(), @scale.value())
+
   hundredths = times(@parts, 100)
   rounded = quotient(times(hundredths, 2).add(@scale), times(@scale, 2))
-  digits = rounded.decimal().pad_start(3, '0')
-  text = "{digits[..digits.size - 2].with_commas()}.{digits[digits.size - 2..]}"
+  prove rounded.value() == nearest_hundredths(@parts.value(), @scale.value())
+  units = quotient(rounded, natural(100))
+  cents = minus(rounded, times(units, 100))
+  whole = units.decimal().with_commas()
+  prove whole == decimal_with_commas(rounded.value() / 100)
+  places = ".{cents.decimal().pad_start(2, '0')}"
+  prove places == "." + zero_padded(rounded.value() % 100, 2)
 
-  if rounded.mul(@scale) == hundredths { return text.trim_suffix(".00") }
-  if rounded.is_zero() { "less than 0.01" } else { "about {text}" }
+  if rounded.mul(@scale).compare(hundredths) == 0 {
+    return if cents.is_zero() { whole } else { whole + places }
+  }
+
+  if rounded.is_zero() { "less than 0.01" } else { "about {whole}{places}" }
 }
 
 pub fn natural(number: Int) -> Nat {

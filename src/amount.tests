@@ -16,6 +16,7 @@ test "a readable amount says when it's rounded" {
   expect fraction(200, 3).readable() == "about 66.67"
   expect fraction(1, 8).readable() == "about 0.13"
   expect fraction(999_999, 1000).readable() == "about 1,000.00"
+  expect fraction(1, 200).readable() == "about 0.01"
   expect fraction(1, 1000).readable() == "less than 0.01"
 }
 
