@@ -1,12 +1,19 @@
 // The account that gets published and each voter's statement, as plain data that can be written as
 // JSON.
+part lemmas/account
+
 import big { Nat }
 import json { Json }
-import ./amount { Amount }
+import ./amount { Amount, natural }
+import ./audit {
+  are_unfunded, has_right_rounds, has_right_totals, has_right_winners, is_award, is_entry,
+  is_figure, is_reason, is_ruled_out, ruled_out_by,
+}
 import ./election { Budget, Cost, Election, LeftoverRule, Position }
 import ./equal_shares { Outcome }
 import ./leftovers { money_left }
 import ./receipt { Payment, Receipt, replay }
+import ./rounds { are_purses }
 
 pub data Account {
   budget: Budget,
@@ -53,16 +60,23 @@ pub Statement is Json
 pub data Charge { project: Entry, amount: Figure }
 
 pub fn account_of(outcome: Outcome) -> Account {
+  claim has_right_totals(outcome, result)
+  claim has_right_winners(outcome, result)
+  claim has_right_rounds(outcome, result)
+  claim are_unfunded(outcome, result.unfunded)
+
   election = outcome.election
   ledger = outcome.ledger
   winners = outcome.winners()
-  awards = List.filled_by(winners.size, at => award_of(election, winners[..at], winners[at]))
-  purses = election.ballots.map(ballot => replay(ledger, ballot).1)
+  awards = List.filled_by(winners.size, at => award_of(election, winners, at))
 
   Account {
     budget: election.budget,
     voters: election.ballots.size,
-    purse: figure_of(ledger.amount(ledger.purse)),
+    purse: figure_of(Amount {
+      parts: natural(election.budget),
+      scale: natural(election.ballots.size),
+    }),
     rounds: List.filled_by(ledger.rounds.size, at => MainRound {
       award: awards[at],
       top_contribution: figure_of(ledger.amount(ledger.rounds[at].top)),
@@ -73,12 +87,7 @@ pub fn account_of(outcome: Outcome) -> Account {
     leftover_rounds: awards[ledger.rounds.size..],
     unspent: outcome.unspent(),
     winners: outcome.winner_ids(),
-    unfunded: election.positions()
-      .filter(project => not winners.has(project))
-      .map(project => Unfunded {
-        project: entry_of(election, project),
-        reason: why_unfunded(outcome, project, purses),
-      }),
+    unfunded: unfunded_of(outcome),
   }
 }
 
@@ -100,10 +109,14 @@ fn charges_of(election: Election, payments: [Payment]) -> List<Charge> {
 }
 
 fn figure_of(amount: Amount) -> Figure {
+  claim is_figure(result, amount.parts.value(), amount.scale.value())
+
   Figure { exact: amount.exact(), readable: amount.readable() }
 }
 
 fn entry_of(election: Election, position: Position) -> Entry {
+  claim is_entry(election, position, result)
+
   project = election.projects[position]
   Entry {
     id: project.id,
@@ -113,20 +126,50 @@ fn entry_of(election: Election, position: Position) -> Entry {
   }
 }
 
-fn award_of(election: Election, earlier: [Position], winner: Position) -> Award {
-  ruled_out = election.positions().filter(
-    other => election.are_rivals(other, winner)
-      and not earlier.any(past => election.are_rivals(other, past))
-  )
+fn award_of(election: Election, winners: [Position], at: Size) -> Award {
+  proved require election.can_fund(winners), at < winners.size
+  claim is_award(election, winners, at, result)
 
+  winner = winners[at]
   Award {
     project: entry_of(election, winner),
-    rules_out: ruled_out.map(other => election.projects[other].id),
-    budget_left: money_left(election, earlier) - election.cost(winner),
+    rules_out: newly_ruled_out(election, winners, at).map(other => election.projects[other].id),
+    budget_left: money_left(election, winners[..at]) - election.cost(winner),
   }
 }
 
+fn newly_ruled_out(election: Election, winners: [Position], at: Size) -> List<Position> {
+  proved require election.can_fund(winners), at < winners.size
+  claim result == ruled_out_by(election, winners, at)
+
+  proof new_rivals_are_ruled_out(election, winners, at)
+  election.positions().filter(
+    other => election.are_rivals(other, winners[at])
+      and not winners[..at].any(past => election.are_rivals(other, past))
+  )
+}
+
+fn unfunded_of(outcome: Outcome) -> List<Unfunded> {
+  claim are_unfunded(outcome, result)
+
+  election = outcome.election
+  winners = outcome.winners()
+  purses = election.ballots.map(ballot => replay(outcome.ledger, ballot).1)
+  losers = election.positions().filter(project => not winners.has(project))
+  prove losers
+    == range_list(0, election.projects.size).filter(project => not outcome.winners().has(project))
+  prove are_purses(election, outcome.ledger, purses)
+  losers.map(project => Unfunded {
+    project: entry_of(election, project),
+    reason: why_unfunded(outcome, project, purses),
+  })
+}
+
 fn why_unfunded(outcome: Outcome, project: Position, purses: [Nat]) -> Reason {
+  proved require project < outcome.election.projects.size, not outcome.winners().has(project)
+  proved require are_purses(outcome.election, outcome.ledger, purses)
+  claim is_reason(outcome, project, result)
+
   election = outcome.election
   if election.approvals(project) == 0 { return :no_approvals }
   if outcome.winners().first_where(winner => election.are_rivals(project, winner)) is some(rival) {
@@ -134,6 +177,12 @@ fn why_unfunded(outcome: Outcome, project: Position, purses: [Nat]) -> Reason {
   }
 
   var held = Nat.zero()
-  for voter in election.supporters[project] { held = held.add(purses[voter]) }
+  for at, voter in election.supporters[project] {
+    invariant held.value()
+      == election.supporters[project][..at].sum(earlier => purses[earlier].value())
+
+    held = held.add(purses[voter])
+  }
+
   :supporters_had(figure_of(outcome.ledger.amount(held)))
 }

@@ -34,6 +34,48 @@ test "each project that lost has a reason" {
   ]
 }
 
+test "a loser is told of the first rival that won, even if that won from the leftovers" {
+  projects: List<(Str, Cost)> = [("x", 99), ("y", 99), ("late", 60), ("b", 20), ("a", 10)]
+  ballots: List<Str> = ["a b", "x y late"]
+  account =
+    account_of(count(vote_of(100, projects, ballots, ["x b", "x a", "x y late"], :best_value)))
+  expect account.winners == ["a", "b", "late"]
+  expect account.rounds.map(round => round.award.rules_out) == [["x"], []]
+  expect account.leftover_rounds.map(award => award.rules_out) == [["y"]]
+  expect account.unfunded.map(lost => lost.reason) == [:rival_won("a"), :rival_won("late")]
+}
+
+test "the awards' budgets and rivals agree with the vote as the organizers wrote it" {
+  for seed in 0..1000 {
+    vote = random_vote(u64(seed))
+    account = account_of(count(vote))
+    var left = vote.budget, running = vote.projects, beaten_by = Map<Text, Text>()
+    for award in account.rounds.map(round => round.award) + account.leftover_rounds {
+      winner = running.remove(
+        running.find_where(p => p.id == award.project.id) else panic("it was running")
+      )
+      sites = vote.rivals.filter(ids => ids.has(winner.id))
+      rivals = running.map(project => project.id).filter(id => sites.any(ids => ids.has(id)))
+      running.retain(project => not rivals.has(project.id))
+      for id in rivals { beaten_by[id] = winner.id }
+      left -= winner.cost
+      expect (seed, award.rules_out, award.budget_left) == (seed, rivals, left)
+    }
+
+    expect account.unspent == left
+    for lost in account.unfunded {
+      id = lost.project.id
+      if not vote.ballots.any(ballot => ballot.approves.has(id)) {
+        expect lost.reason == :no_approvals
+      } else if beaten_by.get(id) is some(rival) {
+        expect lost.reason == :rival_won(rival)
+      } else {
+        expect lost.reason is :supporters_had(_)
+      }
+    }
+  }
+}
+
 test "the account has every project once, and its figures match the model's" {
   for seed in 0..1000 {
     vote = random_vote(u64(seed))

@@ -181,6 +181,8 @@ pub spec fn is_shuffle(a: Vote, b: Vote) -> Bool {
 }
 
 pub fn Election.positions(self) -> List<Position> {
+  claim result == range_list(0, @projects.size)
+
   List.filled_by(@projects.size, project => Position(project))
 }
 

@@ -1,7 +1,7 @@
 // What the count's working state means, and why each round keeps that true.
 part of rounds
 
-spec fn are_purses(election: Election, ledger: Ledger, purses: [Nat]) -> Bool {
+pub spec fn are_purses(election: Election, ledger: Ledger, purses: [Nat]) -> Bool {
   purses.size == election.ballots.size and every voter, ballot in election.ballots {
     purses[voter].value() == purse_after(ledger, ledger.rounds.size, ballot)
   }

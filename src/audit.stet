@@ -1,0 +1,125 @@
+// What the published account has to say about an outcome, line by line. Only claims use these
+// definitions.
+import ./account { Account, Award, Entry, Figure, MainRound, Reason, Unfunded }
+import ./amount { is_exact, is_readable }
+import ./election { Election, Position, voters_for }
+import ./equal_shares { Outcome }
+import ./method { cost_in_parts, holdings }
+
+pub spec fn has_right_totals(outcome: Outcome, account: Account) -> Bool {
+  election = outcome.election
+  account.budget == election.budget
+    and account.voters == election.ballots.size
+    and is_figure(account.purse, election.budget, election.ballots.size)
+    and account.leftovers == election.budget - election.total_cost(outcome.ledger.winners())
+    and account.leftover_rule == election.leftovers
+    and account.unspent == election.budget - election.total_cost(outcome.winners())
+}
+
+pub spec fn has_right_winners(outcome: Outcome, account: Account) -> Bool {
+  projects = outcome.election.projects
+  account.winners.size == outcome.winners().size and every at, winner in outcome.winners() {
+    winner < projects.size and account.winners[at] == projects[winner].id
+  }
+}
+
+pub spec fn has_right_rounds(outcome: Outcome, account: Account) -> Bool {
+  main_rounds = outcome.ledger.rounds.size
+  account.rounds.size == main_rounds
+    and account.leftover_rounds.size == outcome.leftover_winners.size
+    and (every at, round in account.rounds { is_main_round(outcome, at, round) })
+    and every at, award in account.leftover_rounds {
+      is_award(outcome.election, outcome.winners(), main_rounds + at, award)
+    }
+}
+
+// Every project that didn't win is there once, in the order of the list, with its reason.
+pub spec fn are_unfunded(outcome: Outcome, unfunded: [Unfunded]) -> Bool {
+  losers = range_list(0, outcome.election.projects.size)
+    .filter(project => not outcome.winners().has(project))
+  unfunded.size == losers.size and every at, project in losers {
+    is_entry(outcome.election, project, unfunded[at].project)
+      and is_reason(outcome, project, unfunded[at].reason)
+  }
+}
+
+// Both forms of the figure say `over / under`.
+pub spec fn is_figure(figure: Figure, over: Int, under: Int) -> Bool {
+  is_exact(figure.exact, over, under) and is_readable(figure.readable, over, under)
+}
+
+pub spec fn is_entry(election: Election, project: Int, entry: Entry) -> Bool {
+  0 <= project < election.projects.size
+    and entry.id == election.projects[project].id
+    and entry.name == election.projects[project].name
+    and entry.cost == election.projects[project].cost
+    and entry.approvals == voters_for(project, election.ballots).size
+}
+
+spec fn is_main_round(outcome: Outcome, at: Int, round: MainRound) -> Bool {
+  require 0 <= at < outcome.ledger.rounds.size
+
+  counted = outcome.ledger.rounds[at]
+  is_award(outcome.election, outcome.winners(), at, round.award)
+    and is_figure(round.top_contribution, counted.top.value(), outcome.ledger.scale.value())
+    and round.top_payers == counted.top_payers
+}
+
+pub spec fn is_award(election: Election, winners: [Position], at: Int, award: Award) -> Bool {
+  0 <= at < winners.size
+    and is_entry(election, winners[at], award.project)
+    and award.budget_left == election.budget - election.total_cost(winners[..at + 1])
+    and award.rules_out
+      == ruled_out_by(election, winners, at).map(project => election.projects[project].id)
+}
+
+pub spec fn ruled_out_by(election: Election, winners: [Position], at: Int) -> [Int] {
+  opaque
+
+  require 0 <= at < winners.size
+  claim every project in result { 0 <= project < election.projects.size }
+
+  range_list(0, election.projects.size)
+    .filter(project => is_ruled_out(election, winners, at, project))
+}
+
+// Neither the project nor a rival of it is among these winners.
+pub spec fn is_running(election: Election, winners: [Position], project: Position) -> Bool {
+  every winner in winners {
+    winner != project and not election.are_rivals(project, winner)
+  }
+}
+
+// The project was in the running until the winner at this position was chosen over it.
+pub spec fn is_ruled_out(
+  election: Election,
+  winners: [Position],
+  at: Int,
+  project: Position,
+) -> Bool {
+  require 0 <= at < winners.size
+
+  is_running(election, winners[..at], project) and election.are_rivals(project, winners[at])
+}
+
+// A loser is told of the rival whose award rules it out, or else that its supporters had too
+// little.
+pub spec fn is_reason(outcome: Outcome, project: Position, reason: Reason) -> Bool {
+  require project < outcome.election.projects.size
+
+  election = outcome.election
+  ledger = outcome.ledger
+  winners = outcome.winners()
+  is_approved = election.ballots.any(ballot => ballot.has(project))
+  held = holdings(election, ledger, ledger.rounds.size, project).sum()
+  match reason {
+    :no_approvals => not is_approved
+    :rival_won(id) => is_approved and any at, winner in winners {
+      is_ruled_out(election, winners, at, project) and election.projects.get(winner)?.id == id
+    }
+    :supporters_had(figure) => is_approved
+      and is_running(election, winners, project)
+      and is_figure(figure, held, ledger.scale.value())
+      and held < cost_in_parts(election, ledger, project)
+  }
+}
