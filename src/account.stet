@@ -6,8 +6,8 @@ import big { Nat }
 import json { Json }
 import ./amount { Amount, natural }
 import ./audit {
-  are_unfunded, has_right_rounds, has_right_totals, has_right_winners, is_award, is_entry,
-  is_figure, is_reason, is_ruled_out, ruled_out_by,
+  are_charges, are_unfunded, has_right_rounds, has_right_totals, has_right_winners, is_award,
+  is_entry, is_figure, is_reason, is_ruled_out, is_statement, ruled_out_by,
 }
 import ./election { Budget, Cost, Election, LeftoverRule, Position }
 import ./equal_shares { Outcome }
@@ -92,6 +92,8 @@ pub fn account_of(outcome: Outcome) -> Account {
 }
 
 pub fn statement_of(outcome: Outcome, receipt: Receipt) -> Statement {
+  claim is_statement(outcome.election, receipt, result)
+
   Statement {
     purse: figure_of(receipt.purse),
     payments: charges_of(outcome.election, receipt.payments),
@@ -102,6 +104,8 @@ pub fn statement_of(outcome: Outcome, receipt: Receipt) -> Statement {
 }
 
 fn charges_of(election: Election, payments: [Payment]) -> List<Charge> {
+  claim are_charges(election, payments, result)
+
   payments.map(payment => Charge {
     project: entry_of(election, payment.project),
     amount: figure_of(payment.amount),

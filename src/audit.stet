@@ -1,10 +1,11 @@
-// What the published account has to say about an outcome, line by line. Only claims use these
-// definitions.
-import ./account { Account, Award, Entry, Figure, MainRound, Reason, Unfunded }
-import ./amount { is_exact, is_readable }
+// What the published account and a voter's statement have to say, line by line. Only claims use
+// these definitions.
+import ./account { Account, Award, Charge, Entry, Figure, MainRound, Reason, Statement, Unfunded }
+import ./amount { Amount, is_exact, is_readable }
 import ./election { Election, Position, voters_for }
 import ./equal_shares { Outcome }
 import ./method { cost_in_parts, holdings }
+import ./receipt { Payment, Receipt }
 
 pub spec fn has_right_totals(outcome: Outcome, account: Account) -> Bool {
   election = outcome.election
@@ -122,4 +123,23 @@ pub spec fn is_reason(outcome: Outcome, project: Position, reason: Reason) -> Bo
       and is_figure(figure, held, ledger.scale.value())
       and held < cost_in_parts(election, ledger, project)
   }
+}
+
+pub spec fn is_statement(election: Election, receipt: Receipt, statement: Statement) -> Bool {
+  shows(statement.purse, receipt.purse)
+    and are_charges(election, receipt.payments, statement.payments)
+    and shows(statement.pooled, receipt.pooled)
+    and are_charges(election, receipt.leftover_shares, statement.leftover_shares)
+    and shows(statement.unspent, receipt.unspent)
+}
+
+pub spec fn are_charges(election: Election, payments: [Payment], charges: [Charge]) -> Bool {
+  charges.size == payments.size and every at, payment in payments {
+    is_entry(election, payment.project, charges[at].project)
+      and shows(charges[at].amount, payment.amount)
+  }
+}
+
+spec fn shows(figure: Figure, amount: Amount) -> Bool {
+  is_figure(figure, amount.parts.value(), amount.scale.value())
 }

@@ -4,9 +4,9 @@ import io
 import json
 import system
 import ./account { account_of, statement_of }
-import ./election { Vote }
-import ./equal_shares { count }
-import ./receipt { receipt_for }
+import ./election { Vote, is_valid, named }
+import ./equal_shares { Outcome, count }
+import ./receipt { Receipt, is_receipt, receipt_for }
 import ./report { account_text, statement_text }
 
 // Counts a budget vote by the method of equal shares, and prints a round-by-round account.
@@ -37,15 +37,30 @@ fn output_for(input: [u8], options: Options) -> Text fails Refusal {
   vote = read_vote(input)
   outcome = count(vote) catch problem { fail Refusal { message: "{problem}" } }
   if options.voter is some(voter) {
-    ballot = vote.ballots.first_where(cast => cast.voter == voter)
-      else fail Refusal { message: "voter {json.quote(voter)} has no ballot" }
-    receipt = receipt_for(outcome, ballot.approves) else panic("the ballot was counted")
-    statement = statement_of(outcome, receipt)
+    statement = statement_of(outcome, voters_receipt(vote, outcome, voter))
     return if options.as_json { json_page(statement) } else { statement_text(statement) }
   }
 
   account = account_of(outcome)
   if options.as_json { json_page(account) } else { account_text(account) }
+}
+
+fn voters_receipt(vote: Vote, outcome: Outcome, voter: Str) -> Receipt fails Refusal {
+  proved require is_valid(vote), outcome.election.stands_for(vote)
+  claim succeeds == vote.ballots.any(ballot => ballot.voter == voter)
+
+  // A receipt shows how its voter voted, so it must never be somebody else's.
+  claim if succeeds {
+    every ballot in vote.ballots {
+      if ballot.voter == voter {
+        is_receipt(outcome, named(ballot.approves, vote.projects), result)
+      }
+    }
+  }
+
+  ballot = vote.ballots.first_where(cast => cast.voter == voter)
+    else fail Refusal { message: "voter {json.quote(voter)} has no ballot" }
+  receipt_for(outcome, ballot.approves) else panic("the ballot was counted")
 }
 
 fn json_page<T: json.Json>(value: T) -> Text { "{json.pretty(json.encode(value))}\n" }
