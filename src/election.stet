@@ -180,6 +180,19 @@ pub spec fn is_shuffle(a: Vote, b: Vote) -> Bool {
     and is_permutation(a.ballots, b.ballots)
 }
 
+// The two votes have the same terms and the same approvals, whoever cast them and in whatever
+// order.
+pub spec fn differ_only_in_voters(a: Vote, b: Vote) -> Bool {
+  a.budget == b.budget
+    and a.leftovers == b.leftovers
+    and a.projects == b.projects
+    and a.rivals == b.rivals
+    and is_permutation(
+      a.ballots.map(ballot => named(ballot.approves, a.projects)),
+      b.ballots.map(ballot => named(ballot.approves, b.projects)),
+    )
+}
+
 pub fn Election.positions(self) -> List<Position> {
   claim result == range_list(0, @projects.size)
 

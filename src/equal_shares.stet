@@ -1,6 +1,7 @@
 // Chooses community projects by the method of equal shares. Start with `count`.
 import ./election {
-  Budget, Election, Position, Problem, Vote, is_shuffle, is_valid, shuffle_gives_same_election,
+  Budget, Election, Position, Problem, Vote, differ_only_in_voters, is_shuffle, is_valid,
+  same_approvals_give_same_election,
 }
 import ./leftovers { follows_rule, is_full, money_left, spend_leftovers }
 import ./method {
@@ -64,7 +65,17 @@ pub proof fn shuffling_changes_nothing(vote: Vote, shuffled: Vote) {
   claim is_valid(vote) == is_valid(shuffled)
   claim if count(vote) returns first and count(shuffled) returns second { identical(first, second) }
 
-  shuffle_gives_same_election(vote, shuffled)
+  prove differ_only_in_voters(vote, shuffled)
+
+  same_approvals_give_same_election(vote, shuffled)
+}
+
+// The outcome, and so the account, can't give away a voter's name or who cast which ballot.
+pub proof fn outcome_ignores_who_voted(vote: Vote, other: Vote) {
+  require differ_only_in_voters(vote, other)
+  claim if count(vote) returns first and count(other) returns second { identical(first, second) }
+
+  same_approvals_give_same_election(vote, other)
 }
 
 // The funded projects, in the order that they were chosen.

@@ -15,22 +15,22 @@ proof fn positions_are_named(
   same_members_sorted(positions, named(ids, projects), (a, b) => a < b)
 }
 
-pub proof fn shuffle_gives_same_election(a: Vote, b: Vote) {
-  require is_shuffle(a, b)
+pub proof fn same_approvals_give_same_election(a: Vote, b: Vote) {
+  require differ_only_in_voters(a, b)
   claim if Election(a) returns first and Election(b) returns second { identical(first, second) }
 
   if Election(a) returns first and Election(b) returns second {
-    shuffle_gives_same_ballots(a, b, first.ballots, second.ballots)
+    same_approvals_give_same_ballots(a, b, first.ballots, second.ballots)
   }
 }
 
-proof fn shuffle_gives_same_ballots(
+proof fn same_approvals_give_same_ballots(
   a: Vote,
   b: Vote,
   first: [List<Position>],
   second: [List<Position>],
 ) {
-  require is_shuffle(a, b), are_ballots_of(first, a), are_ballots_of(second, b)
+  require differ_only_in_voters(a, b), are_ballots_of(first, a), are_ballots_of(second, b)
   require first.sorted((x, y) => x < y), second.sorted((x, y) => x < y)
   claim first == second
 
