@@ -3,6 +3,9 @@ import server/scenarios { CommandResult, run_command }
 
 const riverside: [u8] = embed "../samples/riverside.json"
 const riverside_account: [u8] = embed "../samples/riverside.txt"
+const value_for_money: [u8] = embed "../samples/best_value.json"
+const json_account: [u8] = embed "../samples/best_value.account.json"
+const json_receipt: [u8] = embed "../samples/best_value.receipt.json"
 
 fn with_tool(scene: fn()) {
   scenarios.run(main, autostart: false, files: [("vote.json", riverside)], scene)
@@ -29,6 +32,48 @@ test "the JSON account has exact fractions" with scenarios {
     expect account.at("rounds").item(1).at("top_contribution").at("exact").text() == "500000/7"
     expect account.at("winners").decode<List<Text>>() == ["garden", "library", "lamps", "mural"]
     expect account.at("unfunded").item(0).at("reason").at("rival_won").text() == "garden"
+  })
+}
+
+// By approvals alone, the leftovers would go to the hall.
+test "the account names the best_value rule, and lists what it funded in order" with scenarios {
+  with_tool(() => {
+    expect run_command("-", input: value_for_money).stdout.lines() == [
+      "Budget: 100",
+      "Voters: 4, each with a purse of 25",
+      "",
+      "Round 1: sign, cost 10, 3 approvals",
+      "  Top contribution: about 3.33, paid by 3 supporters",
+      "  Budget left: 90",
+      "",
+      "No other project can be paid for from its supporters' purses.",
+      "Leftovers: 90, for the projects that fit with the most approvals for their cost",
+      "",
+      "Leftover round 1: path, cost 55, 2 approvals",
+      "  Budget left: 35",
+      "",
+      "Leftover round 2: Bench (bench), cost 30, 1 approval",
+      "  Rules out: kiosk",
+      "  Budget left: 5",
+      "",
+      "Not funded",
+      "  hall, cost 85, 3 approvals: its supporters had 65 left",
+      "  kiosk, cost 35, 1 approval: its rival bench won",
+      "  statue, cost 1, 0 approvals: nobody approved it",
+      "",
+      "Winners: sign, path, bench",
+      "Unspent: 5",
+    ]
+  })
+}
+
+// Other programs read these names, so renaming a field has to fail a test.
+test "the JSON account and receipt have every member" with scenarios {
+  with_tool(() => {
+    expect run_command("- --json", input: value_for_money)
+      == CommandResult { stdout: json_account.utf8_lossy() }
+    expect run_command("- --json --voter ann", input: value_for_money)
+      == CommandResult { stdout: json_receipt.utf8_lossy() }
   })
 }
 
