@@ -1,5 +1,5 @@
 // These tests run the real main on a simulated machine.
-import server/scenarios { CommandResult, run_command }
+import server/scenarios { CommandResult, run_command, start_command }
 
 const riverside: [u8] = embed "../samples/riverside.json"
 const riverside_account: [u8] = embed "../samples/riverside.txt"
@@ -116,6 +116,21 @@ test "a name can't forge a line, even in an account with no winners" with scenar
   })
 }
 
+test "an id can't forge a line of a receipt" with scenarios {
+  with_tool(() => {
+    vote = vote_with(
+      `"projects": [{"id": "a\r\u001b[2K", "cost": 1}], `
+        + `"ballots": [{"voter": "ann", "approves": ["a\r\u001b[2K"]}]`
+    )
+    expect run_command("- --voter ann", input: vote).stdout.lines() == [
+      "Your purse: 10",
+      "  a\u{fffd}\u{fffd}[2K: 1",
+      "Left after the main rounds: 9",
+      "Unspent: 9",
+    ]
+  })
+}
+
 test "a mistake in the vote is named, and nothing is counted" with scenarios {
   with_tool(() => {
     expect run_command("-", input: "\{\n\n") == refused("line 3: must be JSON, but ends too soon")
@@ -132,6 +147,40 @@ test "a mistake in the vote is named, and nothing is counted" with scenarios {
       "-",
       input: vote_with(`"projects": [], "ballots": [{"voter": "王", "approves": ["a"]}]`),
     ) == refused(`voter "王" approves "a", which isn't a project`)
+  })
+}
+
+test "a repeated or unknown id is named, and so is a repeated member" with scenarios {
+  with_tool(() => {
+    project = `{"id": "a", "cost": 1}`
+    ballot = `{"voter": "ann\nbo", "approves": []}`
+    expect run_command(
+      "-",
+      input: vote_with(`"projects": [` + "{project}, {project}" + `], "ballots": []`),
+    ) == refused(`two projects have the id "a"`)
+    expect run_command(
+      "-",
+      input: vote_with(`"projects": [], "ballots": [` + "{ballot}, {ballot}]"),
+    ) == refused(`voter "ann\nbo" has more than one ballot`)
+    expect run_command("-", input: vote_with(`"projects": [], "rivals": [["a"]], "ballots": []`))
+      == refused(`a set of rivals has "a", which isn't a project`)
+
+    // If the second were to replace the first, rivals could win together.
+    expect run_command("-", input: vote_with(`"rivals": [["a", "b"]], "rivals": []`))
+      == refused(`"rivals": appears twice`)
+  })
+}
+
+test "output that's lost exits with 3" with scenarios {
+  options = each("", "--json", "--voter town-6")
+  with_tool(() => {
+    tool = start_command("- {options}")
+    tool.close_output()
+    tool.type_bytes(riverside)
+    tool.close_input()
+    expect tool.wait_for_exit(1s) == 3
+    expect tool.stderr()
+      == "equal-shares: the output is incomplete: \"standard output\": it's closed\n"
   })
 }
 
