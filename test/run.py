@@ -4,6 +4,7 @@ import json
 import os
 import random
 import subprocess
+from collections import Counter
 from fractions import Fraction
 
 
@@ -60,14 +61,50 @@ def plain_rounds(vote):
         running = [id for id in running if id not in out]
 
 
+def plain_leftovers(vote, main_winners):
+    """Picks the rule's first choice among the projects that have room, until none has."""
+    costs = {project["id"]: project["cost"] for project in vote["projects"]}
+    approvals = Counter(id for ballot in vote["ballots"] for id in set(ballot["approves"]))
+    winners = list(main_winners)
+    while vote["leftovers"] != "keep":
+        left = vote["budget"] - sum(costs[id] for id in winners)
+        out = set(winners).union(*(ids for ids in vote["rivals"] if set(ids) & set(winners)))
+        fitting = [id for id in costs if id not in out and approvals[id] and costs[id] <= left]
+        if not fitting:
+            break
+        per_cost = vote["leftovers"] == "best_value"
+        value = {id: Fraction(approvals[id], costs[id] if per_cost else 1) for id in fitting}
+        winners.append(max(fitting, key=lambda id: (value[id], approvals[id], -costs[id])))
+    return winners[len(main_winners):]
+
+
 def check_against_plain_count(rng):
     vote = random_vote(rng, voters=400, projects=80)
     rounds, purses = plain_rounds(vote)
     assert rounds[-1][1].denominator > 2**64
-    printed = [(r["award"]["project"]["id"], r["top_contribution"]["exact"]) for r in run(vote)["rounds"]]
-    assert printed == [(id, str(top)) for id, top in rounds]
-    for voter in rng.sample(list(purses), 5):
-        assert run(vote, "--voter", voter)["pooled"]["exact"] == str(purses[voter])
+    main_winners = [id for id, _ in rounds]
+    costs = {project["id"]: project["cost"] for project in vote["projects"]}
+    pool = sum(purses.values())
+    picks = {}
+    for rule in ["keep", "most_approved", "best_value"]:
+        vote["leftovers"] = rule
+        picks[rule] = plain_leftovers(vote, main_winners)
+        account = run(vote)
+        printed = [(r["award"]["project"]["id"], r["top_contribution"]["exact"]) for r in account["rounds"]]
+        assert printed == [(id, str(top)) for id, top in rounds]
+        assert account["winners"] == main_winners + picks[rule]
+
+        unspent = pool - sum(costs[id] for id in picks[rule])
+        assert (account["leftovers"], account["unspent"]) == (pool, unspent)
+        for voter in rng.sample(list(purses), 5):
+            receipt = run(vote, "--voter", voter)
+            shares = [(s["project"]["id"], s["amount"]["exact"]) for s in receipt["leftover_shares"]]
+            assert receipt["pooled"]["exact"] == str(purses[voter])
+            assert shares == [(id, str(costs[id] * purses[voter] / pool)) for id in picks[rule]]
+            assert receipt["unspent"]["exact"] == str(unspent * purses[voter] / pool)
+
+    # Otherwise this vote couldn't tell the two rules apart.
+    assert picks["most_approved"] != picks["best_value"]
 
 
 def check_a_whole_city(rng):
