@@ -31,6 +31,7 @@ pub spec fn has_right_rounds(outcome: Outcome, account: Account) -> Bool {
     and (every at, round in account.rounds { is_main_round(outcome, at, round) })
     and every at, award in account.leftover_rounds {
       is_award(outcome.election, outcome.winners(), main_rounds + at, award)
+        and is_entry(outcome.election, outcome.leftover_winners[at], award.project)
     }
 }
 
@@ -62,6 +63,7 @@ spec fn is_main_round(outcome: Outcome, at: Int, round: MainRound) -> Bool {
 
   counted = outcome.ledger.rounds[at]
   is_award(outcome.election, outcome.winners(), at, round.award)
+    and is_entry(outcome.election, counted.project, round.award.project)
     and is_figure(round.top_contribution, counted.top.value(), outcome.ledger.scale.value())
     and round.top_payers == counted.top_payers
 }
