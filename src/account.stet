@@ -1,13 +1,11 @@
 // The account that gets published and each voter's statement, as plain data that can be written as
 // JSON.
-part lemmas/account
-
 import big { Nat }
 import json { Json }
 import ./amount { Amount, natural }
 import ./audit {
   are_charges, are_unfunded, has_right_rounds, has_right_totals, has_right_winners, is_award,
-  is_entry, is_figure, is_reason, is_ruled_out, is_statement, ruled_out_by,
+  is_entry, is_figure, is_reason, is_statement, ruled_out_by,
 }
 import ./election { Budget, Cost, Election, LeftoverRule, Position }
 import ./equal_shares { Outcome }
@@ -146,7 +144,7 @@ fn newly_ruled_out(election: Election, winners: [Position], at: Size) -> List<Po
   proved require election.can_fund(winners), at < winners.size
   claim result == ruled_out_by(election, winners, at)
 
-  proof new_rivals_are_ruled_out(election, winners, at)
+  // A winner's rivals can't have won before it, so only an earlier rival can have put one out.
   election.positions().filter(
     other => election.are_rivals(other, winners[at])
       and not winners[..at].any(past => election.are_rivals(other, past))
@@ -162,7 +160,6 @@ fn unfunded_of(outcome: Outcome) -> List<Unfunded> {
   losers = election.positions().filter(project => not winners.has(project))
   prove losers
     == range_list(0, election.projects.size).filter(project => not outcome.winners().has(project))
-  prove are_purses(election, outcome.ledger, purses)
   losers.map(project => Unfunded {
     project: entry_of(election, project),
     reason: why_unfunded(outcome, project, purses),

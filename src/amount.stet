@@ -136,6 +136,7 @@ fn greatest_common_divisor(a: Nat, b: Nat) -> Nat {
 
   var dividend = a, divisor = b
   loop {
+    // Each step leaves the two numbers with the same common divisors.
     invariant euclid(dividend.value(), divisor.value()) == euclid(a.value(), b.value())
 
     division = dividend.div_rem(divisor) else return dividend

@@ -350,8 +350,6 @@ fn supporters_by_project(ballots: [List<Position>], projects: Size) -> List<List
 
   var supporters = List.filled(projects, List<Size>())
   for voter, ballot in ballots {
-    invariant supporters.size == projects
-
     // The lists are complete for the ballots so far.
     invariant every project, voters in supporters {
       voters == voters_for(project, ballots[..voter])

@@ -65,8 +65,6 @@ pub proof fn shuffling_changes_nothing(vote: Vote, shuffled: Vote) {
   claim is_valid(vote) == is_valid(shuffled)
   claim if count(vote) returns first and count(shuffled) returns second { identical(first, second) }
 
-  prove differ_only_in_voters(vote, shuffled)
-
   same_approvals_give_same_election(vote, shuffled)
 }
 

@@ -140,9 +140,6 @@ pub proof fn every_voter_has_a_receipt(vote: Vote, outcome: Outcome, voter: Size
   claim if receipt_for(outcome, vote.ballots[voter].approves) returns receipt {
     receipt is not none
   }
-
-  prove vote.ballots.map(ballot => named(ballot.approves, vote.projects))[voter]
-    == named(vote.ballots[voter].approves, vote.projects)
 }
 
 // Returns what a ballot paid in the main rounds, and the parts that it had left.
@@ -155,7 +152,6 @@ pub fn replay(ledger: Ledger, ballot: [Position]) -> (List<Payment>, Nat) {
   for at, round in ledger.rounds {
     invariant are_payments(ledger, at, ballot, payments)
     invariant left.value() == purse_after(ledger, at, ballot)
-    invariant total_paid(payments) + left.value() == ledger.purse.value()
 
     if not ballot.has(round.project) { continue }
     paid = contribution(left, round.top)

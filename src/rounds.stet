@@ -51,6 +51,7 @@ pub fn run_rounds(election: Election) -> Ledger {
   }
 
   loop {
+    // The purses and candidates are what the ledger implies, and each round so far was right.
     invariant shares_budget(election, ledger) and are_purses(election, ledger, purses)
     invariant are_candidates(election, ledger, candidates)
     invariant every at in 0..ledger.rounds.size { is_paid_round(election, ledger, at) }
@@ -146,6 +147,7 @@ fn best_offer(
   spec sorted = candidates
   var best: Offer? = none
   for at, edit candidate in candidates {
+    // The leader can be paid for, and none of the candidates so far beats it.
     invariant if best is some(leader) { is_offer(election, ledger, leader) }
     invariant every i in 0..at { is_settled(election, ledger, sorted[i].project, best) }
 

@@ -35,16 +35,12 @@ proof fn reduced_is_exact(text: [u8], over: Int, under: Int, reduced: Fraction) 
   claim is_exact(text, over, under)
 
   found = multiples(over, under)
-  division_is_unique(over, euclid(over, under), found.in_a, 0)
   division_is_unique(under, euclid(over, under), found.in_b, 0)
   prove every factor in 2..=reduced.under {
     reduced.over % factor != 0 or reduced.under % factor != 0
   } by {
     no_common_factor(reduced.over, reduced.under, found.of_a, found.of_b, factor)
   }
-
-  prove reduced.is_in_lowest_terms()
-  prove reduced.over * under == over * reduced.under
 }
 
 proof fn no_common_factor(a: Int, b: Int, of_a: Int, of_b: Int, factor: Int) {

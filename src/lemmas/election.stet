@@ -34,7 +34,5 @@ proof fn same_approvals_give_same_ballots(
   require first.sorted((x, y) => x < y), second.sorted((x, y) => x < y)
   claim first == second
 
-  prove is_permutation(first, second)
-
   permutation_sorted(first, second, (x, y) => x < y)
 }

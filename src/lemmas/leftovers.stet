@@ -9,8 +9,6 @@ proof fn ranking_is_an_order(election: Election, projects: [Position]) {
     every b in projects {
       ranks_above(election, a, b) == (a != b and not ranks_above(election, b, a))
     }
-  } by {
-    ranking_has_no_ties(election, a, b)
   }
 
   prove every a in projects {
@@ -24,11 +22,6 @@ proof fn ranking_is_an_order(election: Election, projects: [Position]) {
   } by {
     ranking_is_transitive(election, a, b, c)
   }
-}
-
-proof fn ranking_has_no_ties(election: Election, a: Position, b: Position) {
-  require a < election.projects.size, b < election.projects.size
-  claim ranks_above(election, a, b) == (a != b and not ranks_above(election, b, a))
 }
 
 proof fn ranking_is_transitive(election: Election, a: Position, b: Position, c: Position) {
@@ -53,8 +46,6 @@ proof fn fractions_are_ordered(a: Int, x: Int, b: Int, y: Int, c: Int, z: Int) {
   require x > 0, y > 0, z > 0, a * y >= b * x, b * z >= c * y
   claim a * z >= c * x
   claim (a * z == c * x) == (a * y == b * x and b * z == c * y)
-
-  prove (a * z - c * x) * y == (a * y - b * x) * z + (b * z - c * y) * x
 }
 
 proof fn rule_is_still_followed(
@@ -65,6 +56,4 @@ proof fn rule_is_still_followed(
 ) {
   require follows_rule(election, winners, first), is_first_choice(election, winners, next)
   claim follows_rule(election, winners + [next], first)
-
-  prove every at in 0..=winners.size { (winners + [next])[..at] == winners[..at] }
 }

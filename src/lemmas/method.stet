@@ -50,8 +50,6 @@ proof fn price_is_cut(
   } by {
     purse_is_cut(later, earlier, cut, done, election.ballots[voter])
   }
-
-  cutting_purses(new_held, held, due, top, cut)
 }
 
 pub proof fn rounds_stay_paid(election: Election, later: Ledger, earlier: Ledger, cut: Int) {

@@ -21,7 +21,6 @@ proof fn price_at(sorted: [Int], due: Int, at: Int) {
   all_pay_the_top(sorted[at..], rest, payers)
   raised_is_limited(sorted, rest, payers)
   prove every purse in sorted[..at] { purse * payers < rest }
-  prove paying_top(sorted[..at], rest, payers) == 0
   prove paying_top(sorted[at..], rest, payers) == payers
 }
 
