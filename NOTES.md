@@ -16,16 +16,21 @@ The spec is silent on these, so the group should confirm each answer before a re
 5. My purse is the same as everyone's and is never overdrawn, and no fraction of it is lost to rounding.
 6. Each main round funds the project whose supporters can pay with the smallest top contribution, and the rounds go on while any can be paid for.
 7. Shuffling the ballots never changes the winners.
+8. The leftovers pick projects in the order of the rule that the vote declared.
+9. Every figure and reason in the published account is true of the count.
+10. If I cast a ballot, I get my own receipt, and it accounts for all of my purse.
 
 ## Other rules that a user would notice
 - A cost is at least 1, and the budget may be 0. Both have to fit a signed 64-bit number.
 - One bad ballot refuses the whole vote, since dropping it would change everyone's purse.
-- A JSON member that isn't known is refused, so a misspelled `rivals` can't go unnoticed.
+- A JSON member that isn't known, or that's there twice, is refused, so a misspelled or repeated `rivals` can't go unnoticed.
 - Ids of projects and voters are compared exactly, including case and spaces.
 - A project that's named twice on a ballot, or in a set of rivals, counts once.
 - A project can be in several sets of rivals. A rival's rival isn't a rival.
 - A project that nobody approved is never funded, even from the leftovers.
 - The leftovers break ties as the main rounds do, and skip a project that doesn't fit in favor of later ones that do.
+- A project that lost to more than one rival is told of the first that won, even if that won from the leftovers. One that nobody approved is told that instead.
+- A receipt lists every main round whose project the voter approved, even if the voter had nothing left to pay.
 - A receipt charges each voter for the leftover projects in proportion to what was left in their purse, whether or not they approved them.
 - The account names no voters. A receipt shows which winners its voter approved, so give it only to that voter.
 - Text rounds an amount to two places, half up, and then says "about" or "less than 0.01". Nothing is rounded in the count.

@@ -67,21 +67,38 @@ fn main() {
 
 ## What's proved
 
-These hold for every count that finishes. src/equal_shares.stet has the claims, and src/method.stet defines their terms.
+These hold for every call that finishes.
+
+**The count.** src/equal_shares.stet has the claims, and src/method.stet and src/leftovers.stet define their terms.
 
 - The winners cost no more than the budget, none wins twice, and no two are in the same set of rivals. That includes the leftovers.
 - The purses are equal and add up to the budget. In each main round, only the project's supporters pay, nobody pays more than is in their purse, and together they pay exactly its cost.
 - Each main round funds the project with the smallest top contribution, among those that haven't won or lost to a rival, with ties broken as NOTES.md says. The rounds end only when none of those can be paid for.
-- With `keep`, the leftovers fund nothing. With another rule, they leave out no approved project that still fits and has no winning rival.
-- Shuffling the ballots changes nothing in the outcome.
-- A receipt's main-round payments are the ones that the count charged, and with what's left they add up to the purse.
+- With `keep`, the leftovers fund nothing. With another rule, each pick is that rule's first choice, ties included, among the approved projects that still fit and haven't won or lost to a rival. The picks go on until there are none of those. So a project is never passed over for one that has fewer approvals and costs no less.
+- Shuffling the ballots changes nothing in the outcome, and nor does changing who cast them.
 - `count` refuses a vote only if it has no ballots, repeats a project or a voter, or names a project that isn't there. It refuses all of those.
+
+**The account.** src/audit.stet says what each field of an `Account` has to be.
+
+- Its totals, winners and rounds are the count's, in order. Each award has the right project, approvals and budget left, and rules out just those rivals that were still in the running.
+- `top_payers` is the number of supporters who paid the top contribution. The others paid less, which was all that they had.
+- Every project that lost is listed once, with a true reason. If that's a rival, it's the one whose award rules it out. If it's what its supporters had left, that's the right sum, and it's less than the cost.
+- A figure's `exact` text is the amount that was counted, in lowest terms. Its `readable` text is that amount to the nearest hundredth, half up, and says so if it's rounded. src/amount.stet has those claims.
+
+**Receipts.** src/receipt.stet has the claims.
+
+- Every ballot that was cast has a receipt, and no other does. The command's lookup for `--voter` finds that voter's, and refuses only a voter who has no ballot.
+- A receipt has one payment for each main round whose project the voter approved, in order, even if it's 0. Each is what the count charged, and with what's pooled they add up to the purse.
+- It has one share for each project that the leftovers funded. Those and the unspent part are in proportion to what the voter pooled, and add up to it.
+- A `Statement` shows each of those lines, with its project and its amount.
+
+The proofs start at a `Vote`, and stop at an `Account` or a `Statement`. They rely on the claims of Stet's own libraries, such as its big integers.
 
 ## What's only tested
 
-- The order in which the leftovers pick projects, and each voter's share of those.
-- That every ballot that was cast has a receipt, and that `--voter` finds the right one.
-- Reading the JSON, and turning an outcome into the printed account: its figures, its reasons and its rounding.
-- That a count finishes without a crash. Its indexes and arithmetic are checked as it runs.
+- Reading the JSON into a `Vote`, and which mistake a refusal names.
+- Laying out an `Account` or a `Statement` as text or JSON: the wording, which figure goes on which line, the commas in whole numbers such as costs, and replacing control characters.
+- The command's options and exit codes, and that it prints the account or the receipt that was asked for.
+- That a count, an account or a receipt finishes without a crash. Indexes and arithmetic are checked as it runs.
 
-The tests compare thousands of small votes with a separate, plain count. test/run.py compares larger ones with Python's fractions, and counts 100,000 ballots in two orders.
+The tests compare thousands of small votes with a separate, plain count, and the command's whole output with the files in samples/. test/run.py compares larger votes with Python's fractions under each leftover rule, and counts 100,000 ballots in two orders.
