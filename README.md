@@ -39,7 +39,7 @@ The budget and costs are whole numbers. `name` and `rivals` may be left out. `le
 | `most_approved` | They fund each project that still fits, starting with the most approved. |
 | `best_value` | The same, starting with the most approvals for each unit of cost. |
 
-It exits with 1 for a mistake in the vote or an unknown voter, with 2 for a wrong option or a file that can't be read, and with 3 if output was lost. A count of 100,000 ballots and 200 projects takes about 2 seconds and 120 MB, and one of a million ballots and 500 projects takes under a minute and 900 MB.
+It exits with 1 for a mistake in the vote or an unknown voter, with 2 for a wrong option or a file that can't be read, and with 3 if output was lost. With about ten approvals on a ballot, a count of 100,000 ballots and 200 projects takes about 2 seconds and 120 MB, and one of a million ballots and 500 projects takes about a minute and 1.3 GB.
 
 ## The library
 
