@@ -1,7 +1,9 @@
 import ./account { account_of }
-import ./election { Vote }
+import ./amount { Amount, natural }
+import ./election { Project, Vote }
 import ./equal_shares { count }
-import ./samples { vote_of }
+import ./model { Model, Ratio, model_count, ratio, total }
+import ./samples { random_vote, vote_of }
 
 fn text_of(vote: Vote) -> Text { account_text(account_of(count(vote))) }
 
@@ -10,4 +12,120 @@ test "the account doesn't say that a ruled-out rival couldn't be paid for" {
   text = text_of(vote_of(100, [("a", 10), ("b", 20)], ["a", "b"], ["a b"]))
   expect text.lines().filter(line => line.contains("can be paid for"))
     == ["No project that's still in the running can be paid for from its supporters' purses."]
+}
+
+fn readable(amount: Ratio) -> Text {
+  Amount { parts: natural(amount.over), scale: natural(amount.under) }.readable()
+}
+
+// Follows an account from the top, and checks what each line says against the plain model.
+// `awards` is the number of winners so far, and `running` has the projects that haven't won or been
+// listed as ruled out.
+data Auditor { vote: Vote, model: Model, running: List<Project>, awards: Size = 0 }
+
+// A line that has no meaning here counts as false, so a new sentence has to be given one.
+fn Auditor.accepts(edit self, line: Str) -> Bool {
+  if line.starts_with("Round ") or line.starts_with("Leftover round ") {
+    winner = @model.winners[@awards]
+    @awards += 1
+    @running.retain(project => project != winner)
+    late = @awards - @model.tops.size
+    title = if late > 0 { "Leftover round {late}" } else { "Round {@awards}" }
+    return line == "{title}: {@entry(winner)}"
+  }
+
+  if line.strip_prefix("  Rules out: ") is some(list) {
+    rivals = @running.filter(project => @are_rivals(project, @model.winners[@awards - 1]))
+    @running.retain(project => not rivals.has(project))
+    return list == rivals.map(rival => rival.id).join(", ")
+  }
+
+  if line.ends_with(" can be paid for from its supporters' purses.") {
+    meant = if line.starts_with("No project that's still in the running can") {
+      @running
+    } else {
+      @vote.projects.filter(project => not @model.winners[..@awards].has(project))
+    }
+
+    return meant.all(project => @held_for(project).over < project.cost * @held_for(project).under)
+  }
+
+  (@true_totals() + @true_payments() + @true_reasons()).has(line)
+}
+
+fn Auditor.true_totals(self) -> List<Text> {
+  voters = @vote.ballots.size
+  left = @vote.budget - @model.winners[..@awards].sum(winner => winner.cost)
+  winners = @model.winners.map(winner => winner.id)
+  rule = match @vote.leftovers {
+    :keep => "kept unspent"
+    :most_approved => "for the most approved projects that fit"
+    :best_value => "for the projects that fit with the most approvals for their cost"
+  }
+
+  [
+    "",
+    "Budget: {@vote.budget}",
+    "Voters: {voters}, each with a purse of {readable(ratio(@vote.budget, voters))}",
+    "  Budget left: {left}",
+    "Leftovers: {left}, {rule}",
+    "Not funded",
+    "Winners: {if winners.is_empty() { "none" } else { winners.join(", ") }}",
+    "Unspent: {left}",
+  ]
+}
+
+fn Auditor.true_payments(self) -> List<Text> {
+  top = @model.tops.get(@awards - 1) else return []
+  winner = @model.winners[@awards - 1]
+  paid = @model.voters.flat_map(voter => voter.paid.filter(((id, _)) => id == winner.id))
+  in_full = paid.count(((_, amount)) => amount == top)
+  [
+    "  Top contribution: {readable(top)}, paid by {in_full.with_noun("supporter")}",
+    "  {(paid.size - in_full).with_noun("other")} had less, and paid all that was left",
+  ]
+}
+
+fn Auditor.true_reasons(self) -> List<Text> {
+  var lines = List<Text>()
+  for lost in @vote.projects.filter(project => not @model.winners.has(project)) {
+    start = "  {@entry(lost)}:"
+    if @approvals(lost) == 0 { lines.push("{start} nobody approved it") }
+    if @running.has(lost) {
+      lines.push("{start} its supporters had {readable(@held_for(lost))} left")
+    }
+
+    for winner in @model.winners {
+      if @are_rivals(lost, winner) { lines.push("{start} its rival {winner.id} won") }
+    }
+  }
+
+  lines
+}
+
+fn Auditor.entry(self, project: Project) -> Text {
+  "{project.id}, cost {project.cost}, {@approvals(project).with_noun("approval")}"
+}
+
+fn Auditor.approvals(self, project: Project) -> Int {
+  @vote.ballots.count(ballot => ballot.approves.has(project.id))
+}
+
+fn Auditor.are_rivals(self, a: Project, b: Project) -> Bool {
+  @vote.rivals.any(ids => ids.has(a.id) and ids.has(b.id))
+}
+
+// What the project's supporters have after the main rounds.
+fn Auditor.held_for(self, project: Project) -> Ratio {
+  total(@model.voters.filter(voter => voter.approves.has(project.id)).map(voter => voter.purse))
+}
+
+test "every line of the account is true of the count" {
+  for seed in 0..1000 {
+    vote = random_vote(u64(seed))
+    var auditor = Auditor { vote, model: model_count(vote), running: vote.projects }
+    for line in text_of(vote).lines() {
+      if not auditor.accepts(line) { panic("with seed {seed}, this is false: {line}") }
+    }
+  }
 }
