@@ -15,7 +15,7 @@ Round 3: 山路路燈 Hill road lamps (lamps), cost 160,000, 2 approvals
   Top contribution: 80,000, paid by 2 supporters
   Budget left: 200,000
 
-No other project can be paid for from its supporters' purses.
+No project that's still in the running can be paid for from its supporters' purses.
 Leftovers: 200,000, for the most approved projects that fit
 
 Leftover round 1: 壁畫 Mural (mural), cost 150,000, 2 approvals

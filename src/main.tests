@@ -46,7 +46,7 @@ test "the account names the best_value rule, and lists what it funded in order" 
       "  Top contribution: about 3.33, paid by 3 supporters",
       "  Budget left: 90",
       "",
-      "No other project can be paid for from its supporters' purses.",
+      "No project that's still in the running can be paid for from its supporters' purses.",
       "Leftovers: 90, for the projects that fit with the most approvals for their cost",
       "",
       "Leftover round 1: path, cost 55, 2 approvals",
@@ -104,7 +104,7 @@ test "a name can't forge a line, even in an account with no winners" with scenar
       "Budget: 10",
       "Voters: 1, each with a purse of 10",
       "",
-      "No other project can be paid for from its supporters' purses.",
+      "No project that's still in the running can be paid for from its supporters' purses.",
       "Leftovers: 10, kept unspent",
       "",
       "Not funded",

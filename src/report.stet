@@ -11,7 +11,7 @@ pub fn account_text(account: Account) -> Text {
 
   for at, round in account.rounds { lines.append(round_lines(at + 1, round)) }
   lines.push("")
-  lines.push("No other project can be paid for from its supporters' purses.")
+  lines.push("No project that's still in the running can be paid for from its supporters' purses.")
   lines.push("Leftovers: {account.leftovers.with_commas()}, {rule_text(account.leftover_rule)}")
   for at, award in account.leftover_rounds {
     lines.append(award_lines("Leftover round {at + 1}", award, []))

@@ -40,14 +40,10 @@ fn Auditor.accepts(edit self, line: Str) -> Bool {
     return list == rivals.map(rival => rival.id).join(", ")
   }
 
-  if line.ends_with(" can be paid for from its supporters' purses.") {
-    meant = if line.starts_with("No project that's still in the running can") {
-      @running
-    } else {
-      @vote.projects.filter(project => not @model.winners[..@awards].has(project))
-    }
-
-    return meant.all(project => @held_for(project).over < project.cost * @held_for(project).under)
+  if line == "No project that's still in the running can be paid for from its supporters' purses." {
+    return @running.all(
+      project => @held_for(project).over < project.cost * @held_for(project).under
+    )
   }
 
   (@true_totals() + @true_payments() + @true_reasons()).has(line)
@@ -124,8 +120,11 @@ test "every line of the account is true of the count" {
   for seed in 0..1000 {
     vote = random_vote(u64(seed))
     var auditor = Auditor { vote, model: model_count(vote), running: vote.projects }
+    var false_lines = List<Text>()
     for line in text_of(vote).lines() {
-      if not auditor.accepts(line) { panic("with seed {seed}, this is false: {line}") }
+      if not auditor.accepts(line) { false_lines.push("seed {seed}: {line}") }
     }
+
+    expect false_lines == []
   }
 }
