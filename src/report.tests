@@ -1,6 +1,6 @@
 import ./account { account_of }
 import ./amount { Amount, natural }
-import ./election { Project, Vote }
+import ./election { Ballot, Budget, Project, Vote }
 import ./equal_shares { count }
 import ./model { Model, Ratio, model_count, ratio, total }
 import ./samples { random_vote, vote_of }
@@ -127,4 +127,25 @@ test "every line of the account is true of the count" {
 
     expect false_lines == []
   }
+}
+
+// One voter approves every project, and each costs 1.
+fn vote_on(ids: [Text], budget: Budget, rivals: [List<Text>] = []) -> Vote {
+  Vote {
+    budget,
+    leftovers: :keep,
+    projects: ids.map(id => Project { id, cost: 1 }),
+    rivals,
+    ballots: [Ballot { voter: "ann", approves: ids }],
+  }
+}
+
+test "an id that would be misread as other projects, or as no project, is in quotes" {
+  expect text_of(vote_on(["benches, lamps", "benches", "lamps"], 1))
+    .lines()
+    .has(`Winners: "benches, lamps"`)
+  expect text_of(vote_on(["none"], 1)).lines().has(`Winners: "none"`)
+  expect text_of(vote_on(["長椅、路燈", "社區 菜園"], 2))
+    .lines()
+    .has(`Winners: "長椅、路燈", 社區 菜園`)
 }
