@@ -1,3 +1,6 @@
+import json
+import random
+import unicode
 import ./account { account_of }
 import ./amount { Amount, natural }
 import ./election { Ballot, Budget, Project, Vote }
@@ -148,4 +151,47 @@ test "an id that would be misread as other projects, or as no project, is in quo
   expect text_of(vote_on(["長椅、路燈", "社區 菜園"], 2))
     .lines()
     .has(`Winners: "長椅、路燈", 社區 菜園`)
+}
+
+// Reads a list as a person would. Outside quotes, any comma ends an id and the spaces around one
+// can't be seen.
+fn ids_read_from(list: Str) -> List<Text> {
+  if list == "none" { return [] }
+  var items: List<Text> = [""], is_quoted = false, is_escaped = false
+  for char in list.chars {
+    if not is_quoted and char is ',' | '，' | '、' {
+      items.push("")
+      continue
+    }
+
+    items[items.size - 1].push_char(char)
+    if char == '"' and not is_escaped { is_quoted = not is_quoted }
+    is_escaped = is_quoted and char == '\\' and not is_escaped
+  }
+
+  seen = items.map(item => "{unicode.trim(item)}").filter(item => not item.is_empty())
+  seen.map(item => json.try_decode<Text>(item) else item)
+}
+
+fn ids_between(text: Str, before: Str, after: Str) -> List<Text> {
+  rest = text.cut_text(before).1 else return []
+  ids_read_from(rest.cut_text(after).0)
+}
+
+test "a reader of the account finds just the right ids, whatever they look like" {
+  pieces: List<Str> = ["a", "菜園", "none", ",", ", ", "，", "、", " ", "\u{3000}", `"`, `\`]
+  for seed in 0..1000 {
+    var rng = random.new(u64(seed)), ids = List<Text>()
+    while ids.size < 4 {
+      ids.push_unique(List.filled_by(rng.below(4), _ => pieces[rng.below(pieces.size)]).join(""))
+    }
+
+    account = account_of(count(vote_on(ids, rng.below(3), [ids[..3]])))
+    text = account_text(account)
+    expect ids_between(text, "Winners: ", "\n") == account.winners
+    if account.winners.is_empty() { continue }
+    expect ids_between(text, "Round 1: ", ", cost 1") == ids[..1]
+    expect ids_between(text, "Rules out: ", "\n") == ids[1..3]
+    expect ids_between(text, "its rival ", " won") == ids[..1]
+  }
 }
