@@ -35,3 +35,4 @@ The spec is silent on these, so the group should confirm each answer before a re
 - The account names no voters. A receipt shows which winners its voter approved, so give it only to that voter.
 - Text rounds an amount to two places, half up, and then says "about" or "less than 0.01". Nothing is rounded in the count.
 - Control characters in names and ids are replaced in text, so they can't forge a line of the account.
+- Text puts an id in quotes if it's empty or `none`, has a comma (`,` `，` `、`) or a `"`, or starts or ends with a space, so that a list of winners can't be misread.

@@ -1,5 +1,7 @@
 // Writes the account and statements for people to read.
+import json
 import printf
+import unicode
 import ./account { Account, Award, Charge, Entry, MainRound, Reason, Statement }
 import ./election { LeftoverRule }
 
@@ -23,9 +25,7 @@ pub fn account_text(account: Account) -> Text {
   }
 
   lines.push("")
-  lines.push(
-    "Winners: {if account.winners.is_empty() { "none" } else { account.winners.join(", ") }}"
-  )
+  lines.push("Winners: {list_text(account.winners)}")
   lines.push("Unspent: {account.unspent.with_commas()}")
   page_of(lines)
 }
@@ -57,7 +57,7 @@ fn round_lines(number: Int, round: MainRound) -> List<Text> {
 fn award_lines(title: Str, award: Award, details: [Text]) -> List<Text> {
   var lines: List<Text> = ["", "{title}: {entry_text(award.project)}"]
   lines.extend(details)
-  if not award.rules_out.is_empty() { lines.push("  Rules out: {award.rules_out.join(", ")}") }
+  if not award.rules_out.is_empty() { lines.push("  Rules out: {list_text(award.rules_out)}") }
   lines.push("  Budget left: {award.budget_left.with_commas()}")
   lines
 }
@@ -67,7 +67,20 @@ fn entry_text(entry: Entry) -> Text {
 }
 
 fn label(entry: Entry) -> Text {
-  if entry.name is some(name) { "{name} ({entry.id})" } else { entry.id }
+  if entry.name is some(name) { "{name} ({id_text(entry.id)})" } else { id_text(entry.id) }
+}
+
+fn list_text(ids: [Text]) -> Text {
+  if ids.is_empty() { "none" } else { ids.map(id => id_text(id)).join(", ") }
+}
+
+// An id goes in quotes if it could be read as no project, as several, or as a different one.
+fn id_text(id: Str) -> Text {
+  could_mislead = id.is_empty()
+    or id == "none"
+    or id != unicode.trim(id)
+    or id.chars.any(char => char is ',' | '，' | '、' | '"')
+  if could_mislead { json.quote(id) } else { id }
 }
 
 table rule_text(rule: LeftoverRule) -> Str {
@@ -78,7 +91,7 @@ table rule_text(rule: LeftoverRule) -> Str {
 
 fn reason_text(reason: Reason) -> Text {
   match reason {
-    :rival_won(id) => "its rival {id} won"
+    :rival_won(id) => "its rival {id_text(id)} won"
     :no_approvals => "nobody approved it"
     :supporters_had(held) => "its supporters had {held.readable} left"
   }
