@@ -1,7 +1,7 @@
 // What the organizers supply, and the checked, anonymous form of it that gets counted.
 part lemmas/election
 
-import json { Json }
+import json
 
 // Budgets and costs are whole numbers of one unit, such as New Taiwan dollars.
 pub type Budget = Int where it >= 0
@@ -22,6 +22,7 @@ pub type LeftoverRule =
   | most_approved  // Fund the projects that still fit, starting with the most approved.
   | best_value     // The same, starting with the most approvals for each unit of cost.
 
+// This has no line for Json, since `json.decode` would then skip a misspelled "rivals".
 pub data Vote {
   budget: Budget,
   leftovers: LeftoverRule,
@@ -29,8 +30,6 @@ pub data Vote {
   rivals: List<List<Text>> = [],  // Each set has the ids of projects that need the same site.
   ballots: List<Ballot>,
 }
-
-pub Vote is Json
 
 // Why a vote can't be counted.
 pub type Problem =
