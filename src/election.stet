@@ -22,7 +22,8 @@ pub type LeftoverRule =
   | most_approved  // Fund the projects that still fit, starting with the most approved.
   | best_value     // The same, starting with the most approvals for each unit of cost.
 
-// This has no line for Json, since `json.decode` would then skip a misspelled "rivals".
+// This has no line for Json, since `json.decode` would then skip a misspelled "rivals". Read
+// one with `read_vote`.
 pub data Vote {
   budget: Budget,
   leftovers: LeftoverRule,

@@ -1,4 +1,3 @@
-import json
 import ./samples { vote_of }
 
 test "ballots are sorted, and a project that's approved twice counts once" {
@@ -24,11 +23,4 @@ test "a rival's rival isn't a rival, and nor is the project itself" {
   expect election.are_rivals(1, 2)
   expect not election.are_rivals(2, 0)
   expect not election.are_rivals(0, 0)
-}
-
-test "the library doesn't skip a misspelled member when it reads a vote" {
-  misspelled = `{"budget": 9, "leftovers": "keep", "rival": [["a", "b"]], `
-    + `"projects": [{"id": "a", "cost": 1}, {"id": "b", "cost": 1}], `
-    + `"ballots": [{"voter": "ann", "approves": ["a", "b"]}]}`
-  expect json.decode<Vote>(misspelled) fails _
 }

@@ -8,6 +8,7 @@ import ./election { Vote, is_valid, named }
 import ./equal_shares { Outcome, count }
 import ./receipt { Receipt, is_receipt, receipt_for }
 import ./report { account_text, statement_text }
+import ./vote_file { read_vote }
 
 // Counts a budget vote by the method of equal shares, and prints a round-by-round account.
 data Options {
@@ -20,21 +21,8 @@ Options is cli.Cli { file as "FILE", voter as "--voter ID", as_json as "--json" 
 
 type Refusal { message: Text }
 
-// It's strict, since a misspelled "rivals" that was skipped would let rivals win together.
-fn read_vote(input: [u8]) -> Vote {
-  json.decode_strict<Vote>(input) catch e {
-    // Other mistakes already say where they are.
-    if e.cause is :not_json and e.offset is some(offset) {
-      line = input.first_items(offset).count(byte => byte == '\n') + 1
-      fail Refusal { message: "line {line}: {e}" }
-    }
-
-    fail Refusal { message: "{e}" }
-  }
-}
-
 fn output_for(input: [u8], options: Options) -> Text fails Refusal {
-  vote = read_vote(input)
+  vote = read_vote(input) catch mistake { fail Refusal { message: mistake.message } }
   outcome = count(vote) catch problem { fail Refusal { message: "{problem}" } }
   if options.voter is some(voter) {
     statement = statement_of(outcome, voters_receipt(vote, outcome, voter))
