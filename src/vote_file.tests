@@ -8,3 +8,25 @@ test "the library doesn't skip a misspelled member when it reads a vote" {
 
   expect read_vote(misspelled.replace("rival", "rivals")).rivals == [["a", "b"]]
 }
+
+// The second ballot is on line 3, and its voter starts in column 12.
+fn vote_by(voter: [u8]) -> List<u8> {
+  concat([
+    `{"budget": 9, "leftovers": "keep", "projects": [], "ballots": [`,
+    "\n" + `{"voter": "陳", "approves": []},`,
+    "\n" + `{"voter": "`,
+    voter,
+    `", "approves": []}]}`,
+  ])
+}
+
+test "a name in Big5, or with half of a rare character, is refused with its place" {
+  wang_in_big5: [u8] = [0xa4, 0xfd]
+  expect read_vote(vote_by(concat(["小", wang_in_big5]))) fails Unreadable {
+    message: "line 3, column 13: must be JSON in UTF-8",
+  }
+
+  expect read_vote(vote_by(`\ud840`)) fails Unreadable {
+    message: `"ballots[1].voter": has half of a surrogate pair`,
+  }
+}
