@@ -30,3 +30,18 @@ test "a name in Big5, or with half of a rare character, is refused with its plac
     message: `"ballots[1].voter": has half of a surrogate pair`,
   }
 }
+
+test "wherever a ballot is damaged, a refusal names its line or the ballot" {
+  vote = vote_by("王")
+  big5: [u8] = [0xa4, 0xfd]
+  texts: List<Str> = [`\ud840`, `\udc00`, `\q`, "\t", `"`, ",", "7", "[", "}", `"voter": "",`]
+  start = vote.find_last('{') else panic("there's a ballot")
+  for damage in texts.map(text => copy text.bytes) + [copy big5] {
+    for at in start + 1..vote.size - 2 {
+      _ = read_vote(concat([vote[..at], damage, vote[at..]])) catch mistake {
+        expect mistake.message.contains("line 3") or mistake.message.contains("ballots[1]")
+        continue
+      }
+    }
+  }
+}
