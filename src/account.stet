@@ -146,8 +146,8 @@ fn newly_ruled_out(election: Election, winners: [Position], at: Size) -> List<Po
 
   // A winner's rivals can't have won before it, so only an earlier rival can have put one out.
   election.positions().filter(
-    other => election.are_rivals(other, winners[at])
-      and not winners[..at].any(past => election.are_rivals(other, past))
+    other => election.share_a_site(other, winners[at])
+      and not winners[..at].any(past => election.share_a_site(other, past))
   )
 }
 
@@ -173,7 +173,10 @@ fn why_unfunded(outcome: Outcome, project: Position, purses: [Nat]) -> Reason {
 
   election = outcome.election
   if election.approvals(project) == 0 { return :no_approvals }
-  if outcome.winners().first_where(winner => election.are_rivals(project, winner)) is some(rival) {
+  prove election.ballots[election.supporters[project][0]].has(project)
+
+  winners = outcome.winners()
+  if winners.first_where(winner => election.share_a_site(project, winner)) is some(rival) {
     return :rival_won(election.projects[rival].id)
   }
 

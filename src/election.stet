@@ -131,11 +131,16 @@ pub type Election {
   index: Map<Text, Position>,
   // For each project, where its ballots are in `ballots`.
   pub readonly supporters: List<List<Size>>,
+  // For each project, where the sets that have it are in `rivals`.
+  sites: List<List<Size>>,
 }
   claim @ballots.size > 0 and is_index(@index, @projects)
   claim @ballots.sorted((a, b) => a < b)
   claim @supporters.size == @projects.size
   claim every project, voters in @supporters { voters == voters_for(project, @ballots) }
+  claim @sites.size == @projects.size
+  // A set of rivals is a list of positions, as a ballot is, so `voters_for` finds those too.
+  claim every project, sites in @sites { sites == voters_for(project, @rivals) }
 
 pub fn Election.new(vote: Vote) -> Election fails Problem {
   claim succeeds == is_valid(vote)
@@ -146,13 +151,15 @@ pub fn Election.new(vote: Vote) -> Election fails Problem {
   check_rivals(vote.rivals, index)
   check_ballots(vote.ballots, index)
   ballots = anonymous_ballots(vote, index)
+  rivals = rival_sets(vote, index)
 
   Election {
     budget: vote.budget,
     leftovers: vote.leftovers,
     projects: vote.projects,
-    rivals: rival_sets(vote, index),
-    supporters: supporters_by_project(ballots, vote.projects.size),
+    supporters: lists_by_project(ballots, vote.projects.size),
+    sites: lists_by_project(rivals, vote.projects.size),
+    rivals,
     ballots,
     index,
   }
@@ -202,8 +209,15 @@ pub fn Election.positions(self) -> List<Position> {
 pub fn Election.cost(self, project: Position) -> Cost { @projects[project].cost }
 pub fn Election.approvals(self, project: Position) -> Size { @supporters[project].size }
 
-pub fn Election.are_rivals(self, a: Position, b: Position) -> Bool {
+pub spec fn Election.are_rivals(self, a: Position, b: Position) -> Bool {
   a != b and @rivals.any(rivals => rivals.has(a) and rivals.has(b))
+}
+
+// A count asks this of every project and every winner, so it looks only at their own sites.
+pub fn Election.share_a_site(self, a: Position, b: Position) -> Bool {
+  claim result == @are_rivals(a, b)
+
+  a != b and @sites[a].any(site => @sites[b].has(site))
 }
 
 pub spec fn Election.total_cost(self, winners: [Position]) -> Int {
@@ -305,6 +319,7 @@ fn check_ballots(ballots: [Ballot], index: Map<Text, Position>) fails Problem {
 fn rival_sets(vote: Vote, index: Map<Text, Position>) -> List<List<Position>> {
   proved require is_index(index, vote.projects)
   claim result == vote.rivals.map(ids => named(ids, vote.projects))
+  claim every set in result { is_ascending(set) }
 
   rivals = vote.rivals.map(ids => positions_of(ids, index))
   prove every at, ids in vote.rivals { rivals[at] == named(ids, vote.projects) } by {
@@ -343,27 +358,26 @@ fn positions_of(ids: [Text], index: Map<Text, Position>) -> List<Position> {
   positions
 }
 
-fn supporters_by_project(ballots: [List<Position>], projects: Size) -> List<List<Size>> {
-  proved require every ballot in ballots { is_ascending(ballot) }
+// For each project, returns the positions of the ballots, or the sets of rivals, that have it.
+fn lists_by_project(lists: [List<Position>], projects: Size) -> List<List<Size>> {
+  proved require every list in lists { is_ascending(list) }
   claim result.size == projects
-  claim every project, voters in result { voters == voters_for(project, ballots) }
+  claim every project, found in result { found == voters_for(project, lists) }
 
-  var supporters = List.filled(projects, List<Size>())
-  for voter, ballot in ballots {
-    // The lists are complete for the ballots so far.
-    invariant every project, voters in supporters {
-      voters == voters_for(project, ballots[..voter])
-    }
+  var by_project = List.filled(projects, List<Size>())
+  for number, list in lists {
+    // The answer is complete for the lists so far.
+    invariant every project, found in by_project { found == voters_for(project, lists[..number]) }
 
-    spec before = supporters
-    for at, project in ballot {
-      invariant every other, voters in supporters {
-        voters == if ballot[..at].has(other) { before[other] + [voter] } else { before[other] }
+    spec before = by_project
+    for at, project in list {
+      invariant every other, found in by_project {
+        found == if list[..at].has(other) { before[other] + [number] } else { before[other] }
       }
 
-      supporters[project].push(voter)
+      by_project[project].push(number)
     }
   }
 
-  supporters
+  by_project
 }

@@ -19,8 +19,8 @@ test "a vote that can't be counted is refused" {
 
 test "a rival's rival isn't a rival, and nor is the project itself" {
   election = Election(vote_of(9, [("a", 1), ("b", 1), ("c", 1)], ["a"], ["a b", "c b"]))
-  expect election.are_rivals(1, 0)
-  expect election.are_rivals(1, 2)
-  expect not election.are_rivals(2, 0)
-  expect not election.are_rivals(0, 0)
+  expect election.share_a_site(1, 0)
+  expect election.share_a_site(1, 2)
+  expect not election.share_a_site(2, 0)
+  expect not election.share_a_site(0, 0)
 }

@@ -108,7 +108,7 @@ pub fn money_left(election: Election, winners: [Position]) -> Budget {
 fn can_add(election: Election, winners: [Position], left: Budget, project: Position) -> Bool {
   election.approvals(project) > 0
     and election.cost(project) <= left
-    and not winners.any(winner => winner == project or election.are_rivals(project, winner))
+    and not winners.any(winner => winner == project or election.share_a_site(project, winner))
 }
 
 fn ranked_projects(election: Election) -> List<Position> {

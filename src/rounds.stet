@@ -119,7 +119,7 @@ fn still_running(
   candidates
     .filter(
       other => other.project != winning.project
-        and not election.are_rivals(other.project, winning.project)
+        and not election.share_a_site(other.project, winning.project)
     )
     .map(other => Candidate { ..other, too_low: times(other.too_low, winning.split.payers) })
 }
