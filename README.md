@@ -43,14 +43,10 @@ It exits with 1 for a mistake in the vote or an unknown voter, with 2 for a wron
 
 ## The library
 
-It's everything in src/ but main.stet, and it does no input or output. From a file in src/:
+Add it to a Stet project with `stet add DIR civic/equal_shares`, where DIR is this folder. It does no input or output, and equal_shares.stet lists its calls and types. A `Vote` comes from `read_vote`, which takes the JSON above, or can be written out:
 
 ```stet
-import ./account { account_of }
-import ./election { Ballot, Project, Vote }
-import ./equal_shares { count }
-import ./receipt { receipt_for }
-import ./report { account_text }
+import civic/equal_shares { Ballot, Project, Vote, account_of, account_text, count, receipt_for }
 
 fn main() {
   outcome = count(Vote {

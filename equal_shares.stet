@@ -1,0 +1,68 @@
+// Chooses community projects by the method of equal shares. This is what other programs import, and
+// src/ has the code and its claims. Start with `count`.
+pub module
+
+import ./src/account as accounts
+import ./src/amount
+import ./src/election
+import ./src/equal_shares as counting
+import ./src/receipt as receipts
+import ./src/report
+import ./src/rounds
+import ./src/split
+import ./src/vote_file
+
+// What the organizers supply.
+pub type Vote = election.Vote
+pub type Project = election.Project
+pub type Ballot = election.Ballot
+pub type Budget = election.Budget
+pub type Cost = election.Cost
+pub type LeftoverRule = election.LeftoverRule
+
+// Why a vote is refused.
+pub type Unreadable = vote_file.Unreadable
+pub type Problem = election.Problem
+
+// The result of a count, in exact amounts.
+pub type Outcome = counting.Outcome
+pub type Election = election.Election
+pub type Position = election.Position
+pub type Ledger = rounds.Ledger
+pub type Round = rounds.Round
+pub type Payers = split.Payers
+pub type Amount = amount.Amount
+pub type Receipt = receipts.Receipt
+pub type Payment = receipts.Payment
+
+// What gets published. An Account and a Statement can be written as JSON.
+pub type Account = accounts.Account
+pub type MainRound = accounts.MainRound
+pub type Award = accounts.Award
+pub type Entry = accounts.Entry
+pub type Figure = accounts.Figure
+pub type Unfunded = accounts.Unfunded
+pub type Reason = accounts.Reason
+pub type Statement = accounts.Statement
+pub type Charge = accounts.Charge
+
+// Reads a vote from JSON, and refuses a member that's unknown or repeated.
+pub fn read_vote(input: [u8]) -> Vote fails Unreadable { vote_file.read_vote(input) }
+
+// Runs the main rounds, and then spends the leftovers by the vote's rule.
+pub fn count(vote: Vote) -> Outcome fails Problem { counting.count(vote) }
+
+pub fn account_of(outcome: Outcome) -> Account { accounts.account_of(outcome) }
+pub fn account_text(account: Account) -> Text { report.account_text(account) }
+
+// Returns the receipt of a voter who approved these projects, or none if nobody cast such a ballot.
+pub fn receipt_for(outcome: Outcome, approves: [Text]) -> Receipt? {
+  receipts.receipt_for(outcome, approves)
+}
+
+// The receipt has to come from the same outcome.
+pub fn statement_of(outcome: Outcome, receipt: Receipt) -> Statement {
+  accounts.statement_of(outcome, receipt)
+}
+
+pub fn statement_text(statement: Statement) -> Text { report.statement_text(statement) }
