@@ -4,7 +4,7 @@ part lemmas/method
 
 import ./election { Election, Position, voters_for }
 import ./rounds { Ledger }
-import ./split { cutting_purses, equal_tops_agree, falls_short, is_price, paying_top, raised }
+import ./split { equal_tops_agree, falls_short, is_price, paying_top, raised }
 
 // What's left in a ballot's purse. In each round whose project it approves, it pays the top
 // contribution, or all that it has if that's less.

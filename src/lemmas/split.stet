@@ -86,13 +86,6 @@ pub proof fn equal_tops_agree(
   prove every purse in purses { (purse * cut >= top) == (purse * same_cut >= same) }
 }
 
-pub proof fn cutting_purses(finer: [Int], purses: [Int], due: Int, top: Int, cut: Int) {
-  require finer.size == purses.size, every at, purse in purses { finer[at] == purse * cut }
-  claim is_price(finer, due * cut, top, 1) == is_price(purses, due, top, cut)
-  claim falls_short(finer, due * cut, top, 1) == falls_short(purses, due, top, cut)
-  claim paying_top(finer, top, 1) == paying_top(purses, top, cut)
-}
-
 pub proof fn lower_falls_short_too(
   purses: [Int],
   due: Int,
