@@ -39,7 +39,7 @@ The budget and costs are whole numbers. `name` and `rivals` may be left out. `le
 | `most_approved` | They fund each project that still fits, starting with the most approved. |
 | `best_value` | The same, starting with the most approvals for each unit of cost. |
 
-It exits with 1 for a mistake in the vote or an unknown voter, with 2 for a wrong option or a file that can't be read, and with 3 if output was lost. With about ten approvals on a ballot, a count of 100,000 ballots and 200 projects takes about 2 seconds and 120 MB, and one of a million ballots and 500 projects takes about a minute and 1.3 GB.
+It exits with 1 for a mistake in the vote or an unknown voter, with 2 for a wrong option or a file that can't be read, and with 3 if output was lost. With about ten approvals on a ballot, a count of 100,000 ballots and 200 projects takes about 2 seconds and 120 MB, and one of a million ballots and 500 projects takes about a minute and 1.3 GB. The time grows with the number of ballots, and with the square of the number of winners.
 
 ## The library
 
@@ -93,8 +93,9 @@ The proofs start at a `Vote`, and stop at an `Account` or a `Statement`. They re
 ## What's only tested
 
 - Reading the JSON into a `Vote`, and which mistake a refusal names.
-- Laying out an `Account` or a `Statement` as text or JSON: the wording, which figure goes on which line, the commas in whole numbers such as costs, and replacing control characters.
+- Laying out an `Account` or a `Statement` as text or JSON: the wording, which figure goes on which line, the commas in whole numbers such as costs, quoting odd ids and replacing control characters.
+- That each call in equal_shares.stet passes its arguments on to the code in src/.
 - The command's options and exit codes, and that it prints the account or the receipt that was asked for.
 - That a count, an account or a receipt finishes without a crash. Indexes and arithmetic are checked as it runs.
 
-The tests compare thousands of small votes with a separate, plain count, and the command's whole output with the files in samples/. test/run.py compares larger votes with Python's fractions under each leftover rule, and counts 100,000 ballots in two orders.
+The tests compare thousands of small votes, and each line of their text accounts, with a separate, plain count. They compare the command's whole output with the files in samples/. test/run.py compares larger votes with Python's fractions under each leftover rule, and counts 100,000 ballots in two orders. test/rivals.py times votes that have thousands of sets of rivals, and test/package.sh uses the library from another project.
