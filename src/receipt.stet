@@ -150,6 +150,7 @@ pub fn replay(ledger: Ledger, ballot: [Position]) -> (List<Payment>, Nat) {
 
   var payments = List<Payment>(), left = ledger.purse
   for at, round in ledger.rounds {
+    // The payments and the purse are right for the rounds so far.
     invariant are_payments(ledger, at, ballot, payments)
     invariant left.value() == purse_after(ledger, at, ballot)
 

@@ -171,6 +171,7 @@ fn best_offer(
 
     // Whatever lost to the old leader loses to the new one too.
     prove every i in 0..at { is_settled(election, ledger, sorted[i].project, offer) } by {
+      // The new leader's top contribution is no higher, and it wins any tie with the old one.
       stays_settled(election, ledger, sorted[i].project, best, offer)
     }
 

@@ -34,5 +34,6 @@ proof fn same_approvals_give_same_ballots(
   require first.sorted((x, y) => x < y), second.sorted((x, y) => x < y)
   claim first == second
 
+  // The same ballots have only one sorted order.
   permutation_sorted(first, second, (x, y) => x < y)
 }
