@@ -171,6 +171,34 @@ test "a repeated or unknown id is named, and so is a repeated member" with scena
   })
 }
 
+test "one person can't get two purses by spelling an id in two ways" with scenarios {
+  spelling = each("a123", "Ａ１２３", "A123 ", "ａ１２３\u{3000}")
+  with_tool(() => {
+    vote = `{"budget": 90, "leftovers": "keep", "projects": [{"id": "lamps", "cost": 60}], `
+      + `"ballots": [{"voter": "A123", "approves": ["lamps"]}, {"voter": "B456", "approves": []}, `
+      + `{"voter": "`
+      + spelling
+      + `", "approves": ["lamps"]}]}`
+    expect run_command("-", input: vote)
+      == refused(`voter "A123" has more than one ballot, one of them as "` + spelling + `"`)
+  })
+}
+
+test "a voter is found by another spelling, but a space inside an id counts" with scenarios {
+  with_tool(() => {
+    vote = `{"budget": 90, "leftovers": "keep", "projects": [{"id": "lamps", "cost": 40}], `
+      + `"ballots": [{"voter": "A 123", "approves": []}, {"voter": "A123", "approves": ["lamps"]}, `
+      + `{"voter": "B456", "approves": ["lamps"]}]}`
+    expect run_command("- --voter ' ａ123'", input: vote) == CommandResult {
+      stdout: "Your purse: 30\n  lamps: 20\nLeft after the main rounds: 10\nUnspent: 10\n",
+    }
+
+    expect run_command("- --voter 'a 123'", input: vote).stdout
+      == "Your purse: 30\nLeft after the main rounds: 30\nUnspent: 30\n"
+    expect run_command("- --voter 'A1 23'", input: vote) == refused(`voter "A1 23" has no ballot`)
+  })
+}
+
 test "output that's lost exits with 3" with scenarios {
   options = each("", "--json", "--voter town-6")
   with_tool(() => {
