@@ -1,3 +1,4 @@
+import random
 import ./samples { vote_of }
 
 test "ballots are sorted, and a project that's approved twice counts once" {
@@ -23,4 +24,50 @@ test "a rival's rival isn't a rival, and nor is the project itself" {
   expect election.share_a_site(1, 2)
   expect not election.share_a_site(2, 0)
   expect not election.share_a_site(0, 0)
+}
+
+// Each row has the ways to type one piece of an id. Different rows never match, even if they look
+// alike.
+const pieces: List<List<Text>> = [
+  ["a", "A", "ａ", "Ａ"],
+  ["z", "Z", "ｚ", "Ｚ"],
+  ["1", "１"],
+  ["①"],
+  ["¹"],
+  ["-", "－"],
+  ["e", "Ｅ"],
+  ["é", "É"],
+  ["e\u{301}", "Ｅ\u{301}"],
+  ["σ", "ς", "Σ"],
+  ["ß", "SS", "ｓｓ"],
+  ["王"],
+  ["カ", "ｶ"],
+  ["ガ", "ｶﾞ"],
+  ["か"],
+  ["ㄱ", "ﾡ"],
+  ["¥", "￥"],
+  ["¯", "￣"],
+  ["bc"],
+  ["b c", "Ｂ\u{3000}Ｃ"],
+  ["b  c"],
+  ["b\tc"],
+]
+
+fn spelling_of(id: [Int], edit rng: random.Rng) -> Text {
+  spaces: List<Str> = ["", "", " ", "\u{3000}", "\t", "\r\n", " \u{a0}"]
+  typed = id.map(piece => pieces[piece][rng.below(pieces[piece].size)]).join("")
+  "{spaces[rng.below(spaces.size)]}{typed}{spaces[rng.below(spaces.size)]}"
+}
+
+test "two ballots are refused just when they're from one voter, however the id was typed" {
+  for seed in 0..10_000 {
+    var rng = random.new(u64(seed))
+    id = List.filled_by(rng.below(4), _ => rng.below(pieces.size))
+    other = id.map(piece => if rng.below(2) == 0 { rng.below(pieces.size) } else { piece })
+    var vote = vote_of(9, [("a", 1)], ["a", "", "a"])
+    vote.ballots[0].voter = spelling_of(id, edit rng)
+    vote.ballots[2].voter = spelling_of(other, edit rng)
+    purses = Election(vote).ballots.size catch _ { 0 }
+    expect (vote.ballots, purses) == (vote.ballots, if id == other { 0 } else { 3 })
+  }
 }
