@@ -2,7 +2,7 @@
 
 A library and a small command that choose community projects by the method of equal shares.
 
-Every voter gets an equal purse. Each round funds the project whose supporters can pay for it with the smallest top contribution: they pay equally, and anyone who has too little pays what's left. A winner rules out its rivals. When no project can be paid for, what's in the purses is pooled and spent by the rule that the vote declared. NOTES.md has the tie rule, and the questions that the spec leaves open.
+Every voter gets an equal purse. Each round funds the project whose supporters can pay for it with the smallest top contribution: they pay equally, and anyone who has too little pays what's left. A winner rules out its rivals. When no project can be paid for, what's in the purses is pooled and spent by the rule that the vote declared. NOTES.md has the tie rule and other details.
 
 ## The command
 
@@ -39,6 +39,14 @@ The budget and costs are whole numbers. `name` and `rivals` may be left out. `le
 | `most_approved` | They fund each project that still fits, starting with the most approved. |
 | `best_value` | The same, starting with the most approvals for each unit of cost. |
 
+A voter may have only one ballot. That check and `--voter` both ignore just these differences between voters' ids:
+
+- **Letter case,** by Unicode's full case folding. So `a123` is `A123`, and `ß` is `SS` as `ﬁ` is `FI`. The Turkish `ı` and `İ` don't match `I` and `i`.
+- **Full or half width.** So `Ａ１２３` is `A123`, `ｶﾞ` is `ガ`, and a full-width space is a space. A character that comes in two widths is compared in its NFKD form, so `ガ` is also `カ` with a combining mark.
+- **White space at either end,** which includes tabs, line breaks, and full-width and no-break spaces.
+
+Any other difference makes two voters, such as a space inside an id, an accent or how it's encoded, a zero-width character, or `①` for `1`. Projects' ids are compared exactly.
+
 It exits with 1 for a mistake in the vote or an unknown voter, with 2 for a wrong option or a file that can't be read, and with 3 if output was lost. With about ten approvals on a ballot, a count of 100,000 ballots and 200 projects takes about 2 seconds and 120 MB, and one of a million ballots and 500 projects takes about a minute and 1.3 GB. The time grows with the number of ballots, and with the square of the number of winners.
 
 ## The library
@@ -72,7 +80,7 @@ These hold for every call that finishes.
 - Each main round funds the project with the smallest top contribution, among those that haven't won or lost to a rival, with ties broken as NOTES.md says. The rounds end only when none of those can be paid for.
 - With `keep`, the leftovers fund nothing. With another rule, each pick is that rule's first choice, ties included, among the approved projects that still fit and haven't won or lost to a rival. The picks go on until there are none of those. So a project is never passed over for one that has fewer approvals and costs no less.
 - Shuffling the ballots changes nothing in the outcome, and nor does changing who cast them.
-- `count` refuses a vote only if it has no ballots, repeats a project or a voter, or names a project that isn't there. It refuses all of those.
+- `count` refuses a vote only if it has no ballots, repeats a project or a voter, or names a project that isn't there. It refuses all of those. Two ids are one voter's if src/voter.stet gives them the same key, and which ids those are is only tested.
 
 **The account.** src/audit.stet says what each field of an `Account` has to be.
 
@@ -83,7 +91,7 @@ These hold for every call that finishes.
 
 **Receipts.** src/receipt.stet has the claims.
 
-- Every ballot that was cast has a receipt, and no other does. The command's lookup for `--voter` finds that voter's, and refuses only a voter who has no ballot.
+- Every ballot that was cast has a receipt, and no other does. The command's lookup for `--voter` finds that voter's, by the same key, and refuses only a voter who has no ballot.
 - A receipt has one payment for each main round whose project the voter approved, in order, even if it's 0. Each is what the count charged, and with what's pooled they add up to the purse.
 - It has one share for each project that the leftovers funded. Those and the unspent part are in proportion to what the voter pooled, and add up to it.
 - A `Statement` shows each of those lines, with its project and its amount.
@@ -93,6 +101,7 @@ The proofs start at a `Vote`, and stop at an `Account` or a `Statement`. They re
 ## What's only tested
 
 - Reading the JSON into a `Vote`, and which mistake a refusal names.
+- That two voters' ids get the same key just when they differ only in case, width or white space at either end.
 - Laying out an `Account` or a `Statement` as text or JSON: the wording, which figure goes on which line, the commas in whole numbers such as costs, quoting odd ids and replacing control characters.
 - That each call in equal_shares.stet passes its arguments on to the code in src/.
 - The command's options and exit codes, and that it prints the account or the receipt that was asked for.

@@ -2,6 +2,7 @@
 part lemmas/election
 
 import json
+import ./voter { voter_key }
 
 // Budgets and costs are whole numbers of one unit, such as New Taiwan dollars.
 pub type Budget = Int where it >= 0
@@ -36,7 +37,7 @@ pub data Vote {
 pub type Problem =
   | no_ballots
   | repeated_project(id: Text)
-  | repeated_voter(voter: Text)
+  | repeated_voter(first: Text, second: Text)  // The id as it's written on each ballot.
   | unknown_rival(id: Text)
   | unknown_approval(voter: Text, id: Text)
 
@@ -45,7 +46,10 @@ pub Problem is Shown {
     match self {
       :no_ballots => "there are no ballots to share the budget among"
       :repeated_project(id) => "two projects have the id {json.quote(id)}"
-      :repeated_voter(voter) => "voter {json.quote(voter)} has more than one ballot"
+      :repeated_voter(first, second) if first == second =>
+        "voter {json.quote(first)} has more than one ballot"
+      :repeated_voter(first, second) =>
+        "voter {json.quote(first)} has more than one ballot, one of them as {json.quote(second)}"
       :unknown_rival(id) => "a set of rivals has {json.quote(id)}, which isn't a project"
       :unknown_approval(voter, id) =>
         "voter {json.quote(voter)} approves {json.quote(id)}, which isn't a project"
@@ -70,7 +74,7 @@ pub spec fn has_distinct_ids(projects: [Project]) -> Bool {
 
 spec fn has_distinct_voters(ballots: [Ballot]) -> Bool {
   every j in 0..ballots.size {
-    every i in 0..j { ballots[i].voter != ballots[j].voter }
+    every i in 0..j { voter_key(ballots[i].voter) != voter_key(ballots[j].voter) }
   }
 }
 
@@ -303,13 +307,16 @@ fn check_ballots(ballots: [Ballot], index: Map<Text, Position>) fails Problem {
 
   if ballots.is_empty() { fail :no_ballots }
 
-  var voters = Set<Text>()
+  var spellings = Map<Text, Text>()
   for at, ballot in ballots {
-    invariant every earlier in ballots[..at] { voters.has(earlier.voter) }
-    invariant every voter in voters { ballots[..at].any(earlier => earlier.voter == voter) }
+    invariant every earlier in ballots[..at] { spellings.has(voter_key(earlier.voter)) }
+    invariant every key, _ in spellings {
+      ballots[..at].any(earlier => voter_key(earlier.voter) == key)
+    }
 
-    if voters.has(ballot.voter) { fail :repeated_voter(ballot.voter) }
-    voters.add(ballot.voter)
+    key = voter_key(ballot.voter)
+    if spellings.get(key) is some(first) { fail :repeated_voter(first, ballot.voter) }
+    spellings[key] = ballot.voter
     for id in ballot.approves {
       if not index.has(id) { fail :unknown_approval(ballot.voter, id) }
     }

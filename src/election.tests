@@ -15,7 +15,7 @@ test "a vote that can't be counted is refused" {
 
   var twice = vote_of(9, [("a", 1)], ["a", "", "a"])
   twice.ballots[2].voter = "v0"
-  expect Election(twice) fails :repeated_voter("v0")
+  expect Election(twice) fails :repeated_voter("v0", "v0")
 }
 
 test "a rival's rival isn't a rival, and nor is the project itself" {

@@ -9,6 +9,7 @@ import ./equal_shares { Outcome, count }
 import ./receipt { Receipt, is_receipt, receipt_for }
 import ./report { account_text, statement_text }
 import ./vote_file { read_vote }
+import ./voter { voter_key }
 
 // Counts a budget vote by the method of equal shares, and prints a round-by-round account.
 data Options {
@@ -35,18 +36,19 @@ fn output_for(input: [u8], options: Options) -> Text fails Refusal {
 
 fn voters_receipt(vote: Vote, outcome: Outcome, voter: Str) -> Receipt fails Refusal {
   proved require is_valid(vote), outcome.election.stands_for(vote)
-  claim succeeds == vote.ballots.any(ballot => ballot.voter == voter)
+  claim succeeds == vote.ballots.any(ballot => voter_key(ballot.voter) == voter_key(voter))
 
   // A receipt shows how its voter voted, so it must never be somebody else's.
   claim if succeeds {
     every ballot in vote.ballots {
-      if ballot.voter == voter {
+      if voter_key(ballot.voter) == voter_key(voter) {
         is_receipt(outcome, named(ballot.approves, vote.projects), result)
       }
     }
   }
 
-  ballot = vote.ballots.first_where(cast => cast.voter == voter)
+  key = voter_key(voter)
+  ballot = vote.ballots.first_where(cast => voter_key(cast.voter) == key)
     else fail Refusal { message: "voter {json.quote(voter)} has no ballot" }
   receipt_for(outcome, ballot.approves) else panic("the ballot was counted")
 }
