@@ -1,4 +1,22 @@
 #!/bin/sh
 # Checks that the built program, $PROGRAM, exits with 3 when its output is lost.
-"$PROGRAM" --help > /dev/full
-[ $? = 3 ]
+set -eu
+vote=$(dirname "$0")/../samples/riverside.json
+
+# The options come from the help, so a new one is tried too.
+options=$("$PROGRAM" --help | grep -oE ' --?[a-z-]+' | sed 's/--voter/--voter=town-6/')
+[ -n "$options" ]
+
+failed=0
+for first in "" $options; do
+  for second in "" $options; do
+    "$PROGRAM" "$vote" $first $second > /dev/null
+    "$PROGRAM" "$vote" $first $second > /dev/full 2> /dev/null && code=0 || code=$?
+    if [ $code != 3 ]; then
+      echo "with \"$first $second\", it exits with $code"
+      failed=1
+    fi
+  done
+done
+
+exit $failed
