@@ -59,13 +59,23 @@ fn report_error(exit_code: u8, message: Str) -> u8 {
   io.report(exit_code, "equal-shares: {system.unquoted_line(message)}")
 }
 
+// Returns the exit code.
+fn print_output(output: Str) -> u8 {
+  io.write_stdout(output) catch e { return report_error(3, "the output is incomplete: {e}") }
+  0
+}
+
 fn main() -> u8 {
-  options = cli.read<Options>("equal-shares") catch e { return cli.report(e) }
+  // If cli printed the help itself, losing it would end the program with 101.
+  options = cli.read<Options>("equal-shares", prints_help: false) catch e {
+    if e.reason is not :help { return cli.report(e) }
+    return print_output(e.help.map(line => "{line}\n").join(""))
+  }
+
   input = (io.reader_or_stdin(options.file.path()).read_all()) catch e {
     return report_error(2, "{e}")
   }
 
   output = output_for(input, options) catch e { return report_error(1, e.message) }
-  io.write_stdout(output) catch e { return report_error(3, "the output is incomplete: {e}") }
-  0
+  print_output(output)
 }
