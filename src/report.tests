@@ -17,6 +17,53 @@ test "the account doesn't say that a ruled-out rival couldn't be paid for" {
     == ["No project that's still in the running can be paid for from its supporters' purses."]
 }
 
+fn losers_in(text: Str) -> List<Text> {
+  rest = text.cut_text("Not funded\n").1 else panic("a project lost")
+  rest.cut_text("\n\n").0.lines().map(line => "{line.trim()}")
+}
+
+test "a loser is told that it was short, even if what its supporters had reads as its cost" {
+  expect losers_in(text_of(vote_of(100, [("hall", 100)], List.filled(29_999, "hall"[..]) + [""])))
+    == [
+      "hall, cost 100, 29,999 approvals: its supporters had about 100.00 left, "
+        + "which is less than 0.01 short",
+    ]
+
+  expect text_of(vote_of(1, [("hall", 1)], List.filled(249, "hall"[..]) + [""])).lines() == [
+    "Budget: 1",
+    "Voters: 250, each with a purse of less than 0.01",
+    "",
+    "No project that's still in the running can be paid for from its supporters' purses.",
+    "Leftovers: 1, kept unspent",
+    "",
+    "Not funded",
+    "  hall, cost 1, 249 approvals: its supporters had about 1.00 left, which is less than 0.01 short",
+    "",
+    "Winners: none",
+    "Unspent: 1",
+  ]
+}
+
+// The bench ties with the kiosk on approvals, and comes after it because it costs more.
+test "a loser that the leftovers passed over is told what they had at its turn" {
+  vote = vote_of(
+    100,
+    [("sign", 10), ("hall", 95), ("path", 60), ("stage", 45), ("bench", 28), ("kiosk", 27)],
+    ["sign hall path stage", "sign hall path stage", "sign hall path", "sign hall bench", "kiosk"],
+    [],
+    :most_approved,
+  )
+  expect count(vote).winner_ids() == ["sign", "path", "kiosk"]
+  expect losers_in(text_of(vote)) == [
+    "hall, cost 95, 4 approvals: its supporters had 70 left, which is 25 short; "
+      + "the leftovers had 90 at its turn",
+    "stage, cost 45, 2 approvals: its supporters had 35 left, which is 10 short; "
+      + "the leftovers had 30 at its turn",
+    "bench, cost 28, 1 approval: its supporters had 17.50 left, which is 10.50 short; "
+      + "the leftovers had 3 at its turn",
+  ]
+}
+
 fn readable(amount: Ratio) -> Text {
   Amount { parts: natural(amount.over), scale: natural(amount.under) }.readable()
 }
