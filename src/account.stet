@@ -37,7 +37,14 @@ pub data Award { project: Entry, rules_out: List<Text>, budget_left: Budget }
 
 // The supporters who aren't `top_payers` had less than the top contribution, and paid all of it.
 pub data MainRound { award: Award, top_contribution: Figure, top_payers: Size }
-pub data Unfunded { project: Entry, reason: Reason }
+
+// The last two fields are none unless the reason is `supporters_had`.
+pub data Unfunded {
+  project: Entry,
+  reason: Reason,
+  short_by: Figure? = none,           // How far that was below its cost.
+  leftovers_at_turn: Budget? = none,  // With `keep`, no project gets a turn.
+}
 
 pub type Reason =
   | rival_won(id: Text)

@@ -4,6 +4,7 @@ import ./account { Account, Award, Charge, Entry, Figure, MainRound, Reason, Sta
 import ./amount { Amount, is_exact, is_readable }
 import ./election { Election, Position, voters_for }
 import ./equal_shares { Outcome }
+import ./leftovers { left_at_turn }
 import ./method { cost_in_parts, holdings }
 import ./receipt { Payment, Receipt }
 
@@ -42,6 +43,8 @@ pub spec fn are_unfunded(outcome: Outcome, unfunded: [Unfunded]) -> Bool {
   unfunded.size == losers.size and every at, project in losers {
     is_entry(outcome.election, project, unfunded[at].project)
       and is_reason(outcome, project, unfunded[at].reason)
+      and has_right_shortfall(outcome, project, unfunded[at])
+      and has_right_turn(outcome, project, unfunded[at])
   }
 }
 
@@ -125,6 +128,31 @@ pub spec fn is_reason(outcome: Outcome, project: Position, reason: Reason) -> Bo
       and is_figure(figure, held, ledger.scale.value())
       and held < cost_in_parts(election, ledger, project)
   }
+}
+
+// A loser that's told what its supporters had is told how far short that was, and no other is.
+pub spec fn has_right_shortfall(outcome: Outcome, project: Position, lost: Unfunded) -> Bool {
+  require project < outcome.election.projects.size
+
+  if lost.reason is not :supporters_had(_) { return lost.short_by is none }
+  ledger = outcome.ledger
+  held = holdings(outcome.election, ledger, ledger.rounds.size, project).sum()
+  short = cost_in_parts(outcome.election, ledger, project) - held
+  short > 0 and lost.short_by is some(figure) and is_figure(figure, short, ledger.scale.value())
+}
+
+// Unless the leftovers were kept, it's also told what they had at its turn, which was too little.
+pub spec fn has_right_turn(outcome: Outcome, project: Position, lost: Unfunded) -> Bool {
+  require project < outcome.election.projects.size
+
+  election = outcome.election
+  if lost.reason is not :supporters_had(_) or election.leftovers is :keep {
+    return lost.leftovers_at_turn is none
+  }
+
+  lost.leftovers_at_turn is some(left)
+    and left == left_at_turn(election, outcome.ledger.winners(), outcome.leftover_winners, project)
+    and left < election.projects[project].cost
 }
 
 pub spec fn is_statement(election: Election, receipt: Receipt, statement: Statement) -> Bool {

@@ -83,6 +83,20 @@ spec fn ranks_above(election: Election, a: Int, b: Int) -> Bool {
   lead > 0 or (lead == 0 and is_preferred(election, a, b))
 }
 
+// The leftovers, less the leftover winners that the declared rule puts ahead of the project.
+pub spec fn left_at_turn(
+  election: Election,
+  main_winners: [Position],
+  leftover_winners: [Position],
+  project: Position,
+) -> Int {
+  require project < election.projects.size
+  require every winner in leftover_winners { winner < election.projects.size }
+
+  ahead = leftover_winners.filter(winner => ranks_above(election, winner, project))
+  election.budget - election.total_cost(main_winners) - election.total_cost(ahead)
+}
+
 // Whichever rule was declared, the leftovers never pass over a project that had room for one that
 // fewer voters want and that costs no less.
 pub proof fn better_project_is_not_passed_over(

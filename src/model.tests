@@ -13,7 +13,7 @@ fn Ratio.plus(self, other: Ratio) -> Ratio {
   ratio(@over * other.under + other.over * @under, @under * other.under)
 }
 
-fn Ratio.minus(self, other: Ratio) -> Ratio { @plus(ratio(-other.over, other.under)) }
+pub fn Ratio.minus(self, other: Ratio) -> Ratio { @plus(ratio(-other.over, other.under)) }
 fn Ratio.is_below(self, other: Ratio) -> Bool { @minus(other).over < 0 }
 
 fn Ratio.at_most(self, limit: Ratio) -> Ratio {
@@ -31,7 +31,13 @@ pub fn total(amounts: [Ratio]) -> Ratio {
 }
 
 pub data Voter { approves: List<Text>, purse: Ratio, paid: List<(Text, Ratio)> = [] }
-pub data Model { voters: List<Voter>, winners: List<Project> = [], tops: List<Ratio> = [] }
+
+pub data Model {
+  voters: List<Voter>,
+  winners: List<Project> = [],
+  tops: List<Ratio> = [],
+  left_at_turn: Map<Text, Int> = Map(),  // What the leftovers had when they came to each project.
+}
 
 pub fn model_count(vote: Vote) -> Model {
   purse = ratio(vote.budget, vote.ballots.size)
@@ -60,8 +66,9 @@ pub fn model_count(vote: Vote) -> Model {
   }
 
   for project in leftover_queue {
-    fits = model.winners.sum(winner => winner.cost) + project.cost <= vote.budget
-    if fits and approvals(vote, project) > 0 and model.is_open(vote, project) {
+    left = vote.budget - model.winners.sum(winner => winner.cost)
+    model.left_at_turn[project.id] = left
+    if project.cost <= left and approvals(vote, project) > 0 and model.is_open(vote, project) {
       model.winners.push(project)
     }
   }

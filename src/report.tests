@@ -137,16 +137,23 @@ fn Auditor.true_reasons(self) -> List<Text> {
   for lost in @vote.projects.filter(project => not @model.winners.has(project)) {
     start = "  {@entry(lost)}:"
     if @approvals(lost) == 0 { lines.push("{start} nobody approved it") }
-    if @running.has(lost) {
-      lines.push("{start} its supporters had {readable(@held_for(lost))} left")
-    }
-
+    if @running.has(lost) and @lack_of_money(lost) is some(why) { lines.push("{start} {why}") }
     for winner in @model.winners {
       if @are_rivals(lost, winner) { lines.push("{start} its rival {winner.id} won") }
     }
   }
 
   lines
+}
+
+// Shows that each source of money had too little for the project. It's none if one had enough.
+fn Auditor.lack_of_money(self, project: Project) -> Text? {
+  held = @held_for(project)
+  short = ratio(project.cost).minus(held)
+  if short.over <= 0 { return none }
+  purses = "its supporters had {readable(held)} left, which is {readable(short)} short"
+  left = @model.left_at_turn.get(project.id) else return purses
+  if left < project.cost { "{purses}; the leftovers had {left} at its turn" } else { none }
 }
 
 fn Auditor.entry(self, project: Project) -> Text {
