@@ -39,6 +39,10 @@ The budget and costs are whole numbers. `name` and `rivals` may be left out. `le
 | `most_approved` | They fund each project that still fits, starting with the most approved. |
 | `best_value` | The same, starting with the most approvals for each unit of cost. |
 
+A project that lost for lack of money is told how far short its supporters were. Unless the rule is `keep`, it's also told what the leftovers had when its turn came in the rule's order. In JSON, those are `short_by` and `leftovers_at_turn`.
+
+    hall, cost 95, 4 approvals: its supporters had 70 left, which is 25 short; the leftovers had 90 at its turn
+
 A voter may have only one ballot. That check and `--voter` both ignore just these differences between voters' ids:
 
 - **Letter case,** by Unicode's full case folding. So `a123` is `A123`, and `ß` is `SS` as `ﬁ` is `FI`. The Turkish `ı` and `İ` don't match `I` and `i`.
@@ -87,6 +91,7 @@ These hold for every call that finishes.
 - Its totals, winners and rounds are the count's, in order. Each award has the right project, approvals and budget left, and rules out just those rivals that were still in the running.
 - `top_payers` is the number of supporters who paid the top contribution. The others paid less, which was all that they had.
 - Every project that lost is listed once, with a true reason. If that's a rival, it's the one whose award rules it out. If it's what its supporters had left, that's the right sum, and it's less than the cost.
+- Just those last losers have a `short_by`, which is the cost less that sum, and is more than 0. Unless the rule is `keep`, just those have a `leftovers_at_turn`. It's the leftovers, less the leftover winners that the rule puts ahead of the loser, ties included, and it's less than the cost.
 - A figure's `exact` text is the amount that was counted, in lowest terms. Its `readable` text is that amount to the nearest hundredth, half up, and says so if it's rounded. src/amount.stet has those claims.
 
 **Receipts.** src/receipt.stet has the claims.

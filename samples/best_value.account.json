@@ -66,7 +66,12 @@
           "exact": "65",
           "readable": "65"
         }
-      }
+      },
+      "short_by": {
+        "exact": "20",
+        "readable": "20"
+      },
+      "leftovers_at_turn": 35
     },
     {
       "project": {

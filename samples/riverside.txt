@@ -23,7 +23,7 @@ Leftover round 1: 壁畫 Mural (mural), cost 150,000, 2 approvals
 
 Not funded
   籃球場 Basketball court (court), cost 300,000, 4 approvals: its rival garden won
-  舞台 Stage (stage), cost 350,000, 5 approvals: its supporters had about 94,285.71 left
+  舞台 Stage (stage), cost 350,000, 5 approvals: its supporters had about 94,285.71 left, which is about 255,714.29 short; the leftovers had 200,000 at its turn
 
 Winners: garden, library, lamps, mural
 Unspent: 50,000

@@ -2,14 +2,15 @@
 // JSON.
 import big { Nat }
 import json { Json }
-import ./amount { Amount, natural }
+import ./amount { Amount, minus, natural, times }
 import ./audit {
-  are_charges, are_unfunded, has_right_rounds, has_right_totals, has_right_winners, is_award,
-  is_entry, is_figure, is_reason, is_statement, ruled_out_by,
+  are_charges, are_unfunded, has_right_rounds, has_right_shortfall, has_right_totals,
+  has_right_turn, has_right_winners, is_award, is_entry, is_figure, is_reason, is_statement,
+  ruled_out_by,
 }
 import ./election { Budget, Cost, Election, LeftoverRule, Position }
 import ./equal_shares { Outcome }
-import ./leftovers { money_left }
+import ./leftovers { money_at_turn, money_left, turn_is_short_or_last }
 import ./receipt { Payment, Receipt, replay }
 import ./rounds { are_purses }
 
@@ -42,8 +43,8 @@ pub data MainRound { award: Award, top_contribution: Figure, top_payers: Size }
 pub data Unfunded {
   project: Entry,
   reason: Reason,
-  short_by: Figure? = none,           // How far that was below its cost.
-  leftovers_at_turn: Budget? = none,  // With `keep`, no project gets a turn.
+  short_by: Figure? = none,           // Its cost, less what its supporters had.
+  leftovers_at_turn: Budget? = none,  // Also none with `keep`, which has no turns.
 }
 
 pub type Reason =
@@ -167,24 +168,25 @@ fn unfunded_of(outcome: Outcome) -> List<Unfunded> {
   losers = election.positions().filter(project => not winners.has(project))
   prove losers
     == range_list(0, election.projects.size).filter(project => not outcome.winners().has(project))
-  losers.map(project => Unfunded {
-    project: entry_of(election, project),
-    reason: why_unfunded(outcome, project, purses),
-  })
+  losers.map(project => why_unfunded(outcome, project, purses))
 }
 
-fn why_unfunded(outcome: Outcome, project: Position, purses: [Nat]) -> Reason {
+fn why_unfunded(outcome: Outcome, project: Position, purses: [Nat]) -> Unfunded {
   proved require project < outcome.election.projects.size, not outcome.winners().has(project)
   proved require are_purses(outcome.election, outcome.ledger, purses)
-  claim is_reason(outcome, project, result)
+  claim is_entry(outcome.election, project, result.project)
+  claim is_reason(outcome, project, result.reason)
+  claim has_right_shortfall(outcome, project, result)
+  claim has_right_turn(outcome, project, result)
 
   election = outcome.election
-  if election.approvals(project) == 0 { return :no_approvals }
+  entry = entry_of(election, project)
+  if election.approvals(project) == 0 { return Unfunded { project: entry, reason: :no_approvals } }
   prove election.ballots[election.supporters[project][0]].has(project)
 
   winners = outcome.winners()
   if winners.first_where(winner => election.share_a_site(project, winner)) is some(rival) {
-    return :rival_won(election.projects[rival].id)
+    return Unfunded { project: entry, reason: :rival_won(election.projects[rival].id) }
   }
 
   var held = Nat.zero()
@@ -195,5 +197,13 @@ fn why_unfunded(outcome: Outcome, project: Position, purses: [Nat]) -> Reason {
     held = held.add(purses[voter])
   }
 
-  :supporters_had(figure_of(outcome.ledger.amount(held)))
+  ledger = outcome.ledger
+  proof turn_is_short_or_last(election, ledger.winners(), outcome.leftover_winners, project)
+  short = minus(times(ledger.scale, election.cost(project)), held)
+  Unfunded {
+    project: entry,
+    reason: :supporters_had(figure_of(ledger.amount(held))),
+    short_by: figure_of(ledger.amount(short)),
+    leftovers_at_turn: money_at_turn(election, ledger.winners(), outcome.leftover_winners, project),
+  }
 }

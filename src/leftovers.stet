@@ -118,6 +118,25 @@ pub fn money_left(election: Election, winners: [Position]) -> Budget {
   election.budget - winners.sum(winner => election.cost(winner))
 }
 
+// Returns what the leftovers had when they came to a project, or none if they were kept.
+pub fn money_at_turn(
+  election: Election,
+  main_winners: [Position],
+  leftover_winners: [Position],
+  project: Position,
+) -> Budget? {
+  proved require project < election.projects.size
+  proved require every winner in leftover_winners { winner < election.projects.size }
+  claim (result is none) == (election.leftovers is :keep)
+  claim if result is some(left) {
+    left == left_at_turn(election, main_winners, leftover_winners, project)
+  }
+
+  if election.leftovers is :keep { return none }
+  ahead = leftover_winners.filter(winner => goes_first(election, winner, project))
+  money_left(election, main_winners + ahead)
+}
+
 // A project that nobody approved isn't funded just because there's money for it.
 fn can_add(election: Election, winners: [Position], left: Budget, project: Position) -> Bool {
   election.approvals(project) > 0

@@ -57,7 +57,8 @@ test "the account names the best_value rule, and lists what it funded in order" 
       "  Budget left: 5",
       "",
       "Not funded",
-      "  hall, cost 85, 3 approvals: its supporters had 65 left",
+      "  hall, cost 85, 3 approvals: its supporters had 65 left, which is 20 short; "
+        + "the leftovers had 35 at its turn",
       "  kiosk, cost 35, 1 approval: its rival bench won",
       "  statue, cost 1, 0 approvals: nobody approved it",
       "",
@@ -74,6 +75,15 @@ test "the JSON account and receipt have every member" with scenarios {
       == CommandResult { stdout: json_account.utf8_lossy() }
     expect run_command("- --json --voter ann", input: value_for_money)
       == CommandResult { stdout: json_receipt.utf8_lossy() }
+  })
+}
+
+test "with keep, a loser's JSON has its shortfall and no turn" with scenarios {
+  with_tool(() => {
+    printed = run_command("- --json", input: value_for_money.replace("best_value", "keep")).stdout
+    expect json.parse(printed).at("unfunded").item(2).at("project").at("id").text() == "path"
+    expect json.parse(printed).at("unfunded").item(2).at("short_by").at("exact").text() == "35/3"
+    expect not printed.contains("leftovers_at_turn")
   })
 }
 

@@ -2,7 +2,7 @@
 import json
 import printf
 import unicode
-import ./account { Account, Award, Charge, Entry, MainRound, Reason, Statement }
+import ./account { Account, Award, Charge, Entry, MainRound, Reason, Statement, Unfunded }
 import ./election { LeftoverRule }
 
 pub fn account_text(account: Account) -> Text {
@@ -20,9 +20,7 @@ pub fn account_text(account: Account) -> Text {
   }
 
   if not account.unfunded.is_empty() { lines.append(["", "Not funded"]) }
-  for lost in account.unfunded {
-    lines.push("  {entry_text(lost.project)}: {reason_text(lost.reason)}")
-  }
+  lines.append(account.unfunded.map(unfunded_line))
 
   lines.push("")
   lines.push("Winners: {list_text(account.winners)}")
@@ -87,6 +85,16 @@ table rule_text(rule: LeftoverRule) -> Str {
   :keep          => "kept unspent"
   :most_approved => "for the most approved projects that fit"
   :best_value    => "for the projects that fit with the most approvals for their cost"
+}
+
+fn unfunded_line(lost: Unfunded) -> Text {
+  var line = "  {entry_text(lost.project)}: {reason_text(lost.reason)}"
+  if lost.short_by is some(short) { line.add(", which is {short.readable} short") }
+  if lost.leftovers_at_turn is some(left) {
+    line.add("; the leftovers had {left.with_commas()} at its turn")
+  }
+
+  line
 }
 
 fn reason_text(reason: Reason) -> Text {

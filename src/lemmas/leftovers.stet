@@ -57,3 +57,44 @@ proof fn rule_is_still_followed(
   require follows_rule(election, winners, first), is_first_choice(election, winners, next)
   claim follows_rule(election, winners + [next], first)
 }
+
+// While a project that's in the running still fits, each pick is ahead of it. So it either didn't
+// fit at its turn, or its turn came after them all.
+pub proof fn turn_is_short_or_last(
+  election: Election,
+  main_winners: [Position],
+  picks: [Position],
+  project: Position,
+) {
+  spec winners = main_winners + picks
+  spec left = left_at_turn(election, main_winners, picks, project)
+
+  require project < election.projects.size, election.supporters[project].size > 0
+  require every pick in picks { pick < election.projects.size }
+  require follows_rule(election, winners, main_winners.size)
+  require every winner in winners {
+    winner != project and not election.are_rivals(project, winner)
+  }
+
+  decreases picks.size
+
+  claim left < election.projects[project].cost
+    or left == election.budget - election.total_cost(winners)
+
+  if picks.last() is some(last) {
+    earlier = picks[..picks.size - 1]
+    prove winners == main_winners + earlier + [last]
+    prove every at in main_winners.size..winners.size - 1 {
+      winners[..at] == (main_winners + earlier)[..at]
+    }
+
+    turn_is_short_or_last(election, main_winners, earlier, project)
+    prove winners[..winners.size - 1] == main_winners + earlier
+    prove is_first_choice(election, main_winners + earlier, last)
+    prove election.total_cost(winners)
+      == election.total_cost(main_winners + earlier) + election.projects[last].cost
+    prove left
+      == left_at_turn(election, main_winners, earlier, project)
+        - if ranks_above(election, last, project) { election.projects[last].cost } else { 0 }
+  }
+}
