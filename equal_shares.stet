@@ -19,6 +19,7 @@ pub type Ballot = election.Ballot
 pub type Budget = election.Budget
 pub type Cost = election.Cost
 pub type LeftoverRule = election.LeftoverRule
+pub type Ranking = election.Ranking
 
 // Why a vote is refused.
 pub type Unreadable = vote_file.Unreadable

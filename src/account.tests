@@ -1,3 +1,4 @@
+import ./election { Ranking }
 import ./equal_shares { count }
 import ./model { model_count, total }
 import ./samples { random_vote, vote_of }
@@ -46,8 +47,9 @@ test "a loser is told of the first rival that won, even if that won from the lef
 }
 
 test "the awards' budgets and rivals agree with the vote as the organizers wrote it" {
+  ranking = each(Ranking.all)
   for seed in 0..1000 {
-    vote = random_vote(u64(seed))
+    vote = random_vote(u64(seed), ranking)
     account = account_of(count(vote))
     var left = vote.budget, running = vote.projects, beaten_by = Map<Text, Text>()
     for award in account.rounds.map(round => round.award) + account.leftover_rounds {
@@ -77,8 +79,9 @@ test "the awards' budgets and rivals agree with the vote as the organizers wrote
 }
 
 test "the account has every project once, and its figures match the model's" {
+  ranking = each(Ranking.all)
   for seed in 0..1000 {
-    vote = random_vote(u64(seed))
+    vote = random_vote(u64(seed), ranking)
     account = account_of(count(vote))
     voters = model_count(vote).voters
     listed = account.winners + account.unfunded.map(lost => lost.project.id)

@@ -23,11 +23,17 @@ pub type LeftoverRule =
   | most_approved  // Fund the projects that still fit, starting with the most approved.
   | best_value     // The same, starting with the most approvals for each unit of cost.
 
+// Which of the projects that can be paid for a main round funds.
+pub type Ranking =
+  | top_contribution  // The one with the smallest top contribution.
+  | per_cost          // The one whose top contribution, divided by its cost, is smallest.
+
 // This has no line for Json, since `json.decode` would then skip a misspelled "rivals". Read
 // one with `read_vote`.
 pub data Vote {
   budget: Budget,
   leftovers: LeftoverRule,
+  ranking: Ranking = :top_contribution,
   projects: List<Project>,
   rivals: List<List<Text>> = [],  // Each set has the ids of projects that need the same site.
   ballots: List<Ballot>,
@@ -129,6 +135,7 @@ spec fn is_index(index: Map<Text, Position>, projects: [Project]) -> Bool {
 pub type Election {
   pub readonly budget: Budget,
   pub readonly leftovers: LeftoverRule,
+  pub readonly ranking: Ranking,
   pub readonly projects: List<Project>,
   pub readonly rivals: List<List<Position>>,
   pub readonly ballots: List<List<Position>>,
@@ -160,6 +167,7 @@ pub fn Election.new(vote: Vote) -> Election fails Problem {
   Election {
     budget: vote.budget,
     leftovers: vote.leftovers,
+    ranking: vote.ranking,
     projects: vote.projects,
     supporters: lists_by_project(ballots, vote.projects.size),
     sites: lists_by_project(rivals, vote.projects.size),
@@ -173,6 +181,7 @@ pub fn Election.new(vote: Vote) -> Election fails Problem {
 pub spec fn Election.stands_for(self, vote: Vote) -> Bool {
   @budget == vote.budget
     and @leftovers == vote.leftovers
+    and @ranking == vote.ranking
     and @projects == vote.projects
     and @rivals == vote.rivals.map(ids => named(ids, vote.projects))
     and are_ballots_of(@ballots, vote)
@@ -186,6 +195,7 @@ pub spec fn are_ballots_of(ballots: [List<Position>], vote: Vote) -> Bool {
 pub spec fn is_shuffle(a: Vote, b: Vote) -> Bool {
   a.budget == b.budget
     and a.leftovers == b.leftovers
+    and a.ranking == b.ranking
     and a.projects == b.projects
     and a.rivals == b.rivals
     and is_permutation(a.ballots, b.ballots)
@@ -196,6 +206,7 @@ pub spec fn is_shuffle(a: Vote, b: Vote) -> Bool {
 pub spec fn differ_only_in_voters(a: Vote, b: Vote) -> Bool {
   a.budget == b.budget
     and a.leftovers == b.leftovers
+    and a.ranking == b.ranking
     and a.projects == b.projects
     and a.rivals == b.rivals
     and is_permutation(
@@ -212,6 +223,14 @@ pub fn Election.positions(self) -> List<Position> {
 
 pub fn Election.cost(self, project: Position) -> Cost { @projects[project].cost }
 pub fn Election.approvals(self, project: Position) -> Size { @supporters[project].size }
+
+// What a project's top contribution is divided by, to rank it in the main rounds.
+pub fn Election.divisor(self, project: Position) -> Cost {
+  match @ranking {
+    :top_contribution => 1
+    :per_cost => @cost(project)
+  }
+}
 
 pub spec fn Election.are_rivals(self, a: Position, b: Position) -> Bool {
   a != b and @rivals.any(rivals => rivals.has(a) and rivals.has(b))

@@ -160,6 +160,27 @@ test "a mistake in the vote is named, and nothing is counted" with scenarios {
   })
 }
 
+test "an unknown ranking is refused by name" with scenarios {
+  ranking = each(
+    `"cheapest"`,
+    `"PER_COST"`,
+    `""`,
+    "null",
+    "1",
+    "true",
+    `["per_cost"]`,
+    `{"per_cost": 1}`,
+    `{"per_cost": null}`,
+  )
+  with_tool(() => {
+    vote = vote_with(
+      `"projects": [], "ballots": [{"voter": "ann", "approves": []}], "ranking": ` + ranking
+    )
+    reason = if ranking == "null" { "is null" } else { "must be top_contribution or per_cost" }
+    expect run_command("-", input: vote) == refused(`"ranking": ` + reason)
+  })
+}
+
 test "a repeated or unknown id is named, and so is a repeated member" with scenarios {
   with_tool(() => {
     project = `{"id": "a", "cost": 1}`

@@ -66,8 +66,16 @@ pub spec fn is_paid_round(election: Election, ledger: Ledger, at: Int) -> Bool {
     and round.top_payers == paying_top(held, round.top.value(), 1)
 }
 
-// The round's top contribution wouldn't pay for any other open project, unless it's that project's
-// price too and the tie goes to the winner.
+// Projects are ranked by their top contribution for each of this many units.
+pub spec fn ranked_units(election: Election, project: Int) -> Int {
+  require 0 <= project < election.projects.size
+  claim result >= 1
+
+  if election.ranking is :per_cost { election.projects[project].cost } else { 1 }
+}
+
+// No other open project could be paid for by the top contribution that would rank it level with the
+// winner, unless that's just its price and the tie goes to the winner.
 pub spec fn is_best_round(election: Election, ledger: Ledger, at: Int) -> Bool {
   require 0 <= at < ledger.rounds.size
 
@@ -93,8 +101,10 @@ pub spec fn loses_to(
 
   held = holdings(election, ledger, done, other)
   due = cost_in_parts(election, ledger, other)
-  falls_short(held, due, top, cut)
-    or (is_price(held, due, top, cut) and is_preferred(election, winner, other))
+  level_top = top * ranked_units(election, other)
+  level_cut = cut * ranked_units(election, winner)
+  falls_short(held, due, level_top, level_cut)
+    or (is_price(held, due, level_top, level_cut) and is_preferred(election, winner, other))
 }
 
 // A tie goes to more approvals, then to lower cost, and then to the project that's listed first.

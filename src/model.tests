@@ -80,6 +80,13 @@ fn approvals(vote: Vote, project: Project) -> Int {
   vote.ballots.count(ballot => ballot.approves.has(project.id))
 }
 
+fn score(vote: Vote, project: Project, top: Ratio) -> Ratio {
+  match vote.ranking {
+    :top_contribution => top
+    :per_cost => ratio(top.over, top.under * project.cost)
+  }
+}
+
 fn Model.is_open(self, vote: Vote, project: Project) -> Bool {
   not @winners.has(project)
     and not vote.rivals.any(ids => ids.has(project.id) and @winners.any(w => ids.has(w.id)))
@@ -90,7 +97,11 @@ fn Model.next_round(self, vote: Vote, queue: [Project]) -> (Project, Ratio)? {
   for project in queue {
     if not @is_open(vote, project) { continue }
     top = @smallest_top(project) else continue
-    if best is some((_, lowest)) and not top.is_below(lowest) { continue }
+    if best is some((leader, its_top))
+        and not score(vote, project, top).is_below(score(vote, leader, its_top)) {
+      continue
+    }
+
     best = (project, top)
   }
 

@@ -1,3 +1,4 @@
+import ./election { Ranking }
 import ./equal_shares { count }
 import ./model { Ratio, model_count, ratio, total }
 import ./samples { random_vote, vote_of }
@@ -38,8 +39,9 @@ test "there's no receipt for a ballot that nobody cast" {
 }
 
 test "receipts match the model, and add up to each purse and to each winner's cost" {
+  ranking = each(Ranking.all)
   for seed in 0..1000 {
-    vote = random_vote(u64(seed))
+    vote = random_vote(u64(seed), ranking)
     outcome = count(vote)
     var everyones = List<Payment>()
     for voter in model_count(vote).voters {

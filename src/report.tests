@@ -3,7 +3,7 @@ import random
 import unicode
 import ./account { account_of }
 import ./amount { Amount, natural }
-import ./election { Ballot, Budget, Project, Vote }
+import ./election { Ballot, Budget, Project, Ranking, Vote }
 import ./equal_shares { count }
 import ./model { Model, Ratio, model_count, ratio, total }
 import ./samples { random_vote, vote_of }
@@ -174,8 +174,9 @@ fn Auditor.held_for(self, project: Project) -> Ratio {
 }
 
 test "every line of the account is true of the count" {
+  ranking = each(Ranking.all)
   for seed in 0..1000 {
-    vote = random_vote(u64(seed))
+    vote = random_vote(u64(seed), ranking)
     var auditor = Auditor { vote, model: model_count(vote), running: vote.projects }
     var false_lines = List<Text>()
     for line in text_of(vote).lines() {

@@ -1,13 +1,14 @@
-// The main rounds of the method of equal shares.
+// The main rounds of the method of equal shares. Each funds the project with the lowest score,
+// which is its top contribution over `Election.divisor`.
 part lemmas/rounds
 
 import big { Nat }
-import ./amount { Amount, is_less, minus, natural, times }
+import ./amount { Amount, is_less, minus, natural, quotient, times }
 import ./election { Election, Position, is_ascending }
 import ./method {
   cost_in_parts, extends, holdings, is_best_round, is_finished, is_open, is_paid_round,
-  is_preferred, is_too_low, is_unaffordable, loses_to, purse_after, purse_is_cut, rounds_stay_best,
-  rounds_stay_paid, shares_budget, stays_too_low,
+  is_preferred, is_too_low, is_unaffordable, loses_to, purse_after, purse_is_cut, ranked_units,
+  rounds_stay_best, rounds_stay_paid, shares_budget, stays_too_low,
 }
 import ./split {
   Payers, Split, cheapest_split, equal_tops_agree, falls_short, is_price, lower_falls_short_too,
@@ -28,8 +29,8 @@ pub data Ledger {
   rounds: List<Round>,
 }
 
-// A project that's still in the running. Purses only shrink, so a top contribution that was once
-// `too_low` to pay for it always will be, and most rounds needn't look at its supporters again.
+// A project that's still in the running. Purses only shrink, so a score that was once `too_low`
+// to pay for it always will be, and most rounds needn't look at its supporters again.
 data Candidate { project: Position, too_low: Nat }
 
 data Offer { project: Position, split: Split }
@@ -124,7 +125,7 @@ fn still_running(
     .map(other => Candidate { ..other, too_low: times(other.too_low, winning.split.payers) })
 }
 
-// Returns the offer with the smallest top contribution, or none if no candidate can be paid for.
+// Returns the offer with the lowest score, or none if no candidate can be paid for.
 fn best_offer(
   election: Election,
   ledger: Ledger,
@@ -151,7 +152,7 @@ fn best_offer(
     invariant if best is some(leader) { is_offer(election, ledger, leader) }
     invariant every i in 0..at { is_settled(election, ledger, sorted[i].project, best) }
 
-    if best is some(leader) and leader.split.is_at_most(candidate.too_low) {
+    if best is some(leader) and leader.scores_at_most(candidate.too_low, election) {
       proof skipped_is_settled(election, ledger, candidate, leader)
       continue
     }
@@ -162,7 +163,7 @@ fn best_offer(
       continue
     }
 
-    candidate.too_low = offer.split.just_below()
+    candidate.too_low = offer.just_below_score(election)
     proof below_offer_is_too_low(election, ledger, offer, candidate.too_low.value())
     if best is some(leader) and not offer.beats(leader, election) {
       proof stays_settled(election, ledger, offer.project, offer, leader)
@@ -193,10 +194,21 @@ fn offer_for(election: Election, ledger: Ledger, purses: [Nat], project: Positio
   Offer { project, split: try cheapest_split(held, times(ledger.scale, election.cost(project))) }
 }
 
+fn Offer.scores_at_most(self, score: Nat, election: Election) -> Bool {
+  @split.is_at_most(times(score, election.divisor(@project)))
+}
+
+// Returns the largest whole number that's below the offer's score.
+fn Offer.just_below_score(self, election: Election) -> Nat {
+  quotient(@split.just_below(), natural(election.divisor(@project)))
+}
+
 fn Offer.beats(self, other: Offer, election: Election) -> Bool {
   proved require @project < election.projects.size, other.project < election.projects.size
   claim if result { is_no_worse(election, self, other) } else { is_no_worse(election, other, self) }
 
-  order = @split.compare(other.split)
+  // This compares the scores without dividing.
+  own = @split.scaled(election.divisor(other.project))
+  order = own.compare(other.split.scaled(election.divisor(@project)))
   order < 0 or (order == 0 and election.wins_tie(@project, other.project))
 }

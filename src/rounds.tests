@@ -53,3 +53,34 @@ test "the largest budget is shared exactly" {
   expect rounds_of(vote_of(most, [("a", most - 1), ("b", 1)], ["a b", "a b", "a b", "a b"]))
     == "b 1/4, a 4611686018427387903/2"
 }
+
+test "per_cost gives a site to the dear project that many want" {
+  ballots = ["sign"[..]] + List.filled(999, "park"[..])
+  vote = vote_of(1_000_000, [("sign", 500), ("park", 900_000)], ballots, ["sign park"])
+  expect rounds_of(vote) == "sign 500"
+  expect rounds_of(Vote { ..vote, ranking: :per_cost }) == "park 100000/111"
+}
+
+test "per_cost breaks a tie by approvals, then by cost, then by the list" {
+  // v0 has nothing left after x, so the top contributions of a and b are both half of the cost.
+  ballots: List<Str> = ["x b", "a b", "a b", "x", "x", "x"]
+  vote = vote_of(60, [("a", 4), ("b", 20), ("x", 40)], ballots, ["a b"], ranking: :per_cost)
+  expect rounds_of(vote) == "x 10, b 10"
+
+  alike = vote_of(90, [("a", 20), ("c", 10), ("b", 10)], ["a b c"], ranking: :per_cost)
+  expect rounds_of(alike) == "c 10, b 10, a 20"
+}
+
+test "per_cost tells apart scores that a float can't" {
+  // v0 has 1 left after x, so a scores 1 - 1 / (purse - 1) and b scores 1 - 1 / purse. A tie would
+  // go to b, whose third supporter has nothing left after y.
+  purse = 1_000_000_000_000_000_000
+  vote = vote_of(
+    9 * purse,
+    [("b", purse), ("a", purse - 1), ("x", 4 * (purse - 1)), ("y", 4 * purse)],
+    ["x a b", "a b", "y b", "x", "x", "x", "y", "y", "y"],
+    ["a b"],
+    ranking: :per_cost,
+  )
+  expect rounds_of(vote) == "x {purse - 1}, y {purse}, a {purse - 2}"
+}

@@ -1,6 +1,6 @@
 // Short ways for tests to write a vote.
 import random
-import ./election { Ballot, Budget, Cost, LeftoverRule, Project, Vote }
+import ./election { Ballot, Budget, Cost, LeftoverRule, Project, Ranking, Vote }
 
 // A ballot or a set of rivals is written as ids with spaces between them. The voters are v0, v1
 // and so on.
@@ -10,10 +10,12 @@ pub fn vote_of(
   ballots: [Str],
   rivals: [Str] = [],
   leftovers: LeftoverRule = :keep,
+  ranking: Ranking = :top_contribution,
 ) -> Vote {
   Vote {
     budget,
     leftovers,
+    ranking,
     projects: projects.map(((id, cost)) => Project { id, cost }),
     rivals: rivals.map(ids_in),
     ballots: List.filled_by(ballots.size, at => Ballot {
@@ -26,7 +28,7 @@ pub fn vote_of(
 fn ids_in(text: Str) -> List<Text> { text.words().map(word => "{word}") }
 
 // A small vote, which has many ties and empty purses. Its seed picks the details.
-pub fn random_vote(seed: u64) -> Vote {
+pub fn random_vote(seed: u64, ranking: Ranking) -> Vote {
   var rng = random.new(seed)
   dearest = if rng.below(2) == 0 { 6 } else { 40 }
   projects =
@@ -36,6 +38,7 @@ pub fn random_vote(seed: u64) -> Vote {
   Vote {
     budget: rng.below(dearest * 4),
     leftovers: LeftoverRule.all[rng.below(3)],
+    ranking,
     projects,
     rivals: List.filled_by(rng.below(3), _ => ids.filter(_ => rng.below(3) == 0)),
     ballots: List.filled_by(1 + rng.below(7), at => Ballot {

@@ -70,6 +70,9 @@ pub fn Split.compare(self, other: Split) -> Int {
   times(@rest, other.payers).compare(times(other.rest, @payers))
 }
 
+// Multiplies the top contribution.
+pub fn Split.scaled(self, factor: Int) -> Split { Split { ..self, rest: times(@rest, factor) } }
+
 pub fn Split.is_at_most(self, parts: Nat) -> Bool { not is_less(times(parts, @payers), @rest) }
 
 // Returns the largest whole number of parts that's below the top contribution.

@@ -23,7 +23,7 @@ pub proof fn purse_is_cut(later: Ledger, earlier: Ledger, cut: Int, done: Int, b
   if done > 0 { purse_is_cut(later, earlier, cut, done - 1, ballot) }
 }
 
-// A top contribution of `top` smaller parts does what one of `top / cut` did.
+// A top contribution of `top / under` smaller parts does what one of `top / (cut * under)` did.
 proof fn price_is_cut(
   election: Election,
   later: Ledger,
@@ -32,6 +32,7 @@ proof fn price_is_cut(
   done: Int,
   project: Int,
   top: Int,
+  under: Int,
 ) {
   spec held = holdings(election, earlier, done, project)
   spec due = cost_in_parts(election, earlier, project)
@@ -41,15 +42,18 @@ proof fn price_is_cut(
   require extends(later, earlier, cut), 0 <= done <= earlier.rounds.size
   require 0 <= project < election.projects.size
 
-  claim is_price(new_held, new_due, top, 1) == is_price(held, due, top, cut)
-  claim falls_short(new_held, new_due, top, 1) == falls_short(held, due, top, cut)
-  claim paying_top(new_held, top, 1) == paying_top(held, top, cut)
+  claim is_price(new_held, new_due, top, under) == is_price(held, due, top, cut * under)
+  claim falls_short(new_held, new_due, top, under) == falls_short(held, due, top, cut * under)
+  claim paying_top(new_held, top, under) == paying_top(held, top, cut * under)
 
   prove every at, voter in voters_for(project, election.ballots) {
     new_held[at] == held[at] * cut
   } by {
     purse_is_cut(later, earlier, cut, done, election.ballots[voter])
   }
+
+  prove every at, purse in held { new_held[at] * under == purse * (cut * under) }
+  prove raised(new_held, top, under) == raised(held, top, cut * under)
 }
 
 pub proof fn rounds_stay_paid(election: Election, later: Ledger, earlier: Ledger, cut: Int) {
@@ -68,7 +72,7 @@ pub proof fn rounds_stay_paid(election: Election, later: Ledger, earlier: Ledger
     round_stays_paid(election, later, earlier, cut, at)
   }
 
-  price_is_cut(election, later, earlier, cut, done, newest.project, newest.top.value())
+  price_is_cut(election, later, earlier, cut, done, newest.project, newest.top.value(), 1)
 }
 
 proof fn round_stays_paid(election: Election, later: Ledger, earlier: Ledger, cut: Int, at: Int) {
@@ -79,7 +83,7 @@ proof fn round_stays_paid(election: Election, later: Ledger, earlier: Ledger, cu
 
   project = earlier.rounds[at].project
   top = earlier.rounds[at].top.value()
-  price_is_cut(election, later, earlier, cut, at, project, top * cut)
+  price_is_cut(election, later, earlier, cut, at, project, top * cut, 1)
   equal_tops_agree(
     holdings(election, earlier, at, project),
     cost_in_parts(election, earlier, project),
@@ -113,7 +117,9 @@ pub proof fn rounds_stay_best(election: Election, later: Ledger, earlier: Ledger
       loses_to(election, later, done, other, newest.project, newest.top.value(), 1)
     }
   } by {
-    price_is_cut(election, later, earlier, cut, done, other, newest.top.value())
+    level_top = newest.top.value() * ranked_units(election, other)
+    units = ranked_units(election, newest.project)
+    price_is_cut(election, later, earlier, cut, done, other, level_top, units)
   }
 }
 
@@ -130,25 +136,27 @@ proof fn round_stays_best(election: Election, later: Ledger, earlier: Ledger, cu
       loses_to(election, later, at, other, winner, top * cut, 1)
     }
   } by {
-    price_is_cut(election, later, earlier, cut, at, other, top * cut)
+    level_top = top * ranked_units(election, other)
+    units = ranked_units(election, winner)
+    price_is_cut(election, later, earlier, cut, at, other, level_top * cut, units)
     equal_tops_agree(
       holdings(election, earlier, at, other),
       cost_in_parts(election, earlier, other),
-      top,
-      1,
-      top * cut,
-      cut,
+      level_top,
+      units,
+      level_top * cut,
+      cut * units,
     )
   }
 }
 
-pub spec fn is_too_low(election: Election, ledger: Ledger, project: Int, top: Int) -> Bool {
+pub spec fn is_too_low(election: Election, ledger: Ledger, project: Int, score: Int) -> Bool {
   require 0 <= project < election.projects.size
 
   falls_short(
     holdings(election, ledger, ledger.rounds.size, project),
     cost_in_parts(election, ledger, project),
-    top,
+    score * ranked_units(election, project),
     1,
   )
 }
@@ -160,12 +168,13 @@ pub proof fn stays_too_low(
   earlier: Ledger,
   cut: Int,
   project: Int,
-  top: Int,
+  score: Int,
 ) {
   require extends(later, earlier, cut), 0 <= project < election.projects.size
-  require is_too_low(election, earlier, project, top)
-  claim is_too_low(election, later, project, top * cut)
+  require is_too_low(election, earlier, project, score)
+  claim is_too_low(election, later, project, score * cut)
 
+  top = score * ranked_units(election, project)
   done = earlier.rounds.size
   equal_tops_agree(
     holdings(election, earlier, done, project),
@@ -175,7 +184,7 @@ pub proof fn stays_too_low(
     top * cut,
     cut,
   )
-  price_is_cut(election, later, earlier, cut, done, project, top * cut)
+  price_is_cut(election, later, earlier, cut, done, project, top * cut, 1)
   less_raises_less(
     holdings(election, later, done + 1, project),
     holdings(election, later, done, project),

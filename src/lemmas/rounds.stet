@@ -146,7 +146,7 @@ proof fn skipped_is_settled(
   leader: Offer,
 ) {
   require is_candidate(election, ledger, candidate), is_offer(election, ledger, leader)
-  require leader.split.rest.value() <= candidate.too_low.value() * leader.split.payers
+  require leader.split.rest.value() <= candidate.too_low.value() * score_under(election, leader)
   claim is_settled(election, ledger, candidate.project, leader)
 
   held = holdings(election, ledger, ledger.rounds.size, candidate.project)
@@ -154,10 +154,10 @@ proof fn skipped_is_settled(
   lower_falls_short_too(
     held,
     due,
-    candidate.too_low.value(),
+    candidate.too_low.value() * ranked_units(election, candidate.project),
     1,
-    leader.split.rest.value(),
-    leader.split.payers,
+    leader.split.rest.value() * ranked_units(election, candidate.project),
+    score_under(election, leader),
   )
 }
 
@@ -169,22 +169,48 @@ proof fn unaffordable_is_settled(election: Election, ledger: Ledger, project: In
 
   held = holdings(election, ledger, ledger.rounds.size, project)
   due = cost_in_parts(election, ledger, project)
-  too_little_falls_short(held, due, ledger.purse.value(), 1)
+  units = ranked_units(election, project)
+  too_little_falls_short(held, due, ledger.purse.value() * units, 1)
+  if best is some(leader) {
+    too_little_falls_short(
+      held,
+      due,
+      leader.split.rest.value() * units,
+      score_under(election, leader),
+    )
+  }
 }
 
 proof fn below_offer_is_too_low(election: Election, ledger: Ledger, offer: Offer, low: Int) {
-  require is_offer(election, ledger, offer), low * offer.split.payers < offer.split.rest.value()
+  require is_offer(election, ledger, offer),
+    low * score_under(election, offer) < offer.split.rest.value()
   claim is_too_low(election, ledger, offer.project, low)
 
   held = holdings(election, ledger, ledger.rounds.size, offer.project)
   due = cost_in_parts(election, ledger, offer.project)
-  nothing_lower_pays(held, due, offer.split.rest.value(), offer.split.payers, low, 1)
+  nothing_lower_pays(
+    held,
+    due,
+    offer.split.rest.value(),
+    offer.split.payers,
+    low * ranked_units(election, offer.project),
+    1,
+  )
+}
+
+// An offer's score is its split's `rest` over this.
+spec fn score_under(election: Election, offer: Offer) -> Int {
+  require offer.project < election.projects.size
+  claim result >= 1
+
+  offer.split.payers * ranked_units(election, offer.project)
 }
 
 spec fn is_no_worse(election: Election, a: Offer, b: Offer) -> Bool {
   require a.project < election.projects.size, b.project < election.projects.size
 
-  saving = b.split.rest.value() * a.split.payers - a.split.rest.value() * b.split.payers
+  saving = b.split.rest.value() * score_under(election, a)
+    - a.split.rest.value() * score_under(election, b)
   saving > 0 or (saving == 0 and not is_preferred(election, b.project, a.project))
 }
 
@@ -206,15 +232,21 @@ proof fn stays_settled(
   if worse is some(offer) {
     held = holdings(election, ledger, ledger.rounds.size, project)
     due = cost_in_parts(election, ledger, project)
-    high = offer.split.rest.value()
-    low = better.split.rest.value()
-    if falls_short(held, due, high, offer.split.payers) {
-      lower_falls_short_too(held, due, high, offer.split.payers, low, better.split.payers)
+    high = offer.split.rest.value() * ranked_units(election, project)
+    high_cut = score_under(election, offer)
+    low = better.split.rest.value() * ranked_units(election, project)
+    low_cut = score_under(election, better)
+    if project == offer.project {
+      equal_tops_agree(held, due, offer.split.rest.value(), offer.split.payers, high, high_cut)
+    }
+
+    if falls_short(held, due, high, high_cut) {
+      lower_falls_short_too(held, due, high, high_cut, low, low_cut)
     } else {
-      if low * offer.split.payers < high * better.split.payers {
-        nothing_lower_pays(held, due, high, offer.split.payers, low, better.split.payers)
+      if low * high_cut < high * low_cut {
+        nothing_lower_pays(held, due, high, high_cut, low, low_cut)
       } else {
-        equal_tops_agree(held, due, high, offer.split.payers, low, better.split.payers)
+        equal_tops_agree(held, due, high, high_cut, low, low_cut)
       }
     }
   } else {
