@@ -2,7 +2,7 @@
 
 A library and a small command that choose community projects by the method of equal shares.
 
-Every voter gets an equal purse. Each round funds the project whose supporters can pay for it with the smallest top contribution: they pay equally, and anyone who has too little pays what's left. A winner rules out its rivals. When no project can be paid for, what's in the purses is pooled and spent by the rule that the vote declared. NOTES.md has the tie rule and other details.
+Every voter gets an equal purse. Each round funds the project whose supporters can pay for it with the smallest top contribution: they pay equally, and anyone who has too little pays what's left. A vote may choose to rank by the top contribution for each unit of cost instead. A winner rules out its rivals. When no project can be paid for, what's in the purses is pooled and spent by the rule that the vote declared. NOTES.md has the tie rule and other details.
 
 ## The command
 
@@ -31,13 +31,38 @@ Every voter gets an equal purse. Each round funds the project whose supporters c
 }
 ```
 
-The budget and costs are whole numbers. `name` and `rivals` may be left out. `leftovers` is one of:
+The budget and costs are whole numbers. `name`, `rivals` and `ranking` may be left out. `leftovers` is one of:
 
 | Rule | What happens to the leftovers |
 |-|-|
 | `keep` | They stay unspent. |
 | `most_approved` | They fund each project that still fits, starting with the most approved. |
 | `best_value` | The same, starting with the most approvals for each unit of cost. |
+
+`ranking` says which project each main round funds, among those that their supporters can pay for:
+
+| Ranking | What comes first |
+|-|-|
+| `top_contribution`, the default | The smallest top contribution. |
+| `per_cost` | The smallest top contribution divided by the project's cost. |
+
+The default favors cheap projects. Say that 1,000 voters share 1,000,000. One approves a sign that costs 500, and the other 999 a park on the same site that costs 900,000. By default the sign wins, since 500 is less than 900.90:
+
+    Round 1: sign, cost 500, 1 approval
+      Top contribution: 500, paid by 1 supporter
+      Rules out: park
+      Budget left: 999,500
+
+With `"ranking": "per_cost"` the park wins, since its top contribution is 1/999 of its cost, and the sign's is all of it:
+
+    Ranking: by top contribution for each unit of cost
+
+    Round 1: park, cost 900,000, 999 approvals
+      Top contribution: about 900.90, paid by 999 supporters
+      Rules out: sign
+      Budget left: 100,000
+
+Ties, who pays what, rivals, the leftovers and receipts follow the same rules under both.
 
 A project that lost for lack of money is told how far short its supporters were. Unless the rule is `keep`, it's also told what the leftovers had when its turn came in the rule's order. In JSON, those are `short_by` and `leftovers_at_turn`.
 
@@ -64,6 +89,7 @@ fn main() {
   outcome = count(Vote {
     budget: 100,
     leftovers: :keep,
+    ranking: :per_cost,  // This may be left out.
     projects: [Project { id: "lamps", cost: 25 }],
     ballots: [Ballot { voter: "ann", approves: ["lamps"] }, Ballot { voter: "bo", approves: [] }],
   })
@@ -75,20 +101,20 @@ fn main() {
 
 ## What's proved
 
-These hold for every call that finishes.
+These hold for every call that finishes, under either ranking.
 
 **The count.** src/equal_shares.stet has the claims, and src/method.stet and src/leftovers.stet define their terms.
 
 - The winners cost no more than the budget, none wins twice, and no two are in the same set of rivals. That includes the leftovers.
 - The purses are equal and add up to the budget. In each main round, only the project's supporters pay, nobody pays more than is in their purse, and together they pay exactly its cost.
-- Each main round funds the project with the smallest top contribution, among those that haven't won or lost to a rival, with ties broken as NOTES.md says. The rounds end only when none of those can be paid for.
+- Each main round funds the project with the smallest top contribution, or under `per_cost` the smallest for each unit of its cost, among those that haven't won or lost to a rival, with ties broken as NOTES.md says. The rounds end only when none of those can be paid for.
 - With `keep`, the leftovers fund nothing. With another rule, each pick is that rule's first choice, ties included, among the approved projects that still fit and haven't won or lost to a rival. The picks go on until there are none of those. So a project is never passed over for one that has fewer approvals and costs no less.
 - Shuffling the ballots changes nothing in the outcome, and nor does changing who cast them.
 - `count` refuses a vote only if it has no ballots, repeats a project or a voter, or names a project that isn't there. It refuses all of those. Two ids are one voter's if src/voter.stet gives them the same key, and which ids those are is only tested.
 
 **The account.** src/audit.stet says what each field of an `Account` has to be.
 
-- Its totals, winners and rounds are the count's, in order. Each award has the right project, approvals and budget left, and rules out just those rivals that were still in the running.
+- Its totals, ranking, winners and rounds are the count's, in order. Each award has the right project, approvals and budget left, and rules out just those rivals that were still in the running.
 - `top_payers` is the number of supporters who paid the top contribution. The others paid less, which was all that they had.
 - Every project that lost is listed once, with a true reason. If that's a rival, it's the one whose award rules it out. If it's what its supporters had left, that's the right sum, and it's less than the cost.
 - Just those last losers have a `short_by`, which is the cost less that sum, and is more than 0. Unless the rule is `keep`, just those have a `leftovers_at_turn`. It's the leftovers, less the leftover winners that the rule puts ahead of the loser, ties included, and it's less than the cost.

@@ -5,6 +5,7 @@
     "exact": "25",
     "readable": "25"
   },
+  "ranking": "top_contribution",
   "rounds": [
     {
       "award": {

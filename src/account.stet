@@ -8,7 +8,7 @@ import ./audit {
   has_right_turn, has_right_winners, is_award, is_entry, is_figure, is_reason, is_statement,
   ruled_out_by,
 }
-import ./election { Budget, Cost, Election, LeftoverRule, Position }
+import ./election { Budget, Cost, Election, LeftoverRule, Position, Ranking }
 import ./equal_shares { Outcome }
 import ./leftovers { money_at_turn, money_left, turn_is_short_or_last }
 import ./receipt { Payment, Receipt, replay }
@@ -18,6 +18,7 @@ pub data Account {
   budget: Budget,
   voters: Size,
   purse: Figure,
+  ranking: Ranking = :top_contribution,  // The default lets an account that has none be read.
   rounds: List<MainRound>,
   leftovers: Budget,
   leftover_rule: LeftoverRule,
@@ -83,6 +84,7 @@ pub fn account_of(outcome: Outcome) -> Account {
       parts: natural(election.budget),
       scale: natural(election.ballots.size),
     }),
+    ranking: election.ranking,
     rounds: List.filled_by(ledger.rounds.size, at => MainRound {
       award: awards[at],
       top_contribution: figure_of(ledger.amount(ledger.rounds[at].top)),

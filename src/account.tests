@@ -101,3 +101,14 @@ test "the account has every project once, and its figures match the model's" {
     }
   }
 }
+
+test "an account that was published with no ranking or shortfall can still be read" {
+  account = json.decode<Account>(
+    `{"budget": 1, "voters": 1, "purse": {"exact": "1", "readable": "1"}, "rounds": [], `
+      + `"leftovers": 1, "leftover_rule": "keep", "leftover_rounds": [], "unspent": 1, `
+      + `"winners": [], "unfunded": [{"project": {"id": "a", "cost": 2, "approvals": 1}, `
+      + `"reason": {"supporters_had": {"exact": "1", "readable": "1"}}}]}`
+  )
+  expect account.ranking == :top_contribution
+  expect account.unfunded[0].short_by is none
+}

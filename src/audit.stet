@@ -13,6 +13,7 @@ pub spec fn has_right_totals(outcome: Outcome, account: Account) -> Bool {
   account.budget == election.budget
     and account.voters == election.ballots.size
     and is_figure(account.purse, election.budget, election.ballots.size)
+    and account.ranking == election.ranking
     and account.leftovers == election.budget - election.total_cost(outcome.ledger.winners())
     and account.leftover_rule == election.leftovers
     and account.unspent == election.budget - election.total_cost(outcome.winners())

@@ -6,6 +6,8 @@ const riverside_account: [u8] = embed "../samples/riverside.txt"
 const value_for_money: [u8] = embed "../samples/best_value.json"
 const json_account: [u8] = embed "../samples/best_value.account.json"
 const json_receipt: [u8] = embed "../samples/best_value.receipt.json"
+const per_cost: [u8] = embed "../samples/per_cost.json"
+const per_cost_account: [u8] = embed "../samples/per_cost.account.json"
 
 fn with_tool(scene: fn()) {
   scenarios.run(main, autostart: false, files: [("vote.json", riverside)], scene)
@@ -68,6 +70,70 @@ test "the account names the best_value rule, and lists what it funded in order" 
   })
 }
 
+// One voter wants a sign, and the other nine want a park on the same site.
+fn sign_or_park(members: Str) -> Text {
+  ballots = List.filled_by(10, at => {
+    project = if at == 0 { "sign" } else { "park" }
+    `{"voter": "` + "v{at + 1}" + `", "approves": ["` + project + `"]}`
+  })
+
+  `{"budget": 1000, "leftovers": "most_approved", `
+    + members
+    + `"projects": [{"id": "sign", "cost": 5}, {"id": "park", "cost": 800}], `
+    + `"rivals": [["sign", "park"]], "ballots": [`
+    + ballots.join(", ")
+    + "]}"
+}
+
+test "by default, the smallest top contribution takes a site" with scenarios {
+  vote = sign_or_park(each("", `"ranking": "top_contribution", `))
+  with_tool(() => {
+    expect run_command("-", input: vote).stdout.lines() == [
+      "Budget: 1,000",
+      "Voters: 10, each with a purse of 100",
+      "",
+      "Round 1: sign, cost 5, 1 approval",
+      "  Top contribution: 5, paid by 1 supporter",
+      "  Rules out: park",
+      "  Budget left: 995",
+      "",
+      "No project that's still in the running can be paid for from its supporters' purses.",
+      "Leftovers: 995, for the most approved projects that fit",
+      "",
+      "Not funded",
+      "  park, cost 800, 9 approvals: its rival sign won",
+      "",
+      "Winners: sign",
+      "Unspent: 995",
+    ]
+  })
+}
+
+test "a per_cost account names its ranking, and doesn't divide the top contribution"
+    with scenarios {
+  with_tool(() => {
+    expect run_command("-", input: sign_or_park(`"ranking": "per_cost", `)).stdout.lines() == [
+      "Budget: 1,000",
+      "Voters: 10, each with a purse of 100",
+      "Ranking: by top contribution for each unit of cost",
+      "",
+      "Round 1: park, cost 800, 9 approvals",
+      "  Top contribution: about 88.89, paid by 9 supporters",
+      "  Rules out: sign",
+      "  Budget left: 200",
+      "",
+      "No project that's still in the running can be paid for from its supporters' purses.",
+      "Leftovers: 200, for the most approved projects that fit",
+      "",
+      "Not funded",
+      "  sign, cost 5, 1 approval: its rival park won",
+      "",
+      "Winners: park",
+      "Unspent: 200",
+    ]
+  })
+}
+
 // Other programs read these names, so renaming a field has to fail a test.
 test "the JSON account and receipt have every member" with scenarios {
   with_tool(() => {
@@ -75,6 +141,8 @@ test "the JSON account and receipt have every member" with scenarios {
       == CommandResult { stdout: json_account.utf8_lossy() }
     expect run_command("- --json --voter ann", input: value_for_money)
       == CommandResult { stdout: json_receipt.utf8_lossy() }
+    expect run_command("- --json", input: per_cost)
+      == CommandResult { stdout: per_cost_account.utf8_lossy() }
   })
 }
 

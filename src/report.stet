@@ -11,6 +11,10 @@ pub fn account_text(account: Account) -> Text {
     "Voters: {account.voters.with_commas()}, each with a purse of {account.purse.readable}",
   ]
 
+  if account.ranking is :per_cost {
+    lines.push("Ranking: by top contribution for each unit of cost")
+  }
+
   for at, round in account.rounds { lines.append(round_lines(at + 1, round)) }
   lines.push("")
   lines.push("No project that's still in the running can be paid for from its supporters' purses.")

@@ -96,6 +96,10 @@ fn Auditor.accepts(edit self, line: Str) -> Bool {
     )
   }
 
+  if line == "Ranking: by top contribution for each unit of cost" {
+    return @vote.ranking is :per_cost
+  }
+
   (@true_totals() + @true_payments() + @true_reasons()).has(line)
 }
 
