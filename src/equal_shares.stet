@@ -5,9 +5,11 @@ import ./election {
 }
 import ./leftovers { follows_rule, is_full, money_left, spend_leftovers }
 import ./method {
-  is_best_round, is_finished, is_paid_round, main_winners_can_be_funded, shares_budget,
+  cost_in_parts, holdings, is_best_round, is_finished, is_open, is_paid_round, loses_to,
+  main_winners_can_be_funded, ranked_units, shares_budget,
 }
 import ./rounds { Ledger, run_rounds }
+import ./split { falls_short, lower_falls_short_too, nothing_lower_pays, raised }
 
 // The result of a vote. It has no voters' names.
 pub type Outcome {
@@ -54,6 +56,47 @@ pub proof fn winners_fit_budget_and_sites(vote: Vote, outcome: Outcome) {
         and not vote.rivals.any(
           ids => ids.has(vote.projects[winners[i]].id) and ids.has(vote.projects[winners[j]].id)
         )
+    }
+  }
+}
+
+// In the organizers' own terms, a main round never passes over a project that the vote's ranking
+// puts first. Here `other` is still in the running, and a top contribution of `top / cut` parts
+// would pay for it.
+pub proof fn rounds_follow_the_declared_ranking(
+  vote: Vote,
+  outcome: Outcome,
+  at: Size,
+  other: Position,
+  top: Int,
+  cut: Int,
+) {
+  spec election = outcome.election
+  spec ledger = outcome.ledger
+
+  require election.stands_for(vote), at < ledger.rounds.size, cut > 0
+  require is_open(election, ledger, at, other), other != ledger.rounds[at].project
+
+  spec held = holdings(election, ledger, at, other)
+  spec due = cost_in_parts(election, ledger, other)
+  spec round = ledger.rounds[at]
+
+  require raised(held, top, cut) >= due * cut
+
+  claim match vote.ranking {
+    :top_contribution => round.top.value() * cut <= top
+    :per_cost =>
+      round.top.value() * vote.projects[other].cost * cut <= top * vote.projects[round.project].cost
+  }
+
+  level_top = round.top.value() * ranked_units(election, other)
+  level_cut = ranked_units(election, round.project)
+  prove loses_to(election, ledger, at, other, round.project, round.top.value(), 1)
+  if top * level_cut < level_top * cut {
+    if falls_short(held, due, level_top, level_cut) {
+      lower_falls_short_too(held, due, level_top, level_cut, top, cut)
+    } else {
+      nothing_lower_pays(held, due, level_top, level_cut, top, cut)
     }
   }
 }
