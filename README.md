@@ -138,4 +138,4 @@ The proofs start at a `Vote`, and stop at an `Account` or a `Statement`. They re
 - The command's options and exit codes, and that it prints the account or the receipt that was asked for.
 - That a count, an account or a receipt finishes without a crash. Indexes and arithmetic are checked as it runs.
 
-The tests compare thousands of small votes, and each line of their text accounts, with a separate, plain count. They compare the command's whole output with the files in samples/. test/run.py compares larger votes with Python's fractions under each leftover rule, and counts 100,000 ballots in two orders. test/rivals.py times votes that have thousands of sets of rivals, test/lost_output.sh tries each option on a full disk, and test/package.sh uses the library from another project.
+The tests compare thousands of small votes, and each line of their text accounts, with a separate, plain count. They compare the command's whole output with the files in samples/. test/run.py compares larger votes with Python's fractions under each ranking and leftover rule, and counts 100,000 ballots in two orders. test/rivals.py times votes that have thousands of sets of rivals, test/lost_output.sh tries each option on a full disk, and test/package.sh uses the library from another project.

@@ -14,13 +14,14 @@ def run(vote, *options):
     return json.loads(done.stdout)
 
 
-def random_vote(rng, voters, projects):
+def random_vote(rng, ranking, voters, projects):
     costs = {f"p{at}": rng.randrange(50_000, 3_000_000) for at in range(projects)}
     ids = list(costs)
     popularity = [1 / (at + 5) for at in range(projects)]
     return {
         "budget": sum(costs.values()) // 2,
         "leftovers": "most_approved",
+        "ranking": ranking,
         "projects": [{"id": id, "cost": cost} for id, cost in costs.items()],
         "rivals": [rng.sample(ids, 3) for _ in range(projects // 10)],
         "ballots": [
@@ -53,7 +54,9 @@ def plain_rounds(vote):
         affordable = [id for id in running if tops[id] is not None]
         if not affordable:
             return rounds, purses
-        winner = min(affordable, key=lambda id: (tops[id], -len(supporters[id]), costs[id]))
+        per_cost = vote["ranking"] == "per_cost"
+        scores = {id: tops[id] / (costs[id] if per_cost else 1) for id in affordable}
+        winner = min(affordable, key=lambda id: (scores[id], -len(supporters[id]), costs[id]))
         for voter in supporters[winner]:
             purses[voter] -= min(purses[voter], tops[winner])
         rounds.append((winner, tops[winner]))
@@ -78,8 +81,23 @@ def plain_leftovers(vote, main_winners):
     return winners[len(main_winners):]
 
 
-def check_against_plain_count(rng):
-    vote = random_vote(rng, voters=400, projects=80)
+def check_shortfalls(vote, account, purses, picks):
+    costs = {project["id"]: project["cost"] for project in vote["projects"]}
+    held = {id: [purses[b["voter"]] for b in vote["ballots"] if id in b["approves"]] for id in costs}
+    per_cost = vote["leftovers"] == "best_value"
+    value = {id: Fraction(len(held[id]), costs[id] if per_cost else 1) for id in costs}
+    queue = sorted(costs, key=lambda id: (-value[id], -len(held[id]), costs[id]))
+    short = [lost for lost in account["unfunded"] if "supporters_had" in lost["reason"]]
+    assert short
+    for lost in short:
+        id = lost["project"]["id"]
+        left = sum(purses.values()) - sum(costs[ahead] for ahead in queue[:queue.index(id)] if ahead in picks)
+        assert lost["short_by"]["exact"] == str(costs[id] - sum(held[id]))
+        assert lost.get("leftovers_at_turn") == (None if vote["leftovers"] == "keep" else left)
+
+
+def check_against_plain_count(rng, ranking):
+    vote = random_vote(rng, ranking, voters=400, projects=80)
     rounds, purses = plain_rounds(vote)
     assert rounds[-1][1].denominator > 2**64
     main_winners = [id for id, _ in rounds]
@@ -93,6 +111,7 @@ def check_against_plain_count(rng):
         printed = [(r["award"]["project"]["id"], r["top_contribution"]["exact"]) for r in account["rounds"]]
         assert printed == [(id, str(top)) for id, top in rounds]
         assert account["winners"] == main_winners + picks[rule]
+        check_shortfalls(vote, account, purses, picks[rule])
 
         unspent = pool - sum(costs[id] for id in picks[rule])
         assert (account["leftovers"], account["unspent"]) == (pool, unspent)
@@ -107,8 +126,8 @@ def check_against_plain_count(rng):
     assert picks["most_approved"] != picks["best_value"]
 
 
-def check_a_whole_city(rng):
-    vote = random_vote(rng, voters=100_000, projects=200)
+def check_a_whole_city(rng, ranking):
+    vote = random_vote(rng, ranking, voters=100_000, projects=200)
     account = run(vote)
     winners = set(account["winners"])
     spent = sum(project["cost"] for project in vote["projects"] if project["id"] in winners)
@@ -119,6 +138,7 @@ def check_a_whole_city(rng):
     assert run(vote) == account
 
 
-for seed in range(3):
-    check_against_plain_count(random.Random(seed))
-check_a_whole_city(random.Random(0))
+for ranking in ["top_contribution", "per_cost"]:
+    for seed in range(3):
+        check_against_plain_count(random.Random(seed), ranking)
+    check_a_whole_city(random.Random(0), ranking)
