@@ -328,6 +328,7 @@ fn check_ballots(ballots: [Ballot], index: Map<Text, Position>) fails Problem {
 
   var spellings = Map<Text, Text>()
   for at, ballot in ballots {
+    // The map has the keys of just the voters so far.
     invariant every earlier in ballots[..at] { spellings.has(voter_key(earlier.voter)) }
     invariant every key, _ in spellings {
       ballots[..at].any(earlier => voter_key(earlier.voter) == key)

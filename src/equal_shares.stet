@@ -91,7 +91,6 @@ pub proof fn rounds_follow_the_declared_ranking(
 
   level_top = round.top.value() * ranked_units(election, other)
   level_cut = ranked_units(election, round.project)
-  prove loses_to(election, ledger, at, other, round.project, round.top.value(), 1)
   if top * level_cut < level_top * cut {
     if falls_short(held, due, level_top, level_cut) {
       lower_falls_short_too(held, due, level_top, level_cut, top, cut)

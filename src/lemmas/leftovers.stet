@@ -84,17 +84,9 @@ pub proof fn turn_is_short_or_last(
   if picks.last() is some(last) {
     earlier = picks[..picks.size - 1]
     prove winners == main_winners + earlier + [last]
-    prove every at in main_winners.size..winners.size - 1 {
-      winners[..at] == (main_winners + earlier)[..at]
-    }
-
     turn_is_short_or_last(election, main_winners, earlier, project)
-    prove winners[..winners.size - 1] == main_winners + earlier
+
+    // If the project still had room, the last pick was chosen over it.
     prove is_first_choice(election, main_winners + earlier, last)
-    prove election.total_cost(winners)
-      == election.total_cost(main_winners + earlier) + election.projects[last].cost
-    prove left
-      == left_at_turn(election, main_winners, earlier, project)
-        - if ranks_above(election, last, project) { election.projects[last].cost } else { 0 }
   }
 }

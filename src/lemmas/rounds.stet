@@ -171,14 +171,6 @@ proof fn unaffordable_is_settled(election: Election, ledger: Ledger, project: In
   due = cost_in_parts(election, ledger, project)
   units = ranked_units(election, project)
   too_little_falls_short(held, due, ledger.purse.value() * units, 1)
-  if best is some(leader) {
-    too_little_falls_short(
-      held,
-      due,
-      leader.split.rest.value() * units,
-      score_under(election, leader),
-    )
-  }
 }
 
 proof fn below_offer_is_too_low(election: Election, ledger: Ledger, offer: Offer, low: Int) {
