@@ -2,26 +2,32 @@
 
 ## Rules that must always hold
 1. A project is funded whole or not at all, and never twice.
-2. The winners never cost more than the budget.
+2. The winners never cost more than the real budget, however far the purses are raised.
 3. Two projects that need the same site never both win.
 4. In the main rounds, I pay only for projects that I approved.
-5. My purse is the same as everyone's and is never overdrawn, and no fraction of it is lost to rounding.
+5. My purse is the same as everyone's, however far they're raised. It's never overdrawn, and no fraction of it is lost to rounding.
 6. Each main round funds the project that comes first by the ranking that the vote declared, and the rounds go on while any can be paid for.
 7. Shuffling the ballots never changes the winners.
 8. The leftovers pick projects in the order of the rule that the vote declared.
 9. Every figure, reason and sentence in the published account is true of the count.
-10. If I cast a ballot, I get my own receipt, and it accounts for all of my purse.
+10. If I cast a ballot, I get my own receipt, and it accounts for all of my purse, including any raise.
 11. I get one purse, whatever the case or width in which my id was typed, and whatever spaces are around it.
 12. If my project is told that it was short, the shortfall is right and more than nothing, and what the leftovers had at its turn is right and less than its cost.
+13. The raising stops at the first step where no other approved project fits, the vote allows no more steps, or the next step's winners cost more than the budget. It gives the first of those reasons that applies, and that step stands.
+14. The account truly tells each change of winners from one step to the next.
+15. Everyone's receipts together pay each winner exactly, and give back the whole raise.
 
 ## Other rules that a user would notice
 - Under either ranking, a tie goes to the project with more approvals, then to the cheaper one, and then to the one that's listed first. To settle the last kind by lot, draw the order of the list before the vote.
 - Each vote has to declare its leftover rule. There's no default.
-- A blank ballot gets a purse, which makes every purse smaller and adds to the leftovers.
-- Nothing is set aside for people whose only project loses its site. Their purses go to the leftovers.
+- A blank ballot gets a purse, which makes every purse smaller and is pooled whole after the main rounds.
+- Nothing is set aside for people whose only project loses its site. Their purses are pooled with the rest.
 - A cost is at least 1, and the budget may be 0. Both have to fit a signed 64-bit number.
 - One bad ballot refuses the whole vote, since dropping it would change everyone's purse.
 - A JSON member that isn't known, or that's there twice, is refused, so a misspelled or repeated `rivals` can't go unnoticed.
+- `"raise": null` is refused, as `"ranking": null` is. A vote with no raise leaves the member out.
+- The raising asks whether another project fits even under `keep`, whose leftovers would fund nothing.
+- A step whose winners only come in another order isn't listed as a change.
 - Projects' ids are compared exactly, including case and spaces.
 - A vote with two ballots from one voter is refused. If they spell the id differently, the message gives both spellings, in the order of the ballots.
 - A project that's named twice on a ballot, or in a set of rivals, counts once.
@@ -30,7 +36,7 @@
 - The leftovers break ties as the main rounds do, and skip a project that doesn't fit in favor of later ones that do.
 - A project that lost to more than one rival is told of the first that won, even if that won from the leftovers. One that nobody approved is told that instead.
 - A receipt lists every main round whose project the voter approved, even if the voter had nothing left to pay.
-- A receipt charges each voter for the leftover projects in proportion to what was left in their purse, whether or not they approved them.
+- A receipt charges each voter for the leftover projects, and takes back any raise, in proportion to what was left in their purse, whether or not they approved those projects.
 - The account names no voters. A receipt shows which winners its voter approved, so give it only to that voter.
 - Text rounds an amount to two places, half up, and then says "about" or "less than 0.01". Nothing is rounded in the count.
 - Control characters in names and ids are replaced in text, so they can't forge a line of the account.
