@@ -17,7 +17,7 @@ pub type Outcome {
   pub readonly ledger: Ledger,
   pub readonly leftover_winners: List<Position>,
 }
-  claim shares_budget(@election, @ledger)
+  claim @ledger.percent == 0 and shares_budget(@election, @ledger)
   claim every at in 0..@ledger.rounds.size {
     is_paid_round(@election, @ledger, at) and is_best_round(@election, @ledger, at)
   }
@@ -35,7 +35,7 @@ pub fn count(vote: Vote) -> Outcome fails Problem {
   claim if succeeds { result.election.stands_for(vote) }
 
   election = Election(vote)
-  ledger = run_rounds(election)
+  ledger = run_rounds(election, percent: 0)
   proof main_winners_can_be_funded(election, ledger)
   leftover_winners = spend_leftovers(election, ledger.winners())
   Outcome { election, ledger, leftover_winners }

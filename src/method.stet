@@ -38,10 +38,16 @@ pub spec fn cost_in_parts(election: Election, ledger: Ledger, project: Int) -> I
   ledger.scale.value() * election.projects[project].cost
 }
 
-// The purses are equal, and together they hold exactly the budget.
+// How much all the purses have grown together, in hundredths of a unit.
+pub spec fn whole_raise(election: Election, ledger: Ledger) -> Int {
+  election.budget * ledger.percent
+}
+
+// The purses are equal, and together they hold exactly the budget plus the whole raise.
 pub spec fn shares_budget(election: Election, ledger: Ledger) -> Bool {
   ledger.scale.value() > 0
-    and ledger.purse.value() * election.ballots.size == ledger.scale.value() * election.budget
+    and 100 * ledger.purse.value() * election.ballots.size
+      == ledger.scale.value() * (100 * election.budget + whole_raise(election, ledger))
 }
 
 // Neither the project nor a rival of it has been funded.
@@ -161,20 +167,24 @@ pub proof fn top_payers_paid_the_top(election: Election, ledger: Ledger, at: Int
   }
 }
 
-// What the main rounds didn't spend of the budget is what's left in the purses.
+// The purses end with what the main rounds didn't spend of the budget, plus the whole raise.
 pub proof fn leftovers_are_in_the_purses(election: Election, ledger: Ledger) {
   require shares_budget(election, ledger)
   require every at in 0..ledger.rounds.size { is_paid_round(election, ledger, at) }
-  claim election.ballots.sum(ballot => purse_after(ledger, ledger.rounds.size, ballot))
-    == ledger.scale.value() * (election.budget - election.total_cost(ledger.winners()))
+
+  spec leftovers = election.budget - election.total_cost(ledger.winners())
+  claim 100 * election.ballots.sum(ballot => purse_after(ledger, ledger.rounds.size, ballot))
+    == ledger.scale.value() * (100 * leftovers + whole_raise(election, ledger))
 
   money_is_conserved(election, ledger, ledger.rounds.size)
 }
 
-// The main rounds can't spend more than the budget, since no purse goes below zero.
+// Unless the purses were raised, the main rounds can't spend more than the budget, since no purse
+// goes below zero.
 pub proof fn main_winners_can_be_funded(election: Election, ledger: Ledger) {
   require shares_budget(election, ledger)
   require every at in 0..ledger.rounds.size { is_paid_round(election, ledger, at) }
+  require ledger.percent == 0 or election.total_cost(ledger.winners()) <= election.budget
   claim election.can_fund(ledger.rounds.map(round => round.project))
 
   money_is_conserved(election, ledger, ledger.rounds.size)

@@ -18,6 +18,9 @@ import ./split {
 // Each supporter of the project paid `top`, or all that they had left if that was less.
 pub data Round { project: Position, top: Nat, top_payers: Payers }
 
+// How far the purses are raised above an equal share of the budget.
+pub type Percent = Size
+
 // The public record of the main rounds. With it, anyone can work out what a ballot paid.
 //
 // Money is counted in parts, of which `scale` make one unit. A round that needs a fraction of a
@@ -25,7 +28,8 @@ pub data Round { project: Position, top: Nat, top_payers: Payers }
 // matched up.
 pub data Ledger {
   scale: Nat,
-  purse: Nat,  // What each voter started with.
+  purse: Nat,            // What each voter started with.
+  percent: Percent = 0,  // The raise that's part of `purse`.
   rounds: List<Round>,
 }
 
@@ -35,14 +39,20 @@ data Candidate { project: Position, too_low: Nat }
 
 data Offer { project: Position, split: Split }
 
-pub fn run_rounds(election: Election) -> Ledger {
-  claim shares_budget(election, result)
+pub fn run_rounds(election: Election, percent: Percent) -> Ledger {
+  claim result.percent == percent and shares_budget(election, result)
   claim every at in 0..result.rounds.size { is_paid_round(election, result, at) }
   claim every at in 0..result.rounds.size { is_best_round(election, result, at) }
   claim is_finished(election, result)
 
   voters = election.ballots.size
-  var ledger = Ledger { scale: natural(voters), purse: natural(election.budget), rounds: [] }
+  var ledger = Ledger {
+    scale: times(natural(voters), 100),
+    purse: times(natural(election.budget), 100 + percent),
+    percent,
+    rounds: [],
+  }
+
   var purses = List.filled(voters, ledger.purse)
   var candidates = election.positions().map(project => Candidate { project, too_low: Nat.zero() })
   prove every project in 0..election.projects.size {
@@ -53,7 +63,8 @@ pub fn run_rounds(election: Election) -> Ledger {
 
   loop {
     // The purses and candidates are what the ledger implies, and each round so far was right.
-    invariant shares_budget(election, ledger) and are_purses(election, ledger, purses)
+    invariant ledger.percent == percent and shares_budget(election, ledger)
+    invariant are_purses(election, ledger, purses)
     invariant are_candidates(election, ledger, candidates)
     invariant every at in 0..ledger.rounds.size { is_paid_round(election, ledger, at) }
     invariant every at in 0..ledger.rounds.size { is_best_round(election, ledger, at) }

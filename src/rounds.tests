@@ -2,8 +2,8 @@ import ./election { Vote }
 import ./samples { vote_of }
 
 // Lists each round's project and top contribution.
-fn rounds_of(vote: Vote) -> Text {
-  ledger = run_rounds(Election(vote))
+fn rounds_of(vote: Vote, percent: Percent = 0) -> Text {
+  ledger = run_rounds(Election(vote), percent)
   ledger.rounds
     .map(round => "{vote.projects[round.project].id} {ledger.amount(round.top).exact()}")
     .join(", ")
@@ -83,4 +83,18 @@ test "per_cost tells apart scores that a float can't" {
     ranking: :per_cost,
   )
   expect rounds_of(vote) == "x {purse - 1}, y {purse}, a {purse - 2}"
+}
+
+test "a raised purse is exact, so a project wins at just the percent that pays for it" {
+  // At +5%, each of the three purses holds 35.
+  vote = vote_of(100, [("a", 70)], ["a", "a", ""])
+  expect rounds_of(vote, percent: 4) == ""
+  expect rounds_of(vote, percent: 5) == "a 35"
+}
+
+test "raised purses can hold more than 64 bits, and pay for more than the budget" {
+  most = Int.max_value()
+  vote = vote_of(most, [("a", most), ("b", most), ("c", most)], ["a b c"])
+  expect rounds_of(vote, percent: 199) == "a {most}, b {most}"
+  expect rounds_of(vote, percent: 200) == "a {most}, b {most}, c {most}"
 }

@@ -7,6 +7,7 @@ pub spec fn extends(later: Ledger, earlier: Ledger, cut: Int) -> Bool {
   cut > 0
     and later.scale.value() == earlier.scale.value() * cut
     and later.purse.value() == earlier.purse.value() * cut
+    and later.percent == earlier.percent
     and later.rounds.size == earlier.rounds.size + 1
     and every at, round in earlier.rounds {
       later.rounds[at].project == round.project
@@ -229,7 +230,8 @@ proof fn money_is_conserved(election: Election, ledger: Ledger, done: Int) {
 
   spec winners = ledger.rounds.map(round => round.project)
   claim election.ballots.sum(ballot => purse_after(ledger, done, ballot))
-    == ledger.scale.value() * (election.budget - election.total_cost(winners[..done]))
+    == ledger.purse.value() * election.ballots.size
+      - ledger.scale.value() * election.total_cost(winners[..done])
 
   if done > 0 {
     money_is_conserved(election, ledger, done - 1)
