@@ -6,6 +6,7 @@ import ./src/account as accounts
 import ./src/amount
 import ./src/election
 import ./src/equal_shares as counting
+import ./src/raising
 import ./src/receipt as receipts
 import ./src/report
 import ./src/rounds
@@ -20,6 +21,9 @@ pub type Budget = election.Budget
 pub type Cost = election.Cost
 pub type LeftoverRule = election.LeftoverRule
 pub type Ranking = election.Ranking
+pub type Raise = election.Raise
+pub type StepPercent = election.StepPercent
+pub type MaxSteps = election.MaxSteps
 
 // Why a vote is refused.
 pub type Unreadable = vote_file.Unreadable
@@ -31,6 +35,9 @@ pub type Election = election.Election
 pub type Position = election.Position
 pub type Ledger = rounds.Ledger
 pub type Round = rounds.Round
+pub type Percent = rounds.Percent
+pub type Raising = raising.Raising
+pub type Stop = raising.Stop
 pub type Payers = split.Payers
 pub type Amount = amount.Amount
 pub type Receipt = receipts.Receipt
@@ -50,7 +57,7 @@ pub type Charge = accounts.Charge
 // Reads a vote from JSON, and refuses a member that's unknown or repeated.
 pub fn read_vote(input: [u8]) -> Vote fails Unreadable { vote_file.read_vote(input) }
 
-// Runs the main rounds, and then spends the leftovers by the vote's rule.
+// Runs the main rounds at each step of any raise, and then spends the leftovers by the vote's rule.
 pub fn count(vote: Vote) -> Outcome fails Problem { counting.count(vote) }
 
 pub fn account_of(outcome: Outcome) -> Account { accounts.account_of(outcome) }

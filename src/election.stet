@@ -1,7 +1,9 @@
 // What the organizers supply, and the checked, anonymous form of it that gets counted.
 part lemmas/election
 
+import big { Nat }
 import json
+import ./amount { natural }
 import ./voter { voter_key }
 
 // Budgets and costs are whole numbers of one unit, such as New Taiwan dollars.
@@ -28,12 +30,19 @@ pub type Ranking =
   | top_contribution  // The one with the smallest top contribution.
   | per_cost          // The one whose top contribution, divided by its cost, is smallest.
 
+pub type StepPercent = Int where 1 <= it <= 100
+pub type MaxSteps = Int where 1 <= it <= 1_000
+
+// Each step adds `step_percent` of the starting purse to every purse, and counts again.
+pub data Raise { step_percent: StepPercent, max_steps: MaxSteps }
+
 // This has no line for Json, since `json.decode` would then skip a misspelled "rivals". Read
 // one with `read_vote`.
 pub data Vote {
   budget: Budget,
   leftovers: LeftoverRule,
   ranking: Ranking = :top_contribution,
+  raise: Raise? = none,
   projects: List<Project>,
   rivals: List<List<Text>> = [],  // Each set has the ids of projects that need the same site.
   ballots: List<Ballot>,
@@ -136,6 +145,7 @@ pub type Election {
   pub readonly budget: Budget,
   pub readonly leftovers: LeftoverRule,
   pub readonly ranking: Ranking,
+  pub readonly raise: Raise?,
   pub readonly projects: List<Project>,
   pub readonly rivals: List<List<Position>>,
   pub readonly ballots: List<List<Position>>,
@@ -168,6 +178,7 @@ pub fn Election.new(vote: Vote) -> Election fails Problem {
     budget: vote.budget,
     leftovers: vote.leftovers,
     ranking: vote.ranking,
+    raise: vote.raise,
     projects: vote.projects,
     supporters: lists_by_project(ballots, vote.projects.size),
     sites: lists_by_project(rivals, vote.projects.size),
@@ -182,6 +193,7 @@ pub spec fn Election.stands_for(self, vote: Vote) -> Bool {
   @budget == vote.budget
     and @leftovers == vote.leftovers
     and @ranking == vote.ranking
+    and @raise == vote.raise
     and @projects == vote.projects
     and @rivals == vote.rivals.map(ids => named(ids, vote.projects))
     and are_ballots_of(@ballots, vote)
@@ -196,6 +208,7 @@ pub spec fn is_shuffle(a: Vote, b: Vote) -> Bool {
   a.budget == b.budget
     and a.leftovers == b.leftovers
     and a.ranking == b.ranking
+    and a.raise == b.raise
     and a.projects == b.projects
     and a.rivals == b.rivals
     and is_permutation(a.ballots, b.ballots)
@@ -207,6 +220,7 @@ pub spec fn differ_only_in_voters(a: Vote, b: Vote) -> Bool {
   a.budget == b.budget
     and a.leftovers == b.leftovers
     and a.ranking == b.ranking
+    and a.raise == b.raise
     and a.projects == b.projects
     and a.rivals == b.rivals
     and is_permutation(
@@ -245,6 +259,20 @@ pub fn Election.share_a_site(self, a: Position, b: Position) -> Bool {
 
 pub spec fn Election.total_cost(self, winners: [Position]) -> Int {
   winners.sum(winner => if winner < @projects.size { @projects[winner].cost } else { 0 })
+}
+
+// What these projects cost together, which may be more than an Int holds.
+pub fn Election.spending(self, winners: [Position]) -> Nat {
+  claim result.value() == @total_cost(winners)
+
+  var total = Nat.zero()
+  for at, winner in winners {
+    invariant total.value() == @total_cost(winners[..at])
+
+    total = total.add(natural(@cost(winner)))
+  }
+
+  total
 }
 
 // These projects can all be funded: they fit the budget, somebody approved each of them, and none

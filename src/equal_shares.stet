@@ -6,18 +6,21 @@ import ./election {
 import ./leftovers { follows_rule, is_full, money_left, spend_leftovers }
 import ./method {
   cost_in_parts, holdings, is_best_round, is_finished, is_open, is_paid_round, loses_to,
-  main_winners_can_be_funded, ranked_units, shares_budget,
+  ranked_units, shares_budget,
 }
-import ./rounds { Ledger, run_rounds }
+import ./raising { Raising, follows_raise, run_steps }
+import ./rounds { Ledger }
 import ./split { falls_short, lower_falls_short_too, nothing_lower_pays, raised }
 
 // The result of a vote. It has no voters' names.
 pub type Outcome {
   pub readonly election: Election,
-  pub readonly ledger: Ledger,
+  pub readonly ledger: Ledger,     // The main rounds of the step that stands.
+  pub readonly raising: Raising?,  // It's none unless the vote declared a raise.
   pub readonly leftover_winners: List<Position>,
 }
-  claim @ledger.percent == 0 and shares_budget(@election, @ledger)
+  claim follows_raise(@election, @ledger, @raising)
+  claim shares_budget(@election, @ledger)
   claim every at in 0..@ledger.rounds.size {
     is_paid_round(@election, @ledger, at) and is_best_round(@election, @ledger, at)
   }
@@ -35,10 +38,9 @@ pub fn count(vote: Vote) -> Outcome fails Problem {
   claim if succeeds { result.election.stands_for(vote) }
 
   election = Election(vote)
-  ledger = run_rounds(election, percent: 0)
-  proof main_winners_can_be_funded(election, ledger)
+  (ledger, raising) = run_steps(election)
   leftover_winners = spend_leftovers(election, ledger.winners())
-  Outcome { election, ledger, leftover_winners }
+  Outcome { election, ledger, raising, leftover_winners }
 }
 
 // In the organizers' own terms, the winners cost no more than the budget, and no set of rivals has
@@ -125,7 +127,7 @@ pub fn Outcome.winner_ids(self) -> List<Text> {
   @winners().map(winner => @election.projects[winner].id)
 }
 
-// What the main rounds left in all the purses together.
+// What the main rounds left of the budget. The purses hold that and the whole raise.
 pub fn Outcome.leftovers(self) -> Budget { money_left(@election, @ledger.winners()) }
 
 pub fn Outcome.unspent(self) -> Budget { money_left(@election, @winners()) }

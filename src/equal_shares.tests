@@ -64,8 +64,9 @@ test "costs that add up to more than an Int holds are still compared exactly" {
 
 test "the winners and top contributions match a plain model's" {
   ranking = each(Ranking.all)
+  has_raise = each(false, true)
   for seed in 0..3000 {
-    vote = random_vote(u64(seed), ranking)
+    vote = random_vote(u64(seed), ranking, has_raise)
     outcome = count(vote)
     model = model_count(vote)
     tops = outcome.ledger.rounds.map(round => outcome.ledger.amount(round.top).exact())
@@ -75,7 +76,7 @@ test "the winners and top contributions match a plain model's" {
 }
 
 test "the winners fit the budget, and no site or project is used twice" (seed: u64) {
-  vote = random_vote(seed, each(Ranking.all))
+  vote = random_vote(seed, each(Ranking.all), has_raise: each(false, true))
   winners = count(vote).winner_ids()
   expect Set.of(winners).size == winners.size
   expect vote.projects.filter(project => winners.has(project.id)).sum(p => p.cost) <= vote.budget
@@ -83,7 +84,7 @@ test "the winners fit the budget, and no site or project is used twice" (seed: u
 }
 
 test "shuffling the ballots, or the approvals on them, changes nothing" (seed: u64, order: u64) {
-  vote = random_vote(seed, each(Ranking.all))
+  vote = random_vote(seed, each(Ranking.all), has_raise: each(false, true))
   var shuffled = copy vote, rng = random.new(order)
   rng.shuffle(edit shuffled.ballots)
   for edit ballot in shuffled.ballots { rng.shuffle(edit ballot.approves) }

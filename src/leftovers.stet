@@ -39,6 +39,14 @@ pub fn spend_leftovers(election: Election, main_winners: [Position]) -> List<Pos
   winners.split_off(main_winners.size)
 }
 
+pub fn nothing_fits(election: Election, winners: [Position]) -> Bool {
+  proved require election.can_fund(winners)
+  claim result == is_full(election, winners)
+
+  left = money_left(election, winners)
+  not election.positions().any(project => can_add(election, winners, left, project))
+}
+
 // No other project could be funded as well.
 pub spec fn is_full(election: Election, winners: [Position]) -> Bool {
   every project in 0..election.projects.size { not has_room(election, winners, project) }

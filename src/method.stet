@@ -50,6 +50,15 @@ pub spec fn shares_budget(election: Election, ledger: Ledger) -> Bool {
       == ledger.scale.value() * (100 * election.budget + whole_raise(election, ledger))
 }
 
+// The ledger has all the main rounds that its purses lead to, and each of them is right.
+pub spec fn is_count(election: Election, ledger: Ledger) -> Bool {
+  shares_budget(election, ledger)
+    and (every at in 0..ledger.rounds.size {
+      is_paid_round(election, ledger, at) and is_best_round(election, ledger, at)
+    })
+    and is_finished(election, ledger)
+}
+
 // Neither the project nor a rival of it has been funded.
 pub spec fn is_open(election: Election, ledger: Ledger, done: Int, project: Position) -> Bool {
   require done <= ledger.rounds.size

@@ -1,6 +1,6 @@
 // A slow, plain count, written from SPEC.md and NOTES.md. It shares only the input's types with the
 // library, and keeps every purse as a fraction of its own.
-import ./election { Project, Vote }
+import ./election { Project, Raise, Vote }
 
 pub data Ratio { over: Int, under: Int }
 
@@ -13,6 +13,7 @@ fn Ratio.plus(self, other: Ratio) -> Ratio {
   ratio(@over * other.under + other.over * @under, @under * other.under)
 }
 
+pub fn Ratio.times(self, other: Ratio) -> Ratio { ratio(@over * other.over, @under * other.under) }
 pub fn Ratio.minus(self, other: Ratio) -> Ratio { @plus(ratio(-other.over, other.under)) }
 fn Ratio.is_below(self, other: Ratio) -> Bool { @minus(other).over < 0 }
 
@@ -37,16 +38,21 @@ pub data Model {
   winners: List<Project> = [],
   tops: List<Ratio> = [],
   left_at_turn: Map<Text, Int> = Map(),  // What the leftovers had when they came to each project.
+  percent: Int,
+  purse: Ratio,                     // What each voter started with.
+  steps: List<List<Project>> = [],  // The winners of each step that the raising had to look at.
+  stopped: Text = "",
 }
 
-pub fn model_count(vote: Vote) -> Model {
-  purse = ratio(vote.budget, vote.ballots.size)
+fn main_rounds(vote: Vote, queue: [Project], percent: Int) -> Model {
+  start = ratio(vote.budget, vote.ballots.size)
+  purse = start.plus(start.times(ratio(percent, 100)))
   var model = Model {
     voters: vote.ballots.map(ballot => Voter { approves: ballot.approves, purse }),
+    percent,
+    purse,
   }
 
-  // Both sorts are stable, and a later project has to be strictly better, so this settles ties.
-  queue = vote.projects.sorted_by(project => (-approvals(vote, project), project.cost))
   while model.next_round(vote, queue) is some((project, top)) {
     for edit voter in model.voters {
       if not voter.approves.has(project.id) { continue }
@@ -59,6 +65,36 @@ pub fn model_count(vote: Vote) -> Model {
     model.tops.push(top)
   }
 
+  model
+}
+
+// Counts every step that the vote allows, and only then looks for the one that stands.
+fn standing_step(vote: Vote, queue: [Project], raise: Raise) -> Model {
+  counts =
+    List.filled_by(raise.max_steps + 1, step => main_rounds(vote, queue, step * raise.step_percent))
+  steps = counts.map(model => model.winners)
+  for step, model in counts {
+    if not vote.projects.any(project => model.has_room(vote, project)) {
+      return Model { ..model, steps: steps[..step + 1], stopped: "nothing_fits" }
+    }
+
+    if step < raise.max_steps and counts[step + 1].left(vote) < 0 {
+      return Model { ..model, steps: steps[..step + 2], stopped: "over_budget" }
+    }
+  }
+
+  Model { ..counts[raise.max_steps], steps, stopped: "max_steps" }
+}
+
+pub fn model_count(vote: Vote) -> Model {
+  // Both sorts are stable, and a later project has to be strictly better, so this settles ties.
+  queue = vote.projects.sorted_by(project => (-approvals(vote, project), project.cost))
+  var model = if vote.raise is some(raise) {
+    standing_step(vote, queue, raise)
+  } else {
+    main_rounds(vote, queue, 0)
+  }
+
   leftover_queue = match vote.leftovers {
     :keep => List<Project>()
     :most_approved => queue
@@ -66,11 +102,8 @@ pub fn model_count(vote: Vote) -> Model {
   }
 
   for project in leftover_queue {
-    left = vote.budget - model.winners.sum(winner => winner.cost)
-    model.left_at_turn[project.id] = left
-    if project.cost <= left and approvals(vote, project) > 0 and model.is_open(vote, project) {
-      model.winners.push(project)
-    }
+    model.left_at_turn[project.id] = model.left(vote)
+    if model.has_room(vote, project) { model.winners.push(project) }
   }
 
   model
@@ -85,6 +118,12 @@ fn score(vote: Vote, project: Project, top: Ratio) -> Ratio {
     :top_contribution => top
     :per_cost => ratio(top.over, top.under * project.cost)
   }
+}
+
+fn Model.left(self, vote: Vote) -> Int { vote.budget - @winners.sum(winner => winner.cost) }
+
+fn Model.has_room(self, vote: Vote, project: Project) -> Bool {
+  project.cost <= @left(vote) and approvals(vote, project) > 0 and @is_open(vote, project)
 }
 
 fn Model.is_open(self, vote: Vote, project: Project) -> Bool {
