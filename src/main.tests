@@ -249,6 +249,31 @@ test "an unknown ranking is refused by name" with scenarios {
   })
 }
 
+fn vote_raised_by(raise: Str) -> Text {
+  vote_with(`"projects": [], "ballots": [{"voter": "ann", "approves": []}], "raise": ` + raise)
+}
+
+test "a raise is refused by name unless it has just two whole numbers, each in range"
+    with scenarios {
+  (raise, message) = each(
+    (`{"step_percent": 0, "max_steps": 5}`, `"raise.step_percent": must be 1 to 100`),
+    (`{"step_percent": 101, "max_steps": 5}`, `"raise.step_percent": must be 1 to 100`),
+    (`{"step_percent": 2.5, "max_steps": 5}`, `"raise.step_percent": must be a whole number`),
+    (`{"step_percent": 5, "max_steps": 0}`, `"raise.max_steps": must be 1 to 1000`),
+    (`{"step_percent": 5, "max_steps": 1001}`, `"raise.max_steps": must be 1 to 1000`),
+    (`{"step_percent": 5, "max_steps": "5"}`, `"raise.max_steps": must be a whole number`),
+    (`{"step_percent": 5}`, `"raise.max_steps": is needed`),
+    (`{"max_steps": 5}`, `"raise.step_percent": is needed`),
+    (`{"max_steps": 5, "max_steps": 5}`, `"raise.max_steps": appears twice`),
+    (`{"max_step": 5}`, `"raise": line 1: max_step isn't allowed here. Did you mean max_steps?`),
+    ("10", `"raise": must be an object`),
+    ("null", `"raise": is null`),
+  )
+  with_tool(() => {
+    expect run_command("-", input: vote_raised_by(raise)) == refused(message)
+  })
+}
+
 test "a repeated or unknown id is named, and so is a repeated member" with scenarios {
   with_tool(() => {
     project = `{"id": "a", "cost": 1}`

@@ -2,7 +2,7 @@
 import format
 import json { Json }
 import scan
-import ./election { Vote }
+import ./election { Ballot, Budget, LeftoverRule, Project, Raise, Ranking, Vote }
 
 // What's wrong with the JSON, and where.
 pub data Unreadable { message: Text }
@@ -11,8 +11,22 @@ pub Unreadable is Shown {
   fn text(self) -> Text { @message }
 }
 
-// This is private, so that `read_vote` is the only way from JSON to a Vote.
-data VoteFile is Json { vote: format.Flat<Vote> }
+// This is private, so that `read_vote` is the only way from JSON to a Vote. Being flat, it names a
+// syntax error or an unknown member ahead of a wrong value.
+data VoteFile is Json { vote: format.Flat<Members> }
+
+data Members {
+  budget: Budget,
+  leftovers: LeftoverRule,
+  ranking: Ranking = :top_contribution,
+  raise: Raise? = none,
+  projects: List<Project>,
+  rivals: List<List<Text>> = [],
+  ballots: List<Ballot>,
+}
+
+// A null raise could be a value that got lost, and counting without it would change the winners.
+Members is Json { null_is_none = false }
 
 // It's strict, since a misspelled "rivals" that was skipped would let rivals win together.
 pub fn read_vote(input: [u8]) -> Vote fails Unreadable {
@@ -20,7 +34,8 @@ pub fn read_vote(input: [u8]) -> Vote fails Unreadable {
     fail Unreadable { message: message_for(input, e) }
   }
 
-  file.vote.value
+  Members { budget, leftovers, ranking, raise, projects, rivals, ballots } = take file.vote.value
+  Vote { budget, leftovers, ranking, raise, projects, rivals, ballots }
 }
 
 // Adds the place of a mistake, for the kinds whose own message leaves it out.

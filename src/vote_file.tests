@@ -45,3 +45,15 @@ test "wherever a ballot is damaged, a refusal names its line or the ballot" {
     }
   }
 }
+
+test "a raise is read at either end of its ranges, and a project's name may still be null" {
+  step_percent = each(1, 100)
+  max_steps = each(1, 1000)
+  vote = read_vote(
+    `{"budget": 9, "leftovers": "keep", "projects": [{"id": "a", "name": null, "cost": 1}], `
+      + `"ballots": [], "raise": {"step_percent": `
+      + "{step_percent}, \"max_steps\": {max_steps}}}"
+  )
+  expect vote.raise == Raise { step_percent, max_steps }
+  expect vote.projects == [Project { id: "a", cost: 1 }]
+}
