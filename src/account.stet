@@ -59,6 +59,7 @@ pub data Statement {
   payments: List<Charge>,
   pooled: Figure,
   leftover_shares: List<Charge>,
+  taken_back: Figure? = none,  // It's none unless the vote declared a raise.
   unspent: Figure,
 }
 
@@ -107,6 +108,7 @@ pub fn statement_of(outcome: Outcome, receipt: Receipt) -> Statement {
     payments: charges_of(outcome.election, receipt.payments),
     pooled: figure_of(receipt.pooled),
     leftover_shares: charges_of(outcome.election, receipt.leftover_shares),
+    taken_back: receipt.taken_back.map(amount => figure_of(amount)),
     unspent: figure_of(receipt.unspent),
   }
 }

@@ -161,6 +161,10 @@ pub spec fn is_statement(election: Election, receipt: Receipt, statement: Statem
     and are_charges(election, receipt.payments, statement.payments)
     and shows(statement.pooled, receipt.pooled)
     and are_charges(election, receipt.leftover_shares, statement.leftover_shares)
+    and match receipt.taken_back {
+      some(amount) => statement.taken_back is some(figure) and shows(figure, amount)
+      none => statement.taken_back is none
+    }
     and shows(statement.unspent, receipt.unspent)
 }
 

@@ -8,6 +8,9 @@ const json_account: [u8] = embed "../samples/best_value.account.json"
 const json_receipt: [u8] = embed "../samples/best_value.receipt.json"
 const per_cost: [u8] = embed "../samples/per_cost.json"
 const per_cost_account: [u8] = embed "../samples/per_cost.account.json"
+const hill: [u8] = embed "../samples/hill.json"
+const first_step_over: [u8] = embed "../samples/first_step_over.json"
+const first_step_over_receipt: [u8] = embed "../samples/first_step_over.receipt.json"
 
 fn with_tool(scene: fn()) {
   scenarios.run(main, autostart: false, files: [("vote.json", riverside)], scene)
@@ -169,6 +172,23 @@ test "a voter sees where the purse went" with scenarios {
     expect statement.at("payments").item(0).at("amount").at("exact").text() == "240000/7"
     expect statement.at("leftover_shares").item(0).at("amount").at("exact").text() == "345000/7"
     expect run_command("vote.json --voter town-9") == refused(`voter "town-9" has no ballot`)
+  })
+}
+
+test "a receipt starts from the raised purse, and takes the raise back even if it's 0"
+    with scenarios {
+  with_tool(() => {
+    expect run_command("- --voter hill-1", input: hill).stdout.lines() == [
+      "Your purse: 150",
+      "  lamps: 120",
+      "Left after the main rounds: 30",
+      "  bench: about 5.92",
+      "Raise taken back: about 19.74",
+      "Unspent: about 4.34",
+    ]
+
+    expect run_command("- --voter bo --json", input: first_step_over)
+      == CommandResult { stdout: first_step_over_receipt.utf8_lossy() }
   })
 }
 

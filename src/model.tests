@@ -109,6 +109,17 @@ pub fn model_count(vote: Vote) -> Model {
   model
 }
 
+// The voter's part of all the purses' growth, which goes by what each has left.
+pub fn Model.taken_back(self, vote: Vote, voter: Voter) -> Ratio {
+  growth = @purse.times(ratio(@voters.size)).minus(ratio(vote.budget))
+  pool = total(@voters.map(other => other.purse))
+  if pool.over == 0 {
+    ratio(0)
+  } else {
+    voter.purse.times(growth.times(ratio(pool.under, pool.over)))
+  }
+}
+
 fn approvals(vote: Vote, project: Project) -> Int {
   vote.ballots.count(ballot => ballot.approves.has(project.id))
 }

@@ -2,20 +2,22 @@
 part lemmas/receipt
 
 import big { Nat }
-import ./amount { Amount, minus, times }
+import ./amount { Amount, minus, natural, times }
 import ./election { Budget, Election, Position, Vote, is_ascending, is_valid, named }
 import ./equal_shares { Outcome }
-import ./method { leftovers_are_in_the_purses, paid_in, purse_after }
+import ./method { leftovers_are_in_the_purses, paid_in, purse_after, whole_raise }
 import ./rounds { Ledger, contribution }
 
 pub data Payment { project: Position, amount: Amount }
 
-// `purse` is the `payments` plus `pooled`, and `pooled` is the `leftover_shares` plus `unspent`.
+// `purse` is the `payments` plus `pooled`, and `pooled` is the `leftover_shares` plus `taken_back`
+// plus `unspent`.
 pub data Receipt {
   purse: Amount,
   payments: List<Payment>,         // One for each main round whose project the voter approved.
   pooled: Amount,                  // What was still in the purse after the main rounds.
   leftover_shares: List<Payment>,  // One for each project that the leftovers funded.
+  taken_back: Amount? = none,      // The voter's part of the whole raise, if one was declared.
   unspent: Amount,
 }
 
@@ -50,6 +52,10 @@ spec fn total_paid(payments: [Payment]) -> Int {
   payments.sum(payment => payment.amount.parts.value())
 }
 
+spec fn parts_taken_back(receipt: Receipt) -> Int {
+  if receipt.taken_back is some(amount) { amount.parts.value() } else { 0 }
+}
+
 // What the ballot put into the pool, in the ledger's parts.
 spec fn pooled_by(outcome: Outcome, ballot: [Int]) -> Int {
   purse_after(outcome.ledger, outcome.ledger.rounds.size, ballot)
@@ -60,10 +66,10 @@ spec fn pooled_by_all(outcome: Outcome) -> Int {
   outcome.election.ballots.sum(ballot => pooled_by(outcome, ballot))
 }
 
-// The ballot's share of `money` is in proportion to what it put into the pool.
-spec fn is_share(outcome: Outcome, ballot: [Int], money: Int, share: Amount) -> Bool {
+// The ballot's share of some hundredths of a unit is in proportion to what it put into the pool.
+spec fn is_share(outcome: Outcome, ballot: [Int], hundredths: Int, share: Amount) -> Bool {
   if pooled_by_all(outcome) == 0 { return share.parts.value() == 0 }
-  share.equals(money * pooled_by(outcome, ballot), pooled_by_all(outcome))
+  share.equals(hundredths * pooled_by(outcome, ballot), 100 * pooled_by_all(outcome))
 }
 
 // There's one share for each project that the leftovers funded, in order.
@@ -71,8 +77,20 @@ spec fn are_shares(outcome: Outcome, ballot: [Int], shares: [Payment]) -> Bool {
   shares.size == outcome.leftover_winners.size and every at, project in outcome.leftover_winners {
     shares[at].project == project
       and project < outcome.election.projects.size
-      and is_share(outcome, ballot, outcome.election.projects[project].cost, shares[at].amount)
+      and is_share(
+        outcome,
+        ballot,
+        100 * outcome.election.projects[project].cost,
+        shares[at].amount,
+      )
   }
+}
+
+// There's a share of the whole raise just if the vote declared a raise, even if that's 0.
+spec fn is_taken_back(outcome: Outcome, ballot: [Int], taken_back: Amount?) -> Bool {
+  share = taken_back else return outcome.election.raise is none
+  outcome.election.raise is not none
+    and is_share(outcome, ballot, whole_raise(outcome.election, outcome.ledger), share)
 }
 
 // Every line of the receipt is right for the ballot.
@@ -80,11 +98,12 @@ pub spec fn is_receipt(outcome: Outcome, ballot: [Int], receipt: Receipt) -> Boo
   election = outcome.election
   ledger = outcome.ledger
   unspent = election.budget - election.total_cost(outcome.winners())
-  receipt.purse.equals(election.budget, election.ballots.size)
+  receipt.purse.equals(election.budget * (100 + ledger.percent), 100 * election.ballots.size)
     and are_payments(ledger, ledger.rounds.size, ballot, receipt.payments)
     and receipt.pooled.equals(pooled_by(outcome, ballot), ledger.scale.value())
     and are_shares(outcome, ballot, receipt.leftover_shares)
-    and is_share(outcome, ballot, unspent, receipt.unspent)
+    and is_taken_back(outcome, ballot, receipt.taken_back)
+    and is_share(outcome, ballot, 100 * unspent, receipt.unspent)
 }
 
 // Returns the receipt of a voter who approved these projects, or none if nobody cast such a ballot.
@@ -104,11 +123,14 @@ pub fn receipt_for(outcome: Outcome, approves: [Text]) -> Receipt? {
       and total_paid(receipt.payments) + receipt.pooled.parts.value() == receipt.purse.parts.value()
   }
 
-  // Each part that I pooled is either spent on a leftover project or unspent.
+  // Each part that I pooled is spent on a leftover project, taken back or unspent.
   claim if result is some(receipt) {
     receipt.leftover_shares.all(share => share.amount.scale == receipt.unspent.scale)
+      and (if receipt.taken_back is some(amount) { amount.scale == receipt.unspent.scale })
       and receipt.pooled.equals(
-        total_paid(receipt.leftover_shares) + receipt.unspent.parts.value(),
+        total_paid(receipt.leftover_shares)
+          + parts_taken_back(receipt)
+          + receipt.unspent.parts.value(),
         receipt.unspent.scale.value(),
       )
   }
@@ -117,11 +139,12 @@ pub fn receipt_for(outcome: Outcome, approves: [Text]) -> Receipt? {
   ledger = outcome.ledger
   (payments, left) = replay(ledger, ballot)
   pooled = ledger.amount(left)
-  pool = outcome.leftovers()
-  proof pool_is_the_leftovers(outcome, ballot)
+  raise = times(natural(outcome.election.budget), ledger.percent)
+  pool = in_hundredths(outcome.leftovers()).add(raise)
+  proof pool_is_the_leftovers_and_the_raise(outcome, ballot)
   leftover_shares = outcome.leftover_winners.map(project => Payment {
     project,
-    amount: share_of(outcome.election.cost(project), pooled, pool),
+    amount: share_of(in_hundredths(outcome.election.cost(project)), pooled, pool),
   })
 
   proof shares_add_up(outcome.election, outcome.leftover_winners, leftover_shares, left.value())
@@ -131,7 +154,8 @@ pub fn receipt_for(outcome: Outcome, approves: [Text]) -> Receipt? {
     payments,
     pooled,
     leftover_shares,
-    unspent: share_of(outcome.unspent(), pooled, pool),
+    taken_back: if outcome.election.raise is none { none } else { share_of(raise, pooled, pool) },
+    unspent: share_of(in_hundredths(outcome.unspent()), pooled, pool),
   }
 }
 
@@ -163,15 +187,19 @@ pub fn replay(ledger: Ledger, ballot: [Position]) -> (List<Payment>, Nat) {
   (payments, left)
 }
 
-// Voters share money from the pool in proportion to what they put in.
-fn share_of(money: Budget, pooled: Amount, pool: Budget) -> Amount {
-  claim if pool == 0 {
+// The whole raise is a percentage of the budget, so it's only sure to be whole in hundredths.
+fn in_hundredths(money: Budget) -> Nat { times(natural(money), 100) }
+
+// Voters share money from the pool in proportion to what they put in. The money and the pool are
+// both in hundredths.
+fn share_of(money: Nat, pooled: Amount, pool: Nat) -> Amount {
+  claim if pool.value() == 0 {
     result == pooled
   } else {
-    result.parts.value() == pooled.parts.value() * money
-      and result.scale == times(pooled.scale, pool)
+    result.parts.value() == pooled.parts.value() * money.value()
+      and result.scale == pooled.scale.mul(pool)
   }
 
-  if pool == 0 { return pooled }  // Nobody put anything in.
-  Amount { parts: times(pooled.parts, money), scale: times(pooled.scale, pool) }
+  if pool.is_zero() { return pooled }  // Nobody put anything in.
+  Amount { parts: pooled.parts.mul(money), scale: pooled.scale.mul(pool) }
 }

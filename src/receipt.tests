@@ -1,7 +1,7 @@
 import ./election { Ranking }
 import ./equal_shares { count }
 import ./model { Ratio, model_count, ratio, total }
-import ./samples { random_vote, vote_of }
+import ./samples { raised, random_vote, vote_of }
 
 fn listed(outcome: Outcome, payments: [Payment]) -> List<(Text, Text)> {
   payments.map(payment => (outcome.election.projects[payment.project].id, payment.amount.exact()))
@@ -38,22 +38,46 @@ test "there's no receipt for a ballot that nobody cast" {
   expect receipt_for(outcome, ["a", "z"]) is none
 }
 
-test "receipts match the model, and add up to each purse and to each winner's cost" {
+test "if the main rounds spend the whole budget, all that's pooled is taken back" {
+  vote = vote_of(100, [("lamps", 30), ("park", 70)], ["park", "park", "park", "lamps"])
+  receipt = receipt_for(count(raised(vote, 10, 2)), ["park"]) else panic("v0 cast it")
+  expect (receipt.purse.exact(), receipt.pooled.exact()) == ("30", "20/3")
+  expect (receipt.taken_back?.exact(), receipt.unspent.exact()) == ("20/3", "0")
+}
+
+test "a raise that's past 64 bits, and isn't whole, is taken back exactly" {
+  most = Int.max_value()
+  outcome = count(raised(vote_of(most, [("a", most)], ["a", "", "", ""]), 99, 3))
+  receipt = receipt_for(outcome, []) else panic("v1 cast it")
+  expect receipt.purse.exact() == "3661678698631345995379/400"
+  expect receipt.taken_back?.exact() == "2739341494945868414679/400"
+  expect receipt.unspent.exact() == "{most}/4"
+}
+
+test "receipts match the model, and add up to each purse, each winner's cost and the raise" {
   ranking = each(Ranking.all)
+  has_raise = each(false, true)
   for seed in 0..1000 {
-    vote = random_vote(u64(seed), ranking)
+    vote = random_vote(u64(seed), ranking, has_raise)
     outcome = count(vote)
-    var everyones = List<Payment>()
-    for voter in model_count(vote).voters {
+    model = model_count(vote)
+    var everyones = List<Payment>(), taken_back = List<Ratio>()
+    for voter in model.voters {
       receipt = receipt_for(outcome, voter.approves) else panic("the ballot was cast")
       expect listed(outcome, receipt.payments) == voter.paid.map(((id, paid)) => (id, paid.text()))
       expect as_ratio(receipt.pooled) == voter.purse
 
       payments = receipt.payments + receipt.leftover_shares
       spent = payments.map(payment => as_ratio(payment.amount))
-      expect total(spent + [as_ratio(receipt.unspent)]) == ratio(vote.budget, vote.ballots.size)
+      taken = receipt.taken_back.map(amount => as_ratio(amount))
+      expect taken == if has_raise { model.taken_back(vote, voter) } else { none }
+      expect as_ratio(receipt.purse) == model.purse
+      expect total(spent + [taken else ratio(0), as_ratio(receipt.unspent)]) == model.purse
       everyones.extend(payments)
+      if taken is some(part) { taken_back.push(part) }
     }
+
+    expect total(taken_back) == ratio(vote.budget * model.percent, 100)
 
     for winner in outcome.winners() {
       received = everyones.filter(payment => payment.project == winner).map(p => as_ratio(p.amount))

@@ -37,6 +37,7 @@ pub fn statement_text(statement: Statement) -> Text {
   lines.append(statement.payments.map(charge_line))
   lines.push("Left after the main rounds: {statement.pooled.readable}")
   lines.append(statement.leftover_shares.map(charge_line))
+  if statement.taken_back is some(taken) { lines.push("Raise taken back: {taken.readable}") }
   lines.push("Unspent: {statement.unspent.readable}")
   page_of(lines)
 }

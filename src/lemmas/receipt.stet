@@ -1,14 +1,14 @@
 // Facts about the pool that the leftovers are spent from.
 part of receipt
 
-proof fn pool_is_the_leftovers(outcome: Outcome, ballot: List<Position>) {
+proof fn pool_is_the_leftovers_and_the_raise(outcome: Outcome, ballot: List<Position>) {
   spec election = outcome.election
+  spec leftovers = election.budget - election.total_cost(outcome.ledger.winners())
 
   require election.ballots.has(ballot)
 
-  claim pooled_by_all(outcome)
-    == outcome.ledger.scale.value()
-      * (election.budget - election.total_cost(outcome.ledger.winners()))
+  claim 100 * pooled_by_all(outcome)
+    == outcome.ledger.scale.value() * (100 * leftovers + whole_raise(election, outcome.ledger))
   claim pooled_by(outcome, ballot) <= pooled_by_all(outcome)
 
   leftovers_are_in_the_purses(election, outcome.ledger)
@@ -18,11 +18,11 @@ proof fn shares_add_up(election: Election, projects: [Position], shares: [Paymen
   require shares.size == projects.size
   require every at, project in projects {
     project < election.projects.size
-      and shares[at].amount.parts.value() == pooled * election.projects[project].cost
+      and shares[at].amount.parts.value() == pooled * (100 * election.projects[project].cost)
   }
 
   decreases projects.size
-  claim total_paid(shares) == pooled * election.total_cost(projects)
+  claim total_paid(shares) == pooled * (100 * election.total_cost(projects))
 
   if projects.size > 0 {
     shares_add_up(election, projects[..projects.size - 1], shares[..shares.size - 1], pooled)
