@@ -45,6 +45,8 @@ pub type Payment = receipts.Payment
 
 // What gets published. An Account and a Statement can be written as JSON.
 pub type Account = accounts.Account
+pub type RaiseHistory = accounts.RaiseHistory
+pub type Change = accounts.Change
 pub type MainRound = accounts.MainRound
 pub type Award = accounts.Award
 pub type Entry = accounts.Entry

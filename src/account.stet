@@ -4,21 +4,23 @@ import big { Nat }
 import json { Json }
 import ./amount { Amount, minus, natural, times }
 import ./audit {
-  are_charges, are_unfunded, has_right_rounds, has_right_shortfall, has_right_totals,
-  has_right_turn, has_right_winners, is_award, is_entry, is_figure, is_reason, is_statement,
-  ruled_out_by,
+  are_changes, are_charges, are_unfunded, has_right_raise, has_right_rounds, has_right_shortfall,
+  has_right_totals, has_right_turn, has_right_winners, ids_only_among, is_award, is_entry,
+  is_figure, is_purse, is_reason, is_statement, ruled_out_by,
 }
-import ./election { Budget, Cost, Election, LeftoverRule, Position, Ranking }
+import ./election { Budget, Cost, Election, LeftoverRule, Position, Ranking, StepPercent }
 import ./equal_shares { Outcome }
 import ./leftovers { money_at_turn, money_left, turn_is_short_or_last }
+import ./raising { Stop }
 import ./receipt { Payment, Receipt, replay }
-import ./rounds { are_purses }
+import ./rounds { Percent, are_purses }
 
 pub data Account {
   budget: Budget,
   voters: Size,
   purse: Figure,
   ranking: Ranking = :top_contribution,  // The default lets an account that has none be read.
+  raise: RaiseHistory? = none,
   rounds: List<MainRound>,
   leftovers: Budget,
   leftover_rule: LeftoverRule,
@@ -33,6 +35,18 @@ pub Account is Json
 // An amount that may not be whole, as in 100/3 and "about 33.33".
 pub data Figure { exact: Text, readable: Text }
 pub data Entry { id: Text, name: Text?, cost: Cost, approvals: Size }
+
+// How the purses were raised. The rest of the account is about the step at `percent`.
+pub data RaiseHistory {
+  starting_purse: Figure,
+  step_percent: StepPercent,
+  changes: List<Change>,  // Step 0, and each step that has other winners than the one before.
+  percent: Percent,
+  stopped: Stop,
+}
+
+// `spends` is what all the step's winners cost. The ids are in the order of the list of projects.
+pub data Change { percent: Percent, spends: Figure, adds: List<Text>, drops: List<Text> }
 
 // `rules_out` has the ids of the rivals that were in the running until this award.
 pub data Award { project: Entry, rules_out: List<Text>, budget_left: Budget }
@@ -69,6 +83,7 @@ pub data Charge { project: Entry, amount: Figure }
 
 pub fn account_of(outcome: Outcome) -> Account {
   claim has_right_totals(outcome, result)
+  claim has_right_raise(outcome, result.raise)
   claim has_right_winners(outcome, result)
   claim has_right_rounds(outcome, result)
   claim are_unfunded(outcome, result.unfunded)
@@ -81,11 +96,9 @@ pub fn account_of(outcome: Outcome) -> Account {
   Account {
     budget: election.budget,
     voters: election.ballots.size,
-    purse: figure_of(Amount {
-      parts: natural(election.budget),
-      scale: natural(election.ballots.size),
-    }),
+    purse: purse_at(election, ledger.percent),
     ranking: election.ranking,
+    raise: history_of(outcome),
     rounds: List.filled_by(ledger.rounds.size, at => MainRound {
       award: awards[at],
       top_contribution: figure_of(ledger.amount(ledger.rounds[at].top)),
@@ -126,6 +139,60 @@ fn figure_of(amount: Amount) -> Figure {
   claim is_figure(result, amount.parts.value(), amount.scale.value())
 
   Figure { exact: amount.exact(), readable: amount.readable() }
+}
+
+fn purse_at(election: Election, percent: Percent) -> Figure {
+  claim is_purse(election, percent, result)
+
+  figure_of(Amount {
+    parts: times(natural(election.budget), 100 + percent),
+    scale: times(natural(election.ballots.size), 100),
+  })
+}
+
+fn history_of(outcome: Outcome) -> RaiseHistory? {
+  claim has_right_raise(outcome, result)
+
+  election = outcome.election
+  raise = try election.raise
+  raising = try outcome.raising
+  RaiseHistory {
+    starting_purse: purse_at(election, percent: 0),
+    step_percent: raise.step_percent,
+    changes: changes_of(election, raise.step_percent, raising.steps),
+    percent: outcome.ledger.percent,
+    stopped: raising.stopped,
+  }
+}
+
+fn changes_of(
+  election: Election,
+  step_percent: StepPercent,
+  steps: [List<Position>],
+) -> List<Change> {
+  claim are_changes(election, step_percent, steps, steps.size, result)
+
+  var changes = List<Change>()
+  for step, winners in steps {
+    invariant are_changes(election, step_percent, steps, step, changes)
+
+    before = if step == 0 { List<Position>() } else { steps[step - 1] }
+    adds = ids_only_in(election, winners, before)
+    drops = ids_only_in(election, before, winners)
+    if step > 0 and adds.is_empty() and drops.is_empty() { continue }
+    spends = figure_of(Amount { parts: election.spending(winners), scale: natural(1) })
+    changes.push(Change { percent: step * step_percent, spends, adds, drops })
+  }
+
+  changes
+}
+
+fn ids_only_in(election: Election, these: [Position], others: [Position]) -> List<Text> {
+  claim result == ids_only_among(election, these, others)
+
+  election.positions()
+    .filter(project => these.has(project) and not others.has(project))
+    .map(project => election.projects[project].id)
 }
 
 fn entry_of(election: Election, position: Position) -> Entry {

@@ -48,8 +48,9 @@ test "a loser is told of the first rival that won, even if that won from the lef
 
 test "the awards' budgets and rivals agree with the vote as the organizers wrote it" {
   ranking = each(Ranking.all)
+  has_raise = each(false, true)
   for seed in 0..1000 {
-    vote = random_vote(u64(seed), ranking)
+    vote = random_vote(u64(seed), ranking, has_raise)
     account = account_of(count(vote))
     var left = vote.budget, running = vote.projects, beaten_by = Map<Text, Text>()
     for award in account.rounds.map(round => round.award) + account.leftover_rounds {
@@ -80,8 +81,9 @@ test "the awards' budgets and rivals agree with the vote as the organizers wrote
 
 test "the account has every project once, and its figures match the model's" {
   ranking = each(Ranking.all)
+  has_raise = each(false, true)
   for seed in 0..1000 {
-    vote = random_vote(u64(seed), ranking)
+    vote = random_vote(u64(seed), ranking, has_raise)
     account = account_of(count(vote))
     voters = model_count(vote).voters
     listed = account.winners + account.unfunded.map(lost => lost.project.id)
@@ -110,5 +112,6 @@ test "an account that was published with no ranking or shortfall can still be re
       + `"reason": {"supporters_had": {"exact": "1", "readable": "1"}}}]}`
   )
   expect account.ranking == :top_contribution
+  expect account.raise is none
   expect account.unfunded[0].short_by is none
 }

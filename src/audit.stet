@@ -1,6 +1,9 @@
 // What the published account and a voter's statement have to say, line by line. Only claims use
 // these definitions.
-import ./account { Account, Award, Charge, Entry, Figure, MainRound, Reason, Statement, Unfunded }
+import ./account {
+  Account, Award, Change, Charge, Entry, Figure, MainRound, RaiseHistory, Reason, Statement,
+  Unfunded,
+}
 import ./amount { Amount, is_exact, is_readable }
 import ./election { Election, Position, voters_for }
 import ./equal_shares { Outcome }
@@ -12,11 +15,78 @@ pub spec fn has_right_totals(outcome: Outcome, account: Account) -> Bool {
   election = outcome.election
   account.budget == election.budget
     and account.voters == election.ballots.size
-    and is_figure(account.purse, election.budget, election.ballots.size)
+    and is_purse(election, outcome.ledger.percent, account.purse)
     and account.ranking == election.ranking
     and account.leftovers == election.budget - election.total_cost(outcome.ledger.winners())
     and account.leftover_rule == election.leftovers
     and account.unspent == election.budget - election.total_cost(outcome.winners())
+}
+
+// The figure is an equal share of the budget, raised by this percent.
+pub spec fn is_purse(election: Election, percent: Int, figure: Figure) -> Bool {
+  is_figure(figure, election.budget * (100 + percent), 100 * election.ballots.size)
+}
+
+// There's a history just if the vote declared a raise, and it's the count's.
+pub spec fn has_right_raise(outcome: Outcome, shown: RaiseHistory?) -> Bool {
+  election = outcome.election
+  raise = election.raise else return shown is none
+  history = shown else return false
+  raising = outcome.raising else return false
+  is_purse(election, 0, history.starting_purse)
+    and history.step_percent == raise.step_percent
+    and are_changes(
+      election, raise.step_percent, raising.steps, raising.steps.size, history.changes,
+    )
+    and history.percent == outcome.ledger.percent
+    and history.stopped == raising.stopped
+}
+
+// Among the first `done` steps, there's a line for step 0 and for each that changed the winners.
+pub spec fn are_changes(
+  election: Election,
+  step_percent: Int,
+  steps: [List<Position>],
+  done: Int,
+  changes: [Change],
+) -> Bool {
+  require 0 <= done <= steps.size
+
+  listed = range_list(0, done).filter(step => is_listed(election, steps, step))
+  changes.size == listed.size and every line, step in listed {
+    is_change(election, step_percent, steps, step, changes[line])
+  }
+}
+
+spec fn is_listed(election: Election, steps: [List<Position>], step: Int) -> Bool {
+  require 0 <= step < steps.size
+
+  step == 0 or any project in 0..election.projects.size {
+    steps[step].has(project) != steps[step - 1].has(project)
+  }
+}
+
+spec fn is_change(
+  election: Election,
+  step_percent: Int,
+  steps: [List<Position>],
+  step: Int,
+  change: Change,
+) -> Bool {
+  require 0 <= step < steps.size
+
+  before: [Position] = if step == 0 { [] } else { steps[step - 1] }
+  change.percent == step * step_percent
+    and is_figure(change.spends, election.total_cost(steps[step]), 1)
+    and change.adds == ids_only_among(election, steps[step], before)
+    and change.drops == ids_only_among(election, before, steps[step])
+}
+
+// The ids of the projects that are among `these` and not `others`, in the order of the list.
+pub spec fn ids_only_among(election: Election, these: [Position], others: [Position]) -> [Text] {
+  range_list(0, election.projects.size)
+    .filter(project => these.has(project) and not others.has(project))
+    .map(project => election.projects[project].id)
 }
 
 pub spec fn has_right_winners(outcome: Outcome, account: Account) -> Bool {

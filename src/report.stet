@@ -2,8 +2,11 @@
 import json
 import printf
 import unicode
-import ./account { Account, Award, Charge, Entry, MainRound, Reason, Statement, Unfunded }
+import ./account {
+  Account, Award, Change, Charge, Entry, MainRound, RaiseHistory, Reason, Statement, Unfunded,
+}
 import ./election { LeftoverRule }
+import ./raising { Stop }
 
 pub fn account_text(account: Account) -> Text {
   var lines: List<Text> = [
@@ -15,6 +18,7 @@ pub fn account_text(account: Account) -> Text {
     lines.push("Ranking: by top contribution for each unit of cost")
   }
 
+  if account.raise is some(history) { lines.append(raise_lines(history)) }
   for at, round in account.rounds { lines.append(round_lines(at + 1, round)) }
   lines.push("")
   lines.push("No project that's still in the running can be paid for from its supporters' purses.")
@@ -43,6 +47,29 @@ pub fn statement_text(statement: Statement) -> Text {
 }
 
 fn charge_line(charge: Charge) -> Text { "  {label(charge.project)}: {charge.amount.readable}" }
+
+fn raise_lines(history: RaiseHistory) -> List<Text> {
+  var lines: List<Text> = [
+    "",
+    "Raising the purses from {history.starting_purse.readable}, in steps of {history.step_percent}%",
+  ]
+  lines.append(history.changes.map(change_line))
+  lines.push("  Stopped at +{history.percent.with_commas()}%: {stop_text(history.stopped)}")
+  lines
+}
+
+fn change_line(change: Change) -> Text {
+  var line = "  At +{change.percent.with_commas()}%: spends {change.spends.readable}"
+  if not change.adds.is_empty() { line.add("; adds {list_text(change.adds)}") }
+  if not change.drops.is_empty() { line.add("; drops {list_text(change.drops)}") }
+  line
+}
+
+table stop_text(stop: Stop) -> Str {
+  :nothing_fits => "no other approved project fits"
+  :max_steps    => "the vote allows no more steps"
+  :over_budget  => "the next step spends more than the budget"
+}
 
 fn round_lines(number: Int, round: MainRound) -> List<Text> {
   payers = round.top_payers.with_noun("supporter")

@@ -6,7 +6,7 @@ import ./amount { Amount, natural }
 import ./election { Ballot, Budget, Project, Ranking, Vote }
 import ./equal_shares { count }
 import ./model { Model, Ratio, model_count, ratio, total }
-import ./samples { random_vote, vote_of }
+import ./samples { raised, random_vote, vote_of }
 
 fn text_of(vote: Vote) -> Text { account_text(account_of(count(vote))) }
 
@@ -100,7 +100,7 @@ fn Auditor.accepts(edit self, line: Str) -> Bool {
     return @vote.ranking is :per_cost
   }
 
-  (@true_totals() + @true_payments() + @true_reasons()).has(line)
+  (@true_totals() + @true_raising() + @true_payments() + @true_reasons()).has(line)
 }
 
 fn Auditor.true_totals(self) -> List<Text> {
@@ -116,13 +116,39 @@ fn Auditor.true_totals(self) -> List<Text> {
   [
     "",
     "Budget: {@vote.budget}",
-    "Voters: {voters}, each with a purse of {readable(ratio(@vote.budget, voters))}",
+    "Voters: {voters}, each with a purse of {readable(@model.purse)}",
     "  Budget left: {left}",
     "Leftovers: {left}, {rule}",
     "Not funded",
     "Winners: {if winners.is_empty() { "none" } else { winners.join(", ") }}",
     "Unspent: {left}",
   ]
+}
+
+fn Auditor.true_raising(self) -> List<Text> {
+  raise = @vote.raise else return []
+  start = readable(ratio(@vote.budget, @vote.ballots.size))
+  var lines: List<Text> = ["Raising the purses from {start}, in steps of {raise.step_percent}%"]
+  var before = Set<Text>()
+  for step, winners in @model.steps {
+    now = Set.of(winners.map(winner => winner.id))
+    var line = "  At +{step * raise.step_percent}%: spends {winners.sum(winner => winner.cost)}"
+    for (verb, ids) in [("adds", now.difference(before)), ("drops", before.difference(now))] {
+      // The drawn votes list their projects in the order of their ids.
+      if not ids.is_empty() { line.add("; {verb} {ids.keys().sorted().join(", ")}") }
+    }
+
+    if step == 0 or now != before { lines.push(line) }
+    before = now
+  }
+
+  why = match @model.stopped {
+    "nothing_fits" => "no other approved project fits"
+    "max_steps" => "the vote allows no more steps"
+    else => "the next step spends more than the budget"
+  }
+
+  lines + ["  Stopped at +{@model.percent}%: {why}"]
 }
 
 fn Auditor.true_payments(self) -> List<Text> {
@@ -179,8 +205,9 @@ fn Auditor.held_for(self, project: Project) -> Ratio {
 
 test "every line of the account is true of the count" {
   ranking = each(Ranking.all)
+  has_raise = each(false, true)
   for seed in 0..1000 {
-    vote = random_vote(u64(seed), ranking)
+    vote = random_vote(u64(seed), ranking, has_raise)
     var auditor = Auditor { vote, model: model_count(vote), running: vote.projects }
     var false_lines = List<Text>()
     for line in text_of(vote).lines() {
@@ -189,6 +216,41 @@ test "every line of the account is true of the count" {
 
     expect false_lines == []
   }
+}
+
+// The lines that follow the account's opening ones.
+fn raising_in(text: Str) -> List<Text> {
+  rest = text.cut_text("\n\n").1 else panic("an account has several parts")
+  rest.cut_text("\n\n").0.lines().map(line => "{line}")
+}
+
+test "the account leaves out no change of winners" {
+  ranking = each(Ranking.all)
+  var drops = 0
+  for seed in 0..1000 {
+    vote = random_vote(u64(seed), ranking, has_raise: true)
+    lines = raising_in(text_of(vote))
+    auditor = Auditor { vote, model: model_count(vote), running: vote.projects }
+    expect (seed, lines) == (seed, auditor.true_raising())
+    drops += lines.count(line => line.contains("drops"))
+  }
+
+  expect drops > 0
+}
+
+test "a step's percent and spending have commas, and are exact past 64 bits" {
+  most = Int.max_value()
+  vote = vote_of(
+    most,
+    [("a", most), ("b", most), ("c", most)],
+    ["c", "b", "a"] + List.filled(997, ""[..]),
+  )
+  expect raising_in(text_of(raised(vote, 100, 1000))) == [
+    "Raising the purses from about 9,223,372,036,854,775.81, in steps of 100%",
+    "  At +0%: spends 0",
+    "  At +99,900%: spends 27,670,116,110,564,327,421; adds a, b, c",
+    "  Stopped at +99,800%: the next step spends more than the budget",
+  ]
 }
 
 // One voter approves every project, and each costs 1.
