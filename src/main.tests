@@ -9,7 +9,15 @@ const json_receipt: [u8] = embed "../samples/best_value.receipt.json"
 const per_cost: [u8] = embed "../samples/per_cost.json"
 const per_cost_account: [u8] = embed "../samples/per_cost.account.json"
 const hill: [u8] = embed "../samples/hill.json"
+const hill_account: [u8] = embed "../samples/hill.txt"
+const mural_dropped: [u8] = embed "../samples/mural_dropped.json"
+const mural_dropped_account: [u8] = embed "../samples/mural_dropped.account.json"
+const all_funded: [u8] = embed "../samples/all_funded.json"
+const all_funded_account: [u8] = embed "../samples/all_funded.txt"
+const vast: [u8] = embed "../samples/vast.json"
+const vast_account: [u8] = embed "../samples/vast.txt"
 const first_step_over: [u8] = embed "../samples/first_step_over.json"
+const first_step_over_account: [u8] = embed "../samples/first_step_over.txt"
 const first_step_over_receipt: [u8] = embed "../samples/first_step_over.receipt.json"
 
 fn with_tool(scene: fn()) {
@@ -146,6 +154,8 @@ test "the JSON account and receipt have every member" with scenarios {
       == CommandResult { stdout: json_receipt.utf8_lossy() }
     expect run_command("- --json", input: per_cost)
       == CommandResult { stdout: per_cost_account.utf8_lossy() }
+    expect run_command("- --json", input: mural_dropped)
+      == CommandResult { stdout: mural_dropped_account.utf8_lossy() }
   })
 }
 
@@ -172,6 +182,18 @@ test "a voter sees where the purse went" with scenarios {
     expect statement.at("payments").item(0).at("amount").at("exact").text() == "240000/7"
     expect statement.at("leftover_shares").item(0).at("amount").at("exact").text() == "345000/7"
     expect run_command("vote.json --voter town-9") == refused(`voter "town-9" has no ballot`)
+  })
+}
+
+test "the account of a raise is printed, whichever way it stopped" with scenarios {
+  (vote, account) = each(
+    (hill, hill_account),
+    (first_step_over, first_step_over_account),
+    (all_funded, all_funded_account),
+    (vast, vast_account),
+  )
+  with_tool(() => {
+    expect run_command("-", input: vote) == CommandResult { stdout: account.utf8_lossy() }
   })
 }
 
