@@ -190,9 +190,10 @@ fn changes_of(
 fn ids_only_in(election: Election, these: [Position], others: [Position]) -> List<Text> {
   claim result == ids_only_among(election, these, others)
 
-  election.positions()
+  projects = election.positions().filter(project => these.has(project) and not others.has(project))
+  prove projects == range_list(0, election.projects.size)
     .filter(project => these.has(project) and not others.has(project))
-    .map(project => election.projects[project].id)
+  projects.map(project => election.projects[project].id)
 }
 
 fn entry_of(election: Election, position: Position) -> Entry {

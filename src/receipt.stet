@@ -147,15 +147,36 @@ pub fn receipt_for(outcome: Outcome, approves: [Text]) -> Receipt? {
     amount: share_of(in_hundredths(outcome.election.cost(project)), pooled, pool),
   })
 
-  proof shares_add_up(outcome.election, outcome.leftover_winners, leftover_shares, left.value())
+  taken_back = share_of(raise, pooled, pool)
+  unspent = share_of(in_hundredths(outcome.unspent()), pooled, pool)
+
+  proof {
+    prove every at, project in outcome.leftover_winners {
+      is_share(outcome, ballot, 100 * outcome.election.cost(project), leftover_shares[at].amount)
+    } by {
+      cost = 100 * outcome.election.cost(project)
+      share_is_in_proportion(outcome, ballot, cost, pool.value(), leftover_shares[at].amount)
+    }
+
+    share_is_in_proportion(outcome, ballot, raise.value(), pool.value(), taken_back)
+    share_is_in_proportion(outcome, ballot, 100 * outcome.unspent(), pool.value(), unspent)
+    shares_add_up(outcome.election, outcome.leftover_winners, leftover_shares, left.value())
+    prove pool.value()
+      == 100 * outcome.election.total_cost(outcome.leftover_winners)
+        + raise.value()
+        + 100 * outcome.unspent()
+    prove if outcome.election.raise is none { raise.value() == 0 }
+    prove total_paid(leftover_shares) + taken_back.parts.value() + unspent.parts.value()
+      == left.value() * pool.value()
+  }
 
   Receipt {
     purse: ledger.amount(ledger.purse),
     payments,
     pooled,
     leftover_shares,
-    taken_back: if outcome.election.raise is none { none } else { share_of(raise, pooled, pool) },
-    unspent: share_of(in_hundredths(outcome.unspent()), pooled, pool),
+    taken_back: if outcome.election.raise is none { none } else { taken_back },
+    unspent,
   }
 }
 

@@ -14,6 +14,27 @@ proof fn pool_is_the_leftovers_and_the_raise(outcome: Outcome, ballot: List<Posi
   leftovers_are_in_the_purses(election, outcome.ledger)
 }
 
+proof fn share_is_in_proportion(
+  outcome: Outcome,
+  ballot: [Int],
+  hundredths: Int,
+  pool: Int,
+  share: Amount,
+) {
+  spec scale = outcome.ledger.scale.value()
+
+  require 100 * pooled_by_all(outcome) == scale * pool
+  require pooled_by(outcome, ballot) <= pooled_by_all(outcome)
+  require if pool == 0 {
+    share.parts.value() == pooled_by(outcome, ballot)
+  } else {
+    share.parts.value() == pooled_by(outcome, ballot) * hundredths
+      and share.scale.value() == scale * pool
+  }
+
+  claim is_share(outcome, ballot, hundredths, share)
+}
+
 proof fn shares_add_up(election: Election, projects: [Position], shares: [Payment], pooled: Int) {
   require shares.size == projects.size
   require every at, project in projects {
