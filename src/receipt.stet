@@ -5,7 +5,9 @@ import big { Nat }
 import ./amount { Amount, minus, natural, times }
 import ./election { Budget, Election, Position, Vote, is_ascending, is_valid, named }
 import ./equal_shares { Outcome }
-import ./method { leftovers_are_in_the_purses, paid_in, purse_after, whole_raise }
+import ./method {
+  leftovers_are_in_the_purses, paid_in, purse_after, round_is_paid_whole, whole_raise,
+}
 import ./rounds { Ledger, contribution }
 
 pub data Payment { project: Position, amount: Amount }
@@ -185,6 +187,87 @@ pub proof fn every_voter_has_a_receipt(vote: Vote, outcome: Outcome, voter: Size
   claim if receipt_for(outcome, vote.ballots[voter].approves) returns receipt {
     receipt is not none
   }
+}
+
+// There's a receipt for each ballot, in order.
+spec fn are_receipts(outcome: Outcome, receipts: [Receipt]) -> Bool {
+  receipts.size == outcome.election.ballots.size
+    and every voter, ballot in outcome.election.ballots {
+      is_receipt(outcome, ballot, receipts[voter])
+    }
+}
+
+spec fn paid_to(project: Position, payments: [Payment]) -> Int {
+  payments.sum(payment => if payment.project == project { payment.amount.parts.value() } else { 0 })
+}
+
+// Everyone's receipts together pay just what a main round's project costs, in the ledger's parts.
+pub proof fn receipts_pay_each_main_winner(outcome: Outcome, receipts: [Receipt], at: Size) {
+  spec ledger = outcome.ledger
+
+  require are_receipts(outcome, receipts), at < ledger.rounds.size
+
+  spec project = ledger.rounds[at].project
+  claim receipts.sum(receipt => paid_to(project, receipt.payments))
+    == ledger.scale.value() * outcome.election.projects[project].cost
+
+  round_is_paid_whole(outcome.election, ledger, at)
+  prove every other in 0..ledger.rounds.size {
+    other == at or ledger.rounds[other].project != project
+  }
+
+  prove every voter, ballot in outcome.election.ballots {
+    paid_to(project, receipts[voter].payments) == paid_in(ledger, at, ballot)
+  } by {
+    round_is_on_one_line(ledger, ledger.rounds.size, ballot, receipts[voter].payments, at)
+  }
+}
+
+// So they do for a leftover winner. `parts` has each voter's share over a common denominator.
+pub proof fn receipts_pay_each_leftover_winner(
+  outcome: Outcome,
+  receipts: [Receipt],
+  at: Size,
+  parts: [Int],
+  under: Int,
+) {
+  require are_receipts(outcome, receipts), at < outcome.leftover_winners.size
+  require parts.size == receipts.size,
+    every voter, receipt in receipts {
+      receipt.leftover_shares[at].amount.equals(parts[voter], under)
+    }
+
+  spec cost = outcome.election.projects[outcome.leftover_winners[at]].cost
+  claim parts.sum() == under * cost
+
+  prove cost <= outcome.election.total_cost(outcome.leftover_winners)
+  shares = receipts.map(receipt => receipt.leftover_shares[at].amount)
+  everyones_shares_add_up(outcome, 100 * cost, shares, parts, under)
+}
+
+// And they give back all of the purses' growth, which is a percentage of the budget.
+pub proof fn receipts_give_back_the_whole_raise(
+  outcome: Outcome,
+  receipts: [Receipt],
+  parts: [Int],
+  under: Int,
+) {
+  require are_receipts(outcome, receipts)
+  require parts.size == receipts.size,
+    every voter, receipt in receipts {
+      receipt.taken_back is some(amount) and amount.equals(parts[voter], under)
+    }
+
+  claim 100 * parts.sum() == under * outcome.election.budget * outcome.ledger.percent
+
+  shares = receipts.map(receipt => receipt.taken_back else receipt.unspent)
+  everyones_shares_add_up(
+    outcome,
+    whole_raise(outcome.election, outcome.ledger),
+    shares,
+    parts,
+    under,
+  )
 }
 
 // Returns what a ballot paid in the main rounds, and the parts that it had left.

@@ -49,3 +49,87 @@ proof fn shares_add_up(election: Election, projects: [Position], shares: [Paymen
     shares_add_up(election, projects[..projects.size - 1], shares[..shares.size - 1], pooled)
   }
 }
+
+proof fn round_is_on_one_line(
+  ledger: Ledger,
+  done: Int,
+  ballot: [Int],
+  payments: [Payment],
+  at: Size,
+) {
+  require 0 <= done <= ledger.rounds.size, at < ledger.rounds.size
+  require are_payments(ledger, done, ballot, payments)
+
+  spec project = ledger.rounds[at].project
+
+  require every other in 0..ledger.rounds.size {
+    other == at or ledger.rounds[other].project != project
+  }
+
+  decreases done
+
+  claim paid_to(project, payments) == if at < done { paid_in(ledger, at, ballot) } else { 0 }
+
+  if done > 0 {
+    earlier = approved_rounds(ledger, done - 1, ballot).size
+    round_is_on_one_line(ledger, done - 1, ballot, payments[..earlier], at)
+  }
+}
+
+proof fn everyones_shares_add_up(
+  outcome: Outcome,
+  hundredths: Int,
+  shares: [Amount],
+  parts: [Int],
+  under: Int,
+) {
+  spec election = outcome.election
+  spec leftovers = election.budget - election.total_cost(outcome.ledger.winners())
+
+  require 0 <= hundredths <= 100 * leftovers + whole_raise(election, outcome.ledger)
+  require shares.size == election.ballots.size, parts.size == shares.size
+  require every voter, ballot in election.ballots {
+    is_share(outcome, ballot, hundredths, shares[voter])
+      and shares[voter].equals(parts[voter], under)
+  }
+
+  claim 100 * parts.sum() == under * hundredths
+
+  leftovers_are_in_the_purses(election, outcome.ledger)
+  pool = pooled_by_all(outcome)
+  if pool == 0 {
+    prove hundredths == 0
+    prove every part in parts { part == 0 }
+  } else {
+    pooled = election.ballots.map(ballot => pooled_by(outcome, ballot))
+    prove every voter, ballot in election.ballots {
+      parts[voter] * (100 * pool) == pooled[voter] * (under * hundredths)
+    } by {
+      equal_fractions_agree(
+        shares[voter],
+        parts[voter],
+        under,
+        hundredths * pooled[voter],
+        100 * pool,
+      )
+    }
+
+    sums_are_in_proportion(parts, 100 * pool, pooled, under * hundredths)
+    prove pooled.sum() == pool
+  }
+}
+
+proof fn equal_fractions_agree(amount: Amount, a: Int, under_a: Int, b: Int, under_b: Int) {
+  require amount.equals(a, under_a), amount.equals(b, under_b)
+  claim a * under_b == b * under_a
+}
+
+proof fn sums_are_in_proportion(xs: [Int], x_factor: Int, ys: [Int], y_factor: Int) {
+  require xs.size == ys.size, every at, x in xs { x * x_factor == ys[at] * y_factor }
+  decreases xs.size
+  claim xs.sum() * x_factor == ys.sum() * y_factor
+
+  if xs.size > 0 {
+    sums_are_in_proportion(xs[..xs.size - 1], x_factor, ys[..ys.size - 1], y_factor)
+  }
+}
