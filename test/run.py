@@ -42,10 +42,11 @@ def smallest_top(purses, cost):
     return None
 
 
-def plain_rounds(vote):
+def plain_rounds(vote, percent=0):
     """Returns each main round's project and top contribution, and the purses afterward."""
     ballots = vote["ballots"]
-    purses = {ballot["voter"]: Fraction(vote["budget"], len(ballots)) for ballot in ballots}
+    purse = Fraction(vote["budget"], len(ballots)) * (1 + Fraction(percent, 100))
+    purses = {ballot["voter"]: purse for ballot in ballots}
     costs = {project["id"]: project["cost"] for project in vote["projects"]}
     supporters = {id: [b["voter"] for b in ballots if id in b["approves"]] for id in costs}
     running, rounds = list(costs), []
@@ -126,8 +127,60 @@ def check_against_plain_count(rng, ranking):
     assert picks["most_approved"] != picks["best_value"]
 
 
-def check_a_whole_city(rng, ranking):
-    vote = random_vote(rng, ranking, voters=100_000, projects=200)
+def plain_raise(vote):
+    """Returns the winners of each step that was counted, the percent that stands, and why."""
+    costs = {project["id"]: project["cost"] for project in vote["projects"]}
+    step_percent, max_steps = vote["raise"]["step_percent"], vote["raise"]["max_steps"]
+    steps = [[id for id, _ in plain_rounds(vote)[0]]]
+    for step in range(max_steps + 1):
+        if not plain_leftovers({**vote, "leftovers": "most_approved"}, steps[step]):
+            return steps, step * step_percent, "nothing_fits"
+        if step == max_steps:
+            return steps, step * step_percent, "max_steps"
+        steps.append([id for id, _ in plain_rounds(vote, (step + 1) * step_percent)[0]])
+        if sum(costs[id] for id in steps[-1]) > vote["budget"]:
+            return steps, step * step_percent, "over_budget"
+
+
+def check_a_raise(rng, ranking, step_percent, max_steps):
+    """Returns why the raising stopped."""
+    vote = random_vote(rng, ranking, voters=60, projects=40)
+    vote["raise"] = {"step_percent": step_percent, "max_steps": max_steps}
+    costs = {project["id"]: project["cost"] for project in vote["projects"]}
+    steps, percent, stopped = plain_raise(vote)
+    account = run(vote)
+    history = account["raise"]
+    assert (history["percent"], history["stopped"]) == (percent, stopped)
+    assert [(c["percent"], c["spends"]["exact"], c["adds"], c["drops"]) for c in history["changes"]] == [
+        (
+            step * step_percent,
+            str(sum(costs[id] for id in now)),
+            [id for id in costs if id in now and id not in before],
+            [id for id in costs if id in before and id not in now],
+        )
+        for step, (before, now) in enumerate(zip([[]] + steps, steps))
+        if step == 0 or set(before) != set(now)
+    ]
+
+    rounds, purses = plain_rounds(vote, percent)
+    main_winners = [id for id, _ in rounds]
+    assert [r["top_contribution"]["exact"] for r in account["rounds"]] == [str(top) for _, top in rounds]
+    assert account["winners"] == main_winners + plain_leftovers(vote, main_winners)
+
+    whole_raise = Fraction(vote["budget"] * percent, 100)
+    paid = Counter()
+    for voter, left in purses.items():
+        receipt = run(vote, "--voter", voter)
+        for line in receipt["payments"] + receipt["leftover_shares"]:
+            paid[line["project"]["id"]] += Fraction(line["amount"]["exact"])
+        assert receipt["purse"] == account["purse"]
+        assert receipt["taken_back"]["exact"] == str(whole_raise * left / sum(purses.values()))
+    assert paid == {id: costs[id] for id in account["winners"]}
+    return stopped
+
+
+def check_a_whole_city(rng, ranking, members=None):
+    vote = {**random_vote(rng, ranking, voters=100_000, projects=200), **(members or {})}
     account = run(vote)
     winners = set(account["winners"])
     spent = sum(project["cost"] for project in vote["projects"] if project["id"] in winners)
@@ -138,7 +191,12 @@ def check_a_whole_city(rng, ranking):
     assert run(vote) == account
 
 
-for ranking in ["top_contribution", "per_cost"]:
-    for seed in range(3):
-        check_against_plain_count(random.Random(seed), ranking)
-    check_a_whole_city(random.Random(0), ranking)
+if __name__ == "__main__":
+    for ranking in ["top_contribution", "per_cost"]:
+        for seed in range(3):
+            check_against_plain_count(random.Random(seed), ranking)
+        check_a_whole_city(random.Random(0), ranking)
+        check_a_whole_city(random.Random(0), ranking, {"raise": {"step_percent": 50, "max_steps": 20}})
+        raises = [(3, 1000), (7, 2), (10, 20), (100, 5)]
+        reasons = {check_a_raise(random.Random(seed), ranking, *terms) for seed, terms in enumerate(raises)}
+        assert len(reasons) == 3, reasons
