@@ -2,7 +2,7 @@
 
 A library and a small command that choose community projects by the method of equal shares.
 
-Every voter gets an equal purse. Each round funds the project whose supporters can pay for it with the smallest top contribution: they pay equally, and anyone who has too little pays what's left. A vote may choose to rank by the top contribution for each unit of cost instead. A winner rules out its rivals. When no project can be paid for, what's in the purses is pooled and spent by the rule that the vote declared. NOTES.md has the tie rule and other details.
+Every voter gets an equal purse. Each round funds the project whose supporters can pay for it with the smallest top contribution: they pay equally, and anyone who has too little pays what's left. A vote may choose to rank by the top contribution for each unit of cost instead. A winner rules out its rivals. When no project can be paid for, what's left of the budget is spent by the rule that the vote declared. To leave less to that rule, a vote may raise the purses step by step. NOTES.md has the tie rule and other details.
 
 ## The command
 
@@ -31,7 +31,7 @@ Every voter gets an equal purse. Each round funds the project whose supporters c
 }
 ```
 
-The budget and costs are whole numbers. `name`, `rivals` and `ranking` may be left out. `leftovers` is one of:
+The budget and costs are whole numbers. `name`, `rivals`, `ranking` and `raise` may be left out. `leftovers` is one of:
 
 | Rule | What happens to the leftovers |
 |-|-|
@@ -78,18 +78,62 @@ Any other difference makes two voters, such as a space inside an id, an accent o
 
 It exits with 1 for a mistake in the vote or an unknown voter, with 2 for a wrong option or a file that can't be read, and with 3 if output was lost. With about ten approvals on a ballot, a count of 100,000 ballots and 200 projects takes about 2 seconds and 120 MB, and one of a million ballots and 500 projects takes about a minute and 1.3 GB. The time grows with the number of ballots, and with the square of the number of winners.
 
+## Raising the purses
+
+The main rounds often leave much of the budget to the leftover rule, which tends to favor large neighborhoods. In [samples/hill.json](samples/hill.json), eight voters in town want a park, five of them a stage and one a bench, and two on the hill want lamps. Without its raise, the hill gets nothing:
+
+    Leftovers: 500, for the most approved projects that fit
+    ...
+      lamps, cost 240, 2 approvals: its supporters had 200 left, which is 40 short; the leftovers had 50 at its turn
+    ...
+    Winners: park, stage
+
+With `"raise": {"step_percent": 10, "max_steps": 20}`, the lamps win in the main rounds ([samples/hill.txt](samples/hill.txt)):
+
+    Raising the purses from 100, in steps of 10%
+      At +0%: spends 500; adds park
+      At +20%: spends 740; adds lamps
+      At +60%: spends 1,190; adds stage
+      Stopped at +50%: the next step spends more than the budget
+    ...
+    Winners: park, lamps, bench
+
+Both members are required whole numbers: `step_percent` from 1 to 100, and `max_steps` from 1 to 1,000. Step 0 is the main rounds with no raise. Step k runs them afresh, with every purse k × `step_percent` percent larger than at step 0. The budget doesn't grow. The raising stops at the first step where one of these applies, and gives the first that does:
+
+| `stopped` in JSON | Why |
+|-|-|
+| `nothing_fits` | No approved project that's still in the running fits in the budget less this step's winners. |
+| `max_steps` | The vote allows no more steps. |
+| `over_budget` | The next step's winners cost more than the budget. It stops even if a later step would fit. |
+
+That step stands. The account's purse, rounds and losers' reasons are that step's, and the leftovers are the budget less its winners. The account lists step 0 and each step whose set of winners differs from the step before, including one that went over. A project can drop out as well as win, as in [samples/mural_dropped.account.json](samples/mural_dropped.account.json).
+
+The raise was never real money, so a receipt gives it back. What a voter has left is divided among the leftover winners, the whole raise and the unspent money, in proportion to their amounts. In JSON, the raise's part is `taken_back`.
+
+    Your purse: 150
+      lamps: 120
+    Left after the main rounds: 30
+      bench: about 5.92
+    Raise taken back: about 19.74
+    Unspent: about 4.34
+
+**Suggested values.** Start with 10% and 20 steps, which lets the purses triple. Smaller steps, such as 2% and 100, usually leave a little less to the leftovers, and take longer. If a trial count stops with "the vote allows no more steps", allow more. Steps that aren't reached cost nothing.
+
+**Time.** Each step is a whole count of the main rounds. 100,000 ballots, 200 projects and 100 steps take about 45 seconds and 120 MB, on a machine that counts those ballots without a raise in 0.6 seconds.
+
 ## The library
 
 Add it to a Stet project with `stet add DIR civic/equal_shares`, where DIR is this folder. It does no input or output, and equal_shares.stet lists its calls and types. A `Vote` comes from `read_vote`, which takes the JSON above, or can be written out:
 
 ```stet
-import civic/equal_shares { Ballot, Project, Vote, account_of, account_text, count, receipt_for }
+import civic/equal_shares { Ballot, Project, Raise, Vote, account_of, account_text, count, receipt_for }
 
 fn main() {
   outcome = count(Vote {
     budget: 100,
     leftovers: :keep,
-    ranking: :per_cost,  // This may be left out.
+    ranking: :per_cost,  // This and the raise may be left out.
+    raise: Raise { step_percent: 10, max_steps: 20 },
     projects: [Project { id: "lamps", cost: 25 }],
     ballots: [Ballot { voter: "ann", approves: ["lamps"] }, Ballot { voter: "bo", approves: [] }],
   })
@@ -101,13 +145,14 @@ fn main() {
 
 ## What's proved
 
-These hold for every call that finishes, under either ranking.
+These hold for every call that finishes, under either ranking, and with or without a raise. With one, the purses and main rounds are those of the step that stands.
 
-**The count.** src/equal_shares.stet has the claims, and src/method.stet and src/leftovers.stet define their terms.
+**The count.** src/equal_shares.stet has the claims, and src/method.stet, src/raising.stet and src/leftovers.stet define their terms.
 
 - The winners cost no more than the budget, none wins twice, and no two are in the same set of rivals. That includes the leftovers.
-- The purses are equal and add up to the budget. In each main round, only the project's supporters pay, nobody pays more than is in their purse, and together they pay exactly its cost.
+- The purses are equal and add up to the budget plus the whole raise. In each main round, only the project's supporters pay, nobody pays more than is in their purse, and together they pay exactly its cost.
 - Each main round funds the project with the smallest top contribution, or under `per_cost` the smallest for each unit of its cost, among those that haven't won or lost to a rival, with ties broken as NOTES.md says. The rounds end only when none of those can be paid for.
+- Each step of a raise has the winners of main rounds that follow those two rules, from purses that are raised by just that step's percent. The step that stands is the first with a reason to stop, and `stopped` is the first reason that applies there. With no raise, nothing is raised.
 - With `keep`, the leftovers fund nothing. With another rule, each pick is that rule's first choice, ties included, among the approved projects that still fit and haven't won or lost to a rival. The picks go on until there are none of those. So a project is never passed over for one that has fewer approvals and costs no less.
 - Shuffling the ballots changes nothing in the outcome, and nor does changing who cast them.
 - `count` refuses a vote only if it has no ballots, repeats a project or a voter, or names a project that isn't there. It refuses all of those. Two ids are one voter's if src/voter.stet gives them the same key, and which ids those are is only tested.
@@ -115,6 +160,7 @@ These hold for every call that finishes, under either ranking.
 **The account.** src/audit.stet says what each field of an `Account` has to be.
 
 - Its totals, ranking, winners and rounds are the count's, in order. Each award has the right project, approvals and budget left, and rules out just those rivals that were still in the running.
+- It has a `raise` just if the vote declared one, with the count's starting purse, step, percent and reason to stop. `changes` has step 0 and just those steps whose set of winners differs from the step before, including one that went over. Each has the right percent and spending, and the ids that it adds and drops, in the projects' order.
 - `top_payers` is the number of supporters who paid the top contribution. The others paid less, which was all that they had.
 - Every project that lost is listed once, with a true reason. If that's a rival, it's the one whose award rules it out. If it's what its supporters had left, that's the right sum, and it's less than the cost.
 - Just those last losers have a `short_by`, which is the cost less that sum, and is more than 0. Unless the rule is `keep`, just those have a `leftovers_at_turn`. It's the leftovers, less the leftover winners that the rule puts ahead of the loser, ties included, and it's less than the cost.
@@ -123,19 +169,20 @@ These hold for every call that finishes, under either ranking.
 **Receipts.** src/receipt.stet has the claims.
 
 - Every ballot that was cast has a receipt, and no other does. The command's lookup for `--voter` finds that voter's, by the same key, and refuses only a voter who has no ballot.
-- A receipt has one payment for each main round whose project the voter approved, in order, even if it's 0. Each is what the count charged, and with what's pooled they add up to the purse.
-- It has one share for each project that the leftovers funded. Those and the unspent part are in proportion to what the voter pooled, and add up to it.
+- A receipt has one payment for each main round whose project the voter approved, in order, even if it's 0. Each is what the count charged, and with what's pooled they add up to the purse, including any raise.
+- It has one share for each project that the leftovers funded. It has a part that's taken back just if the vote declared a raise. Those and the unspent part are in proportion to what the voter pooled, and add up to it.
+- Everyone's receipts together pay each winner exactly its cost, and give back the whole raise.
 - A `Statement` shows each of those lines, with its project and its amount.
 
 The proofs start at a `Vote`, and stop at an `Account` or a `Statement`. They rely on the claims of Stet's own libraries, such as its big integers.
 
 ## What's only tested
 
-- Reading the JSON into a `Vote`, and which mistake a refusal names.
+- Reading the JSON into a `Vote`, including a raise, and which mistake a refusal names.
 - That two voters' ids get the same key just when they differ only in case, width or white space at either end.
 - Laying out an `Account` or a `Statement` as text or JSON: the wording, which figure goes on which line, the commas in whole numbers such as costs, quoting odd ids and replacing control characters.
 - That each call in equal_shares.stet passes its arguments on to the code in src/.
 - The command's options and exit codes, and that it prints the account or the receipt that was asked for.
 - That a count, an account or a receipt finishes without a crash. Indexes and arithmetic are checked as it runs.
 
-The tests compare thousands of small votes, and each line of their text accounts, with a separate, plain count. They compare the command's whole output with the files in samples/. test/run.py compares larger votes with Python's fractions under each ranking and leftover rule, and counts 100,000 ballots in two orders. test/rivals.py times votes that have thousands of sets of rivals, test/lost_output.sh tries each option on a full disk, and test/package.sh uses the library from another project.
+The tests compare thousands of small votes, and each line of their text accounts, with a separate, plain count. They compare the command's whole output with the files in samples/. test/run.py compares larger votes with Python's fractions under each ranking and leftover rule and with raises, and counts 100,000 ballots in two orders. test/rivals.py times votes that have thousands of sets of rivals, test/lost_output.sh tries each option on a full disk, and test/package.sh uses the library from another project. slow/many_steps.py, which is run by hand as `PROGRAM=tmp/main slow/many_steps.py`, times raises of 100 and 1,000 steps.
