@@ -266,11 +266,7 @@ pub fn Election.spending(self, winners: [Position]) -> Nat {
   claim result.value() == @total_cost(winners)
 
   var total = Nat.zero()
-  for at, winner in winners {
-    invariant total.value() == @total_cost(winners[..at])
-
-    total = total.add(natural(@cost(winner)))
-  }
+  for winner in winners { total = total.add(natural(@cost(winner))) }
 
   total
 }

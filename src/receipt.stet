@@ -212,9 +212,6 @@ pub proof fn receipts_pay_each_main_winner(outcome: Outcome, receipts: [Receipt]
     == ledger.scale.value() * outcome.election.projects[project].cost
 
   round_is_paid_whole(outcome.election, ledger, at)
-  prove every other in 0..ledger.rounds.size {
-    other == at or ledger.rounds[other].project != project
-  }
 
   prove every voter, ballot in outcome.election.ballots {
     paid_to(project, receipts[voter].payments) == paid_in(ledger, at, ballot)
@@ -240,7 +237,6 @@ pub proof fn receipts_pay_each_leftover_winner(
   spec cost = outcome.election.projects[outcome.leftover_winners[at]].cost
   claim parts.sum() == under * cost
 
-  prove cost <= outcome.election.total_cost(outcome.leftover_winners)
   shares = receipts.map(receipt => receipt.leftover_shares[at].amount)
   everyones_shares_add_up(outcome, 100 * cost, shares, parts, under)
 }

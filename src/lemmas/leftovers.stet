@@ -83,7 +83,6 @@ pub proof fn turn_is_short_or_last(
 
   if picks.last() is some(last) {
     earlier = picks[..picks.size - 1]
-    prove winners == main_winners + earlier + [last]
     turn_is_short_or_last(election, main_winners, earlier, project)
 
     // If the project still had room, the last pick was chosen over it.

@@ -115,7 +115,6 @@ proof fn everyones_shares_add_up(
     }
 
     sums_are_in_proportion(parts, 100 * pool, pooled, under * hundredths)
-    prove pooled.sum() == pool
   }
 }
 
