@@ -1,5 +1,8 @@
 # Notes
 
+## Open question
+- Which ballot stands if two of a voter's share the latest `cast_at`? The ticket doesn't say. Going by their order in the list would break rule 7, so the vote is refused. That's so even if they approve the same projects, since neither was replaced by a later one. With a coarse unit, such as days, organizers may still have to settle some of these by hand.
+
 ## Rules that must always hold
 1. A project is funded whole or not at all, and never twice.
 2. The winners never cost more than the real budget, however far the purses are raised.
@@ -10,12 +13,14 @@
 7. Shuffling the ballots never changes the winners.
 8. The leftovers pick projects in the order of the rule that the vote declared.
 9. Every figure, reason and sentence in the published account is true of the count.
-10. If I cast a ballot, I get my own receipt, and it accounts for all of my purse, including any raise.
-11. I get one purse, whatever the case or width in which my id was typed, and whatever spaces are around it.
+10. If I voted, I get my own receipt, and it accounts for all of my purse, including any raise.
+11. I get one purse, however often I voted, whatever the case or width in which my id was typed, and whatever spaces are around it.
 12. If my project is told that it was short, the shortfall is right and more than nothing, and what the leftovers had at its turn is right and less than its cost.
 13. The raising stops at the first step where no other approved project fits, the vote allows no more steps, or the next step's winners cost more than the budget. It gives the first of those reasons that applies, and that step stands.
 14. The account truly tells each change of winners from one step to the next.
 15. Everyone's receipts together pay each winner exactly, and give back the whole raise.
+16. If I correct my ballot, my latest one counts, and my receipt is for that one.
+17. A replaced ballot sways nothing: but for the number replaced, the account is what it would be without that ballot.
 
 ## Other rules that a user would notice
 - Under either ranking, a tie goes to the project with more approvals, then to the cheaper one, and then to the one that's listed first. To settle the last kind by lot, draw the order of the list before the vote.
@@ -29,7 +34,9 @@
 - The raising asks whether another project fits even under `keep`, whose leftovers would fund nothing.
 - A step whose winners only come in another order isn't listed as a change.
 - Projects' ids are compared exactly, including case and spaces.
-- A vote with two ballots from one voter is refused. If they spell the id differently, the message gives both spellings, in the order of the ballots.
+- A vote with several ballots from one voter is refused if any of them lacks `cast_at`, or if two share the latest. If the two that clash spell the id differently, the message gives both spellings, in the order of the ballots.
+- Two of a voter's ballots may share a `cast_at` if a later one replaces both.
+- A replaced ballot that names an unknown project still refuses the vote.
 - A project that's named twice on a ballot, or in a set of rivals, counts once.
 - A project can be in several sets of rivals. A rival's rival isn't a rival.
 - A project that nobody approved is never funded, even from the leftovers.
@@ -37,7 +44,7 @@
 - A project that lost to more than one rival is told of the first that won, even if that won from the leftovers. One that nobody approved is told that instead.
 - A receipt lists every main round whose project the voter approved, even if the voter had nothing left to pay.
 - A receipt charges each voter for the leftover projects, and takes back any raise, in proportion to what was left in their purse, whether or not they approved those projects.
-- The account names no voters. A receipt shows which winners its voter approved, so give it only to that voter.
+- The account names no voters, and neither it nor a receipt shows when a ballot was cast. A receipt shows which winners its voter approved, so give it only to that voter.
 - Text rounds an amount to two places, half up, and then says "about" or "less than 0.01". Nothing is rounded in the count.
 - Control characters in names and ids are replaced in text, so they can't forge a line of the account.
 - Text puts an id in quotes if it's empty or `none`, has a comma (`,` `，` `、`) or a `"`, or starts or ends with a space, so that a list of winners can't be misread.
