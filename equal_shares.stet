@@ -17,6 +17,7 @@ import ./src/vote_file
 pub type Vote = election.Vote
 pub type Project = election.Project
 pub type Ballot = election.Ballot
+pub type CastAt = election.CastAt
 pub type Budget = election.Budget
 pub type Cost = election.Cost
 pub type LeftoverRule = election.LeftoverRule

@@ -2,7 +2,7 @@
 part lemmas/election
 
 import big { Nat }
-import json
+import json { Json }
 import ./amount { natural }
 import ./voter { voter_key }
 
@@ -16,8 +16,14 @@ pub type Position = Size
 // Ballots and rival sets refer to a project by its id. The name is only for people to read.
 pub data Project { id: Text, name: Text? = none, cost: Cost }
 
+// When a ballot was cast, in a unit that the organizers choose. Larger is later.
+pub type CastAt = Int where it >= 0
+
 // `approves` has the ids of projects, in any order.
-pub data Ballot { voter: Text, approves: List<Text> }
+pub data Ballot { voter: Text, cast_at: CastAt? = none, approves: List<Text> }
+
+// A null could be a time that got lost.
+Ballot is Json { null_is_none = false }
 
 // What to do with the money that the main rounds leave.
 pub type LeftoverRule =

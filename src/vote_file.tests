@@ -57,3 +57,30 @@ test "a raise is read at either end of its ranges, and a project's name may stil
   expect vote.raise == Raise { step_percent, max_steps }
   expect vote.projects == [Project { id: "a", cost: 1 }]
 }
+
+fn vote_cast_at(time: Str) -> Text {
+  `{"budget": 9, "leftovers": "keep", "projects": [], "ballots": [`
+    + `{"voter": "ann", "approves": []}, {"voter": "bo", "approves": [], "cast_at": `
+    + time
+    + "}]}"
+}
+
+test "cast_at is read at either end of its range, and may be left out" {
+  time = each(0, Int.max_value())
+  expect read_vote(vote_cast_at("{time}")).ballots.map(ballot => ballot.cast_at) == [none, time]
+}
+
+test "any other cast_at is refused by name" {
+  (time, reason) = each(
+    ("-1", "must be at least 0"),
+    ("9223372036854775808", "is out of range"),
+    ("1.5", "must be a whole number"),
+    (`"5"`, "must be a whole number"),
+    ("true", "must be a whole number"),
+    ("[5]", "must be a whole number"),
+    ("null", "is null"),
+    (`1, "cast_at": 2`, "appears twice"),
+  )
+  refusal = ("{read_vote(vote_cast_at(time)).ballots}") catch mistake { mistake.message }
+  expect refusal == `"ballots[1].cast_at": ` + reason
+}
