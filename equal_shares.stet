@@ -66,7 +66,8 @@ pub fn count(vote: Vote) -> Outcome fails Problem { counting.count(vote) }
 pub fn account_of(outcome: Outcome) -> Account { accounts.account_of(outcome) }
 pub fn account_text(account: Account) -> Text { report.account_text(account) }
 
-// Returns the receipt of a voter who approved these projects, or none if nobody cast such a ballot.
+// Returns the receipt of a voter whose latest ballot approves these projects, or none if nobody's
+// does.
 pub fn receipt_for(outcome: Outcome, approves: [Text]) -> Receipt? {
   receipts.receipt_for(outcome, approves)
 }

@@ -59,6 +59,7 @@ pub type Problem =
   | no_ballots
   | repeated_project(id: Text)
   | repeated_voter(first: Text, second: Text)  // The id as it's written on each ballot.
+  | tied_ballots(first: Text, second: Text)    // The same, for two that share the latest time.
   | unknown_rival(id: Text)
   | unknown_approval(voter: Text, id: Text)
 
@@ -67,10 +68,9 @@ pub Problem is Shown {
     match self {
       :no_ballots => "there are no ballots to share the budget among"
       :repeated_project(id) => "two projects have the id {json.quote(id)}"
-      :repeated_voter(first, second) if first == second =>
-        "voter {json.quote(first)} has more than one ballot"
-      :repeated_voter(first, second) =>
-        "voter {json.quote(first)} has more than one ballot, one of them as {json.quote(second)}"
+      :repeated_voter(first, second) => repeated_text(first, second)
+      :tied_ballots(first, second) =>
+        "{repeated_text(first, second)}, and two share the latest cast_at"
       :unknown_rival(id) => "a set of rivals has {json.quote(id)}, which isn't a project"
       :unknown_approval(voter, id) =>
         "voter {json.quote(voter)} approves {json.quote(id)}, which isn't a project"
@@ -78,11 +78,18 @@ pub Problem is Shown {
   }
 }
 
-// There's a ballot, no project or voter is there twice, and every id belongs to a project.
+fn repeated_text(first: Str, second: Str) -> Text {
+  text = "voter {json.quote(first)} has more than one ballot"
+  if first == second { text } else { "{text}, one of them as {json.quote(second)}" }
+}
+
+// There's a ballot, no project is there twice, it's clear which ballot is each voter's latest, and
+// every id belongs to a project, even on a ballot that was replaced.
 pub spec fn is_valid(vote: Vote) -> Bool {
   vote.ballots.size > 0
     and has_distinct_ids(vote.projects)
-    and has_distinct_voters(vote.ballots)
+    and are_repeats_timed(vote.ballots)
+    and has_no_tie(vote.ballots)
     and (every ids in vote.rivals { are_known(ids, vote.projects) })
     and (every ballot in vote.ballots { are_known(ballot.approves, vote.projects) })
 }
@@ -93,9 +100,42 @@ pub spec fn has_distinct_ids(projects: [Project]) -> Bool {
   }
 }
 
-spec fn has_distinct_voters(ballots: [Ballot]) -> Bool {
+pub spec fn same_voter(a: Ballot, b: Ballot) -> Bool { voter_key(a.voter) == voter_key(b.voter) }
+
+// One of these ballots is from the same voter, and was cast later.
+pub spec fn is_replaced(ballot: Ballot, ballots: [Ballot]) -> Bool {
+  any other in ballots {
+    same_voter(ballot, other)
+      and ballot.cast_at is some(time)
+      and other.cast_at is some(later)
+      and time < later
+  }
+}
+
+// The ballots that get counted.
+pub spec fn standing(ballots: [Ballot]) -> [Ballot] {
+  ballots.filter(ballot => not is_replaced(ballot, ballots))
+}
+
+// If a voter has several ballots, each says when it was cast.
+spec fn are_repeats_timed(ballots: [Ballot]) -> Bool {
   every j in 0..ballots.size {
-    every i in 0..j { voter_key(ballots[i].voter) != voter_key(ballots[j].voter) }
+    every i in 0..j {
+      if same_voter(ballots[i], ballots[j]) {
+        ballots[i].cast_at is not none and ballots[j].cast_at is not none
+      }
+    }
+  }
+}
+
+// Of any two ballots from one voter, at least one is replaced.
+spec fn has_no_tie(ballots: [Ballot]) -> Bool {
+  every j in 0..ballots.size {
+    every i in 0..j {
+      if same_voter(ballots[i], ballots[j]) {
+        is_replaced(ballots[i], ballots) or is_replaced(ballots[j], ballots)
+      }
+    }
   }
 }
 
@@ -145,8 +185,8 @@ spec fn is_index(index: Map<Text, Position>, projects: [Project]) -> Bool {
     and (every at, project in projects { index.get(project.id) == at })
 }
 
-// A vote that can be counted. Its ballots are sorted and have no voters' names, so nothing that's
-// worked out from it can depend on who cast them, or in what order.
+// A vote that can be counted, with just the ballots that stand. They're sorted and have no names or
+// times, so nothing that's worked out from it can depend on who cast them, when or in what order.
 pub type Election {
   pub readonly budget: Budget,
   pub readonly leftovers: LeftoverRule,
@@ -176,8 +216,8 @@ pub fn Election.new(vote: Vote) -> Election fails Problem {
 
   index = index_by_id(vote.projects)
   check_rivals(vote.rivals, index)
-  check_ballots(vote.ballots, index)
-  ballots = anonymous_ballots(vote, index)
+  places = places_that_stand(vote.ballots, index)
+  ballots = anonymous_ballots(vote, places, index)
   rivals = rival_sets(vote, index)
 
   Election {
@@ -194,7 +234,7 @@ pub fn Election.new(vote: Vote) -> Election fails Problem {
   }
 }
 
-// The election has the vote's terms, and each of its ballots once.
+// The election has the vote's terms, and each of its standing ballots once.
 pub spec fn Election.stands_for(self, vote: Vote) -> Bool {
   @budget == vote.budget
     and @leftovers == vote.leftovers
@@ -206,7 +246,10 @@ pub spec fn Election.stands_for(self, vote: Vote) -> Bool {
 }
 
 pub spec fn are_ballots_of(ballots: [List<Position>], vote: Vote) -> Bool {
-  is_permutation(ballots, vote.ballots.map(ballot => named(ballot.approves, vote.projects)))
+  is_permutation(
+    ballots,
+    standing(vote.ballots).map(ballot => named(ballot.approves, vote.projects)),
+  )
 }
 
 // The two votes differ only in the order of their ballots.
@@ -220,8 +263,8 @@ pub spec fn is_shuffle(a: Vote, b: Vote) -> Bool {
     and is_permutation(a.ballots, b.ballots)
 }
 
-// The two votes have the same terms and the same approvals, whoever cast them and in whatever
-// order.
+// The two votes have the same terms and the same approvals on the ballots that stand, whoever cast
+// them, whenever and in whatever order.
 pub spec fn differ_only_in_voters(a: Vote, b: Vote) -> Bool {
   a.budget == b.budget
     and a.leftovers == b.leftovers
@@ -230,8 +273,8 @@ pub spec fn differ_only_in_voters(a: Vote, b: Vote) -> Bool {
     and a.projects == b.projects
     and a.rivals == b.rivals
     and is_permutation(
-      a.ballots.map(ballot => named(ballot.approves, a.projects)),
-      b.ballots.map(ballot => named(ballot.approves, b.projects)),
+      standing(a.ballots).map(ballot => named(ballot.approves, a.projects)),
+      standing(b.ballots).map(ballot => named(ballot.approves, b.projects)),
     )
 }
 
@@ -303,12 +346,12 @@ pub fn Election.wins_tie(self, a: Position, b: Position) -> Bool {
   a < b
 }
 
-// Somebody approved just these projects.
+// A ballot that stands approves just these projects.
 pub spec fn Election.was_cast(self, approves: [Text]) -> Bool {
   are_known(approves, @projects) and @ballots.has(named(approves, @projects))
 }
 
-// Returns the ballot that approves just these projects, or none if nobody cast it.
+// Returns the ballot that approves just these projects, or none if no such ballot stands.
 pub fn Election.find_ballot(self, approves: [Text]) -> List<Position>? {
   claim (result is not none) == @was_cast(approves)
   claim if result is some(ballot) {
@@ -348,29 +391,58 @@ fn check_rivals(rivals: [List<Text>], index: Map<Text, Position>) fails Problem 
   }
 }
 
-fn check_ballots(ballots: [Ballot], index: Map<Text, Position>) fails Problem {
+// Checks every ballot, and returns where in the list those that stand are.
+fn places_that_stand(ballots: [Ballot], index: Map<Text, Position>) -> List<Size> fails Problem {
   claim succeeds
     == (ballots.size > 0
-      and has_distinct_voters(ballots)
+      and are_repeats_timed(ballots)
+      and has_no_tie(ballots)
       and every ballot in ballots { ballot.approves.all(id => index.has(id)) })
+  claim if succeeds { are_standing_places(result, ballots) }
 
   if ballots.is_empty() { fail :no_ballots }
 
-  var spellings = Map<Text, Text>()
+  // A tie can't be judged until every ballot has been seen, since a later one may replace both.
+  latest = latest_by_voter(ballots, index)
+  var places = List<Size>()
   for at, ballot in ballots {
-    // The map has the keys of just the voters so far.
-    invariant every earlier in ballots[..at] { spellings.has(voter_key(earlier.voter)) }
-    invariant every key, _ in spellings {
-      ballots[..at].any(earlier => voter_key(earlier.voter) == key)
+    // A ballot with no time is its voter's only one.
+    last = if ballot.cast_at is none { at } else { latest[voter_key(ballot.voter)] }
+    if last == at {
+      places.push(at)
+    } else if ballots[last].cast_at == ballot.cast_at {
+      fail :tied_ballots(ballots[last].voter, ballot.voter)
+    }
+  }
+
+  places
+}
+
+spec fn are_standing_places(places: [Size], ballots: [Ballot]) -> Bool {
+  (every at in places { at < ballots.size }) and places.map(at => ballots[at]) == standing(ballots)
+}
+
+// For each voter's key, returns the place of the first of their ballots that has their latest time.
+// It checks the approvals as it goes, so that it names the first mistake in the list.
+fn latest_by_voter(ballots: [Ballot], index: Map<Text, Position>) -> Map<Text, Size> fails Problem {
+  var latest = Map<Text, Size>()
+  for at, ballot in ballots {
+    key = voter_key(ballot.voter)
+    if latest.get(key) is some(place) {
+      other = ballots[place]
+      (some(other_time), some(time)) =
+        (other.cast_at, ballot.cast_at) else fail :repeated_voter(other.voter, ballot.voter)
+      if time > other_time { latest[key] = at }
+    } else {
+      latest[key] = at
     }
 
-    key = voter_key(ballot.voter)
-    if spellings.get(key) is some(first) { fail :repeated_voter(first, ballot.voter) }
-    spellings[key] = ballot.voter
     for id in ballot.approves {
       if not index.has(id) { fail :unknown_approval(ballot.voter, id) }
     }
   }
+
+  latest
 }
 
 fn rival_sets(vote: Vote, index: Map<Text, Position>) -> List<List<Position>> {
@@ -386,14 +458,18 @@ fn rival_sets(vote: Vote, index: Map<Text, Position>) -> List<List<Position>> {
   rivals
 }
 
-fn anonymous_ballots(vote: Vote, index: Map<Text, Position>) -> List<List<Position>> {
-  proved require is_index(index, vote.projects)
-  claim are_ballots_of(result, vote) and result.size == vote.ballots.size
+fn anonymous_ballots(
+  vote: Vote,
+  places: [Size],
+  index: Map<Text, Position>,
+) -> List<List<Position>> {
+  proved require is_index(index, vote.projects), are_standing_places(places, vote.ballots)
+  claim are_ballots_of(result, vote) and result.size == places.size
   claim result.sorted((a, b) => a < b)
   claim every ballot in result { is_ascending(ballot) }
 
-  var ballots = vote.ballots.map(ballot => positions_of(ballot.approves, index))
-  prove every at, ballot in vote.ballots {
+  var ballots = places.map(at => positions_of(vote.ballots[at].approves, index))
+  prove every at, ballot in standing(vote.ballots) {
     ballots[at] == named(ballot.approves, vote.projects)
   } by {
     positions_are_named(ballots[at], ballot.approves, index, vote.projects)

@@ -1,5 +1,6 @@
 import random
-import ./samples { vote_of }
+import ./model { weeded }
+import ./samples { timed_vote, vote_of }
 
 test "ballots are sorted, and a project that's approved twice counts once" {
   election = Election(vote_of(9, [("a", 1), ("b", 1), ("c", 1)], ["c a c", "b", "", "a"]))
@@ -16,6 +17,56 @@ test "a vote that can't be counted is refused" {
   var twice = vote_of(9, [("a", 1)], ["a", "", "a"])
   twice.ballots[2].voter = "v0"
   expect Election(twice) fails :repeated_voter("v0", "v0")
+}
+
+test "a voter's latest ballot replaces the others whole, even if it's blank" {
+  vote = timed_vote([("ann", 9, "a"), ("ＡNN ", 100, "b"), ("bo", none, "a b"), ("Ann", 10, "a")])
+  expect Election(vote).ballots == [[0, 1], [1]]
+
+  most = Int.max_value()
+  expect Election(timed_vote([("ann", most - 1, "a"), ("ann", most, "")])).ballots == [[]]
+}
+
+test "a tie refuses the vote just if it's for a voter's latest ballot" {
+  expect Election(timed_vote([
+    ("ann", 1, ""),
+    ("Ann", 2, "a"),
+    ("ANN", 2, each("a", "b")),
+  ])) fails :tied_ballots("Ann", "ANN")
+  expect Election(timed_vote([("ann", 1, ""), ("ann", 1, "a"), ("ann", 2, "b")])).ballots == [[1]]
+  expect Election(timed_vote([("ann", 1, "a"), ("bo", 1, "b")])).ballots == [[0], [1]]
+}
+
+test "a correction doesn't excuse a ballot with no time, or one with an unknown project" {
+  expect Election(timed_vote([
+    ("ann", 1, "a"),
+    ("ann", 2, "b"),
+    ("Ann", none, ""),
+  ])) fails :repeated_voter("ann", "Ann")
+  expect Election(timed_vote([
+    ("ann", each(1, 3), "pool"),
+    ("ann", 2, "a"),
+  ])) fails :unknown_approval("ann", "pool")
+  expect Election(timed_vote([("ann", 2, "a"), ("ann", 1, "pool")])) fails :unknown_approval(
+    "ann",
+    "pool",
+  )
+}
+
+test "four ballots stand or are refused as in the model, whatever their voters and times" {
+  times: List<CastAt?> = [none, 0, 1, 2]
+  for number in 0..12.pow(4) {
+    var vote = vote_of(9, [("a", 1), ("b", 1)], ["", "a", "b", "a b"]), rest = number
+    for edit ballot in vote.ballots {
+      ballot.voter = "v{rest % 3}"
+      ballot.cast_at = times[rest / 3 % 4]
+      rest /= 12
+    }
+
+    counted = Election(vote).ballots catch _ { [] }
+    expected = if weeded(vote) is some(kept) { Election(kept).ballots } else { [] }
+    expect (vote.ballots, counted) == (vote.ballots, expected)
+  }
 }
 
 test "a rival's rival isn't a rival, and nor is the project itself" {

@@ -1,7 +1,7 @@
 import random
 import ./election { LeftoverRule, Ranking }
 import ./model { model_count }
-import ./samples { random_vote, vote_of }
+import ./samples { random_vote, vote_of, with_earlier_ballots }
 
 // Each of the ten purses holds 10, which leaves every project short in the main rounds.
 fn too_dear(leftovers: LeftoverRule, rivals: [Str] = []) -> Outcome {
@@ -72,6 +72,15 @@ test "the winners and top contributions match a plain model's" {
     tops = outcome.ledger.rounds.map(round => outcome.ledger.amount(round.top).exact())
     expect (seed, outcome.winner_ids()) == (seed, model.winners.map(winner => winner.id))
     expect (seed, tops) == (seed, model.tops.map(top => top.text()))
+  }
+}
+
+test "the winners of a vote with corrections match the model's" {
+  ranking = each(Ranking.all)
+  has_raise = each(false, true)
+  for seed in 0..500 {
+    vote = with_earlier_ballots(random_vote(u64(seed), ranking, has_raise), u64(seed))
+    expect (seed, count(vote).winner_ids()) == (seed, model_count(vote).winners.map(won => won.id))
   }
 }
 

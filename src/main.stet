@@ -4,7 +4,7 @@ import io
 import json
 import system
 import ./account { account_of, statement_of }
-import ./election { Vote, is_valid, named }
+import ./election { Vote, is_replaced, is_valid, named }
 import ./equal_shares { Outcome, count }
 import ./receipt { Receipt, is_receipt, receipt_for }
 import ./report { account_text, statement_text }
@@ -38,17 +38,20 @@ fn voters_receipt(vote: Vote, outcome: Outcome, voter: Str) -> Receipt fails Ref
   proved require is_valid(vote), outcome.election.stands_for(vote)
   claim succeeds == vote.ballots.any(ballot => voter_key(ballot.voter) == voter_key(voter))
 
-  // A receipt shows how its voter voted, so it must never be somebody else's.
+  // A receipt shows how its voter voted, so it must never be somebody else's, or an earlier one.
   claim if succeeds {
     every ballot in vote.ballots {
-      if voter_key(ballot.voter) == voter_key(voter) {
+      if voter_key(ballot.voter) == voter_key(voter) and not is_replaced(ballot, vote.ballots) {
         is_receipt(outcome, named(ballot.approves, vote.projects), result)
       }
     }
   }
 
   key = voter_key(voter)
-  ballot = vote.ballots.first_where(cast => voter_key(cast.voter) == key)
+  theirs = vote.ballots.filter(cast => voter_key(cast.voter) == key)
+
+  // A ballot with no time is its voter's only one.
+  ballot = theirs.max_by(cast => cast.cast_at else 0)
     else fail Refusal { message: "voter {json.quote(voter)} has no ballot" }
   receipt_for(outcome, ballot.approves) else panic("the ballot was counted")
 }

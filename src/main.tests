@@ -365,6 +365,52 @@ test "a voter is found by another spelling, but a space inside an id counts" wit
   })
 }
 
+// The garden and the court are rivals.
+fn vote_by(ballots: [Str], terms: Str = `"leftovers": "most_approved"`) -> Text {
+  `{"budget": 90, "projects": [{"id": "garden", "cost": 60}, {"id": "court", "cost": 50}, `
+    + `{"id": "lamps", "cost": 30}], "rivals": [["garden", "court"]], `
+    + "{terms}, \"ballots\": [{ballots.join(", ")}]}"
+}
+
+test "a voter's receipt is for their latest ballot, wherever it's listed" with scenarios {
+  var ballots: List<Str> = [
+    `{"voter": "a123", "cast_at": 9, "approves": ["court"]}`,
+    `{"voter": "Ａ１２３", "cast_at": 100, "approves": ["lamps"]}`,
+    `{"voter": " A123 ", "cast_at": 10, "approves": ["garden"]}`,
+    `{"voter": "bo", "approves": ["court"]}`,
+    `{"voter": "chen", "approves": ["court"]}`,
+  ]
+  ballots.swap(1, each(0, 1, 4))
+  with_tool(() => {
+    expect run_command("- --voter a123", input: vote_by(ballots)) == CommandResult {
+      stdout: "Your purse: 30\n  lamps: 30\nLeft after the main rounds: 0\nUnspent: 0\n",
+    }
+  })
+}
+
+test "a correction that can't be counted is named" with scenarios {
+  repeated = `voter "ann" has more than one ballot`
+  tie = ", and two share the latest cast_at"
+  cases: List<(Str, Text)> = [
+    (`{"voter": "ann", "approves": ["lamps"]}`, repeated),
+    (`{"voter": "ann", "cast_at": 2, "approves": []}`, repeated + tie),
+    (`{"voter": "Ann", "cast_at": 2, "approves": []}`, repeated + `, one of them as "Ann"` + tie),
+    (
+      `{"voter": "ann", "cast_at": 0, "approves": ["pool"]}`,
+      `voter "ann" approves "pool", which isn't a project`,
+    ),
+    (`{"voter": "ann", "cast_at": -1, "approves": []}`, `"ballots[3].cast_at": must be at least 0`),
+  ]
+  (ballot, message) = each(cases)
+  vote = vote_by([
+    `{"voter": "ann", "cast_at": 1, "approves": ["court"]}`,
+    `{"voter": "ann", "cast_at": 2, "approves": ["garden"]}`,
+    `{"voter": "bo", "approves": ["lamps"]}`,
+    ballot,
+  ])
+  with_tool(() => { expect run_command("-", input: vote) == refused(message) })
+}
+
 test "output that's lost exits with 3" with scenarios {
   options = each("", "--json", "--voter town-6")
   with_tool(() => {

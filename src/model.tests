@@ -1,6 +1,6 @@
 // A slow, plain count, written from SPEC.md and NOTES.md. It shares only the input's types with the
 // library, and keeps every purse as a fraction of its own.
-import ./election { Project, Raise, Vote }
+import ./election { Ballot, Project, Raise, Vote }
 
 pub data Ratio { over: Int, under: Int }
 
@@ -86,7 +86,28 @@ fn standing_step(vote: Vote, queue: [Project], raise: Raise) -> Model {
   Model { ..counts[raise.max_steps], steps, stopped: "max_steps" }
 }
 
-pub fn model_count(vote: Vote) -> Model {
+// Keeps each ballot that's later than all of its voter's others. It's none if that leaves a voter
+// with no ballot. Ids have to be spelled alike here.
+pub fn weeded(vote: Vote) -> Vote? {
+  var kept = List<Ballot>()
+  for at, ballot in vote.ballots {
+    others = vote.ballots[..at] + vote.ballots[at + 1..]
+    if others.all(other => other.voter != ballot.voter or is_later(ballot, other)) {
+      kept.push(ballot)
+    }
+  }
+
+  if not vote.ballots.all(ballot => kept.any(own => own.voter == ballot.voter)) { return none }
+  Vote { ..vote, ballots: kept }
+}
+
+fn is_later(a: Ballot, b: Ballot) -> Bool {
+  a.cast_at is some(late) and b.cast_at is some(early) and late > early
+}
+
+pub fn model_count(received: Vote) -> Model {
+  vote = weeded(received) else panic("each voter has a latest ballot")
+
   // Both sorts are stable, and a later project has to be strictly better, so this settles ties.
   queue = vote.projects.sorted_by(project => (-approvals(vote, project), project.cost))
   var model = if vote.raise is some(raise) {

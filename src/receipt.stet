@@ -3,7 +3,7 @@ part lemmas/receipt
 
 import big { Nat }
 import ./amount { Amount, minus, natural, times }
-import ./election { Budget, Election, Position, Vote, is_ascending, is_valid, named }
+import ./election { Budget, Election, Position, Vote, is_ascending, is_replaced, is_valid, named }
 import ./equal_shares { Outcome }
 import ./method {
   leftovers_are_in_the_purses, paid_in, purse_after, round_is_paid_whole, whole_raise,
@@ -108,7 +108,7 @@ pub spec fn is_receipt(outcome: Outcome, ballot: [Int], receipt: Receipt) -> Boo
     and is_share(outcome, ballot, 100 * unspent, receipt.unspent)
 }
 
-// Returns the receipt of a voter who approved these projects, or none if nobody cast such a ballot.
+// Returns the receipt of a voter who approved these projects, or none if no such ballot stands.
 // Voters with the same approvals pay the same, so it needs no name.
 pub fn receipt_for(outcome: Outcome, approves: [Text]) -> Receipt? {
   claim (result is not none) == outcome.election.was_cast(approves)
@@ -184,6 +184,7 @@ pub fn receipt_for(outcome: Outcome, approves: [Text]) -> Receipt? {
 
 pub proof fn every_voter_has_a_receipt(vote: Vote, outcome: Outcome, voter: Size) {
   require is_valid(vote), outcome.election.stands_for(vote), voter < vote.ballots.size
+  require not is_replaced(vote.ballots[voter], vote.ballots)
   claim if receipt_for(outcome, vote.ballots[voter].approves) returns receipt {
     receipt is not none
   }

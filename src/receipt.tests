@@ -1,7 +1,7 @@
 import ./election { Ranking }
 import ./equal_shares { count }
 import ./model { Ratio, model_count, ratio, total }
-import ./samples { raised, random_vote, vote_of }
+import ./samples { raised, random_vote, timed_vote, vote_of }
 
 fn listed(outcome: Outcome, payments: [Payment]) -> List<(Text, Text)> {
   payments.map(payment => (outcome.election.projects[payment.project].id, payment.amount.exact()))
@@ -36,6 +36,12 @@ test "there's no receipt for a ballot that nobody cast" {
   expect receipt_for(outcome, ["b"]) is none
   expect receipt_for(outcome, []) is none
   expect receipt_for(outcome, ["a", "z"]) is none
+}
+
+test "there's no receipt for a ballot that was replaced" {
+  outcome = count(timed_vote([("ann", 1, "a"), ("ann", 2, "b")]))
+  expect receipt_for(outcome, ["a"]) is none
+  expect receipt_for(outcome, ["b"])?.purse.exact() == "9"
 }
 
 test "if the main rounds spend the whole budget, all that's pooled is taken back" {

@@ -1,7 +1,7 @@
 // Short ways for tests to write a vote.
 import random
 import ./election {
-  Ballot, Budget, Cost, LeftoverRule, MaxSteps, Project, Raise, Ranking, StepPercent, Vote,
+  Ballot, Budget, CastAt, Cost, LeftoverRule, MaxSteps, Project, Raise, Ranking, StepPercent, Vote,
 }
 
 // A ballot or a set of rivals is written as ids with spaces between them. The voters are v0, v1
@@ -54,4 +54,38 @@ pub fn random_vote(seed: u64, ranking: Ranking, has_raise: Bool = false) -> Vote
   }
 
   if has_raise { raised(vote, 1 + rng.below(100), 1 + rng.below(6)) } else { vote }
+}
+
+// A vote on projects a and b, in which each ballot is a voter, a time and approvals.
+pub fn timed_vote(ballots: [(Str, CastAt?, Str)]) -> Vote {
+  Vote {
+    ..vote_of(9, [("a", 1), ("b", 1)], []),
+    ballots: ballots.map(((voter, cast_at, ids)) => Ballot {
+      voter,
+      cast_at,
+      approves: ids_in(ids),
+    }),
+  }
+}
+
+// Gives each voter up to three earlier ballots, which may tie with each other, and shuffles them
+// in.
+pub fn with_earlier_ballots(vote: Vote, seed: u64) -> Vote {
+  var rng = random.new(~seed), ballots = List<Ballot>()
+  ids = vote.projects.map(project => project.id)
+  for ballot in vote.ballots {
+    latest = 1 + rng.below(5)
+    earlier = List.filled_by(rng.below(4), _ => Ballot {
+      voter: ballot.voter,
+      cast_at: rng.below(latest),
+      approves: ids.filter(_ => rng.below(2) == 0),
+    })
+
+    has_time = not earlier.is_empty() or rng.below(2) == 0
+    ballots.push(if has_time { Ballot { ..ballot, cast_at: latest } } else { ballot })
+    ballots.append(earlier)
+  }
+
+  rng.shuffle(edit ballots)
+  Vote { ..vote, ballots }
 }
