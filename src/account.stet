@@ -18,6 +18,7 @@ import ./rounds { Percent, are_purses }
 pub data Account {
   budget: Budget,
   voters: Size,
+  replaced_ballots: Size? = none,  // It's none, and so left out of the JSON, if none was replaced.
   purse: Figure,
   ranking: Ranking = :top_contribution,  // The default lets an account that has none be read.
   raise: RaiseHistory? = none,
@@ -96,6 +97,7 @@ pub fn account_of(outcome: Outcome) -> Account {
   Account {
     budget: election.budget,
     voters: election.ballots.size,
+    replaced_ballots: if outcome.replaced_ballots == 0 { none } else { outcome.replaced_ballots },
     purse: purse_at(election, ledger.percent),
     ranking: election.ranking,
     raise: history_of(outcome),

@@ -1,7 +1,7 @@
 import ./election { Ranking }
 import ./equal_shares { count }
 import ./model { model_count, total }
-import ./samples { random_vote, vote_of }
+import ./samples { random_vote, vote_of, with_earlier_ballots }
 
 fn sample_account() -> Account {
   ballots: List<Str> = ["a b d", "a d", "a", "b", "b c e"]
@@ -104,6 +104,19 @@ test "the account has every project once, and its figures match the model's" {
   }
 }
 
+test "earlier ballots change nothing in the account but the number replaced" {
+  ranking = each(Ranking.all)
+  has_raise = each(false, true)
+  for seed in 0..500 {
+    vote = random_vote(u64(seed), ranking, has_raise)
+    received = with_earlier_ballots(vote, u64(seed))
+    earlier = received.ballots.size - vote.ballots.size
+    var expected = account_of(count(vote))
+    if earlier > 0 { expected.replaced_ballots = earlier }
+    expect (seed, account_of(count(received))) == (seed, expected)
+  }
+}
+
 test "an account that was published with no ranking or shortfall can still be read" {
   account = json.decode<Account>(
     `{"budget": 1, "voters": 1, "purse": {"exact": "1", "readable": "1"}, "rounds": [], `
@@ -113,5 +126,6 @@ test "an account that was published with no ranking or shortfall can still be re
   )
   expect account.ranking == :top_contribution
   expect account.raise is none
+  expect account.replaced_ballots is none
   expect account.unfunded[0].short_by is none
 }

@@ -15,6 +15,8 @@ pub spec fn has_right_totals(outcome: Outcome, account: Account) -> Bool {
   election = outcome.election
   account.budget == election.budget
     and account.voters == election.ballots.size
+    and (account.replaced_ballots else 0) == outcome.replaced_ballots
+    and account.replaced_ballots != 0
     and is_purse(election, outcome.ledger.percent, account.purse)
     and account.ranking == election.ranking
     and account.leftovers == election.budget - election.total_cost(outcome.ledger.winners())

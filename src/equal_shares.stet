@@ -1,7 +1,7 @@
 // Chooses community projects by the method of equal shares. Start with `count`.
 import ./election {
-  Budget, Election, Position, Problem, Vote, differ_only_in_voters, is_shuffle, is_valid,
-  same_approvals_give_same_election,
+  Budget, Election, Position, Problem, Vote, differ_only_in_voters, is_replaced, is_shuffle,
+  is_valid, same_approvals_give_same_election,
 }
 import ./leftovers { follows_rule, is_full, money_left, spend_leftovers }
 import ./method {
@@ -15,6 +15,7 @@ import ./split { falls_short, lower_falls_short_too, nothing_lower_pays, raised 
 // The result of a vote. It has no voters' names.
 pub type Outcome {
   pub readonly election: Election,
+  pub readonly replaced_ballots: Size,
   pub readonly ledger: Ledger,     // The main rounds of the step that stands.
   pub readonly raising: Raising?,  // It's none unless the vote declared a raise.
   pub readonly leftover_winners: List<Position>,
@@ -36,11 +37,15 @@ pub type Outcome {
 pub fn count(vote: Vote) -> Outcome fails Problem {
   claim succeeds == is_valid(vote)
   claim if succeeds { result.election.stands_for(vote) }
+  claim if succeeds {
+    result.replaced_ballots == vote.ballots.count(ballot => is_replaced(ballot, vote.ballots))
+  }
 
   election = Election(vote)
+  replaced_ballots = vote.ballots.size - election.ballots.size
   (ledger, raising) = run_steps(election)
   leftover_winners = spend_leftovers(election, ledger.winners())
-  Outcome { election, ledger, raising, leftover_winners }
+  Outcome { election, replaced_ballots, ledger, raising, leftover_winners }
 }
 
 // In the organizers' own terms, the winners cost no more than the budget, and no set of rivals has
@@ -112,9 +117,9 @@ pub proof fn shuffling_changes_nothing(vote: Vote, shuffled: Vote) {
   same_approvals_give_same_election(vote, shuffled)
 }
 
-// The outcome, and so the account, can't give away a voter's name or who cast which ballot.
+// The outcome, and so the account, can't give away a voter's name, who cast which ballot or when.
 pub proof fn outcome_ignores_who_voted(vote: Vote, other: Vote) {
-  require differ_only_in_voters(vote, other)
+  require differ_only_in_voters(vote, other), vote.ballots.size == other.ballots.size
   claim if count(vote) returns first and count(other) returns second { identical(first, second) }
 
   same_approvals_give_same_election(vote, other)

@@ -19,6 +19,14 @@ const vast_account: [u8] = embed "../samples/vast.txt"
 const first_step_over: [u8] = embed "../samples/first_step_over.json"
 const first_step_over_account: [u8] = embed "../samples/first_step_over.txt"
 const first_step_over_receipt: [u8] = embed "../samples/first_step_over.receipt.json"
+const corrected: [u8] = embed "../samples/corrected.json"
+const corrected_account: [u8] = embed "../samples/corrected.txt"
+const corrected_to_blank: [u8] = embed "../samples/corrected_to_blank.json"
+const corrected_to_blank_account: [u8] = embed "../samples/corrected_to_blank.account.json"
+const corrected_and_raised: [u8] = embed "../samples/corrected_and_raised.json"
+const corrected_and_raised_account: [u8] = embed "../samples/corrected_and_raised.txt"
+const none_replaced: [u8] = embed "../samples/none_replaced.json"
+const none_replaced_account: [u8] = embed "../samples/none_replaced.txt"
 
 fn with_tool(scene: fn()) {
   scenarios.run(main, autostart: false, files: [("vote.json", riverside)], scene)
@@ -365,11 +373,24 @@ test "a voter is found by another spelling, but a space inside an id counts" wit
   })
 }
 
+test "the account says how many ballots were replaced, if any were" with scenarios {
+  (options, vote, account) = each(
+    ("", corrected, corrected_account),
+    ("--json", corrected_to_blank, corrected_to_blank_account),
+    ("", corrected_and_raised, corrected_and_raised_account),
+    ("", none_replaced, none_replaced_account),
+  )
+  with_tool(() => {
+    expect run_command("- {options}", input: vote) == CommandResult { stdout: account.utf8_lossy() }
+  })
+}
+
 // The garden and the court are rivals.
-fn vote_by(ballots: [Str], terms: Str = `"leftovers": "most_approved"`) -> Text {
+fn vote_by(ballots: [Str]) -> Text {
   `{"budget": 90, "projects": [{"id": "garden", "cost": 60}, {"id": "court", "cost": 50}, `
     + `{"id": "lamps", "cost": 30}], "rivals": [["garden", "court"]], `
-    + "{terms}, \"ballots\": [{ballots.join(", ")}]}"
+    + `"leftovers": "most_approved", "ballots": [`
+    + "{ballots.join(", ")}]}"
 }
 
 test "a voter's receipt is for their latest ballot, wherever it's listed" with scenarios {

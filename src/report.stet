@@ -14,6 +14,10 @@ pub fn account_text(account: Account) -> Text {
     "Voters: {account.voters.with_commas()}, each with a purse of {account.purse.readable}",
   ]
 
+  if account.replaced_ballots is some(replaced) {
+    lines.push("Ballots replaced by later ones: {replaced.with_commas()}")
+  }
+
   if account.ranking is :per_cost {
     lines.push("Ranking: by top contribution for each unit of cost")
   }

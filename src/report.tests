@@ -3,10 +3,10 @@ import random
 import unicode
 import ./account { account_of }
 import ./amount { Amount, natural }
-import ./election { Ballot, Budget, Project, Ranking, Vote }
+import ./election { Ballot, Budget, CastAt, Project, Ranking, Vote }
 import ./equal_shares { count }
 import ./model { Model, Ratio, model_count, ratio, total }
-import ./samples { raised, random_vote, vote_of }
+import ./samples { raised, random_vote, timed_vote, vote_of }
 
 fn text_of(vote: Vote) -> Text { account_text(account_of(count(vote))) }
 
@@ -15,6 +15,12 @@ test "the account doesn't say that a ruled-out rival couldn't be paid for" {
   text = text_of(vote_of(100, [("a", 10), ("b", 20)], ["a", "b"], ["a b"]))
   expect text.lines().filter(line => line.contains("can be paid for"))
     == ["No project that's still in the running can be paid for from its supporters' purses."]
+}
+
+test "the number of replaced ballots has commas" {
+  vote = timed_vote(List.filled_by(1235, at => ("ann"[..], CastAt.of(at), "a"[..])))
+  expect text_of(vote).lines()[1..3]
+    == ["Voters: 1, each with a purse of 9", "Ballots replaced by later ones: 1,234"]
 }
 
 fn losers_in(text: Str) -> List<Text> {
