@@ -406,6 +406,13 @@ fn places_that_stand(ballots: [Ballot], index: Map<Text, Position>) -> List<Size
   latest = latest_by_voter(ballots, index)
   var places = List<Size>()
   for at, ballot in ballots {
+    invariant every place in places { place < at }
+    invariant places.map(place => ballots[place])
+      == ballots[..at].filter(earlier => not is_replaced(earlier, ballots))
+    invariant every place, earlier in ballots[..at] {
+      is_replaced(earlier, ballots) or latest.get(voter_key(earlier.voter)) == place
+    }
+
     // A ballot with no time is its voter's only one.
     last = if ballot.cast_at is none { at } else { latest[voter_key(ballot.voter)] }
     if last == at {
@@ -422,11 +429,27 @@ spec fn are_standing_places(places: [Size], ballots: [Ballot]) -> Bool {
   (every at in places { at < ballots.size }) and places.map(at => ballots[at]) == standing(ballots)
 }
 
+// The map has just these ballots' voters, each with the place of a ballot that isn't replaced.
+spec fn has_latest(latest: Map<Text, Size>, ballots: [Ballot]) -> Bool {
+  (every key, at in latest { at < ballots.size and voter_key(ballots[at].voter) == key })
+    and every ballot in ballots {
+      latest.get(voter_key(ballot.voter)) is some(at)
+        and (ballot.cast_at else 0) <= (ballots[at].cast_at else 0)
+    }
+}
+
 // For each voter's key, returns the place of the first of their ballots that has their latest time.
 // It checks the approvals as it goes, so that it names the first mistake in the list.
 fn latest_by_voter(ballots: [Ballot], index: Map<Text, Position>) -> Map<Text, Size> fails Problem {
+  claim succeeds
+    == (are_repeats_timed(ballots)
+      and every ballot in ballots { ballot.approves.all(id => index.has(id)) })
+  claim if succeeds { has_latest(result, ballots) }
+
   var latest = Map<Text, Size>()
   for at, ballot in ballots {
+    invariant has_latest(latest, ballots[..at]) and are_repeats_timed(ballots[..at])
+
     key = voter_key(ballot.voter)
     if latest.get(key) is some(place) {
       other = ballots[place]
@@ -475,6 +498,7 @@ fn anonymous_ballots(
     positions_are_named(ballots[at], ballot.approves, index, vote.projects)
   }
 
+  prove ballots == standing(vote.ballots).map(ballot => named(ballot.approves, vote.projects))
   ballots.sort()
   ballots
 }

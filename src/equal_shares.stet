@@ -1,7 +1,7 @@
 // Chooses community projects by the method of equal shares. Start with `count`.
 import ./election {
   Budget, Election, Position, Problem, Vote, differ_only_in_voters, is_replaced, is_shuffle,
-  is_valid, same_approvals_give_same_election,
+  is_valid, same_approvals_give_same_election, shuffling_keeps_what_stands,
 }
 import ./leftovers { follows_rule, is_full, money_left, spend_leftovers }
 import ./method {
@@ -114,6 +114,7 @@ pub proof fn shuffling_changes_nothing(vote: Vote, shuffled: Vote) {
   claim is_valid(vote) == is_valid(shuffled)
   claim if count(vote) returns first and count(shuffled) returns second { identical(first, second) }
 
+  shuffling_keeps_what_stands(vote, shuffled)
   same_approvals_give_same_election(vote, shuffled)
 }
 

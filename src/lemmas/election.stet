@@ -1,4 +1,4 @@
-// Facts about turning ids into positions.
+// Facts about turning ids into positions, and about which ballots stand.
 part of election
 
 proof fn positions_are_named(
@@ -36,4 +36,44 @@ proof fn same_approvals_give_same_ballots(
 
   // The same ballots have only one sorted order.
   permutation_sorted(first, second, (x, y) => x < y)
+}
+
+pub proof fn shuffling_keeps_what_stands(a: Vote, b: Vote) {
+  require is_shuffle(a, b)
+  claim is_valid(a) == is_valid(b)
+  claim differ_only_in_voters(a, b)
+
+  prove every ballot: Ballot {
+    is_replaced(ballot, a.ballots) == is_replaced(ballot, b.ballots)
+  }
+
+  permutation_filter(a.ballots, b.ballots, ballot => not is_replaced(ballot, a.ballots))
+  filter_same(
+    b.ballots,
+    ballot => not is_replaced(ballot, a.ballots),
+    ballot => not is_replaced(ballot, b.ballots),
+  )
+  prove is_permutation(standing(a.ballots), standing(b.ballots))
+  permutation_map(
+    standing(a.ballots),
+    standing(b.ballots),
+    ballot => named(ballot.approves, a.projects),
+  )
+  shuffling_makes_no_tie(a.ballots, b.ballots)
+  shuffling_makes_no_tie(b.ballots, a.ballots)
+}
+
+proof fn shuffling_makes_no_tie(a: [Ballot], b: [Ballot]) {
+  require is_permutation(a, b)
+  claim if has_no_tie(b) { has_no_tie(a) }
+
+  prove every ballot in a { is_replaced(ballot, a) == is_replaced(ballot, b) }
+
+  if has_no_tie(b) {
+    permutation_all_pairs(
+      a,
+      b,
+      (x, y) => not same_voter(x, y) or is_replaced(x, b) or is_replaced(y, b),
+    )
+  }
 }
