@@ -8,8 +8,12 @@ import ./audit {
   has_right_totals, has_right_turn, has_right_winners, ids_only_among, is_award, is_entry,
   is_figure, is_purse, is_reason, is_statement, ruled_out_by,
 }
-import ./election { Budget, Cost, Election, LeftoverRule, Position, Ranking, StepPercent }
-import ./equal_shares { Outcome }
+import ./election {
+  Budget, Cost, Election, LeftoverRule, Position, Ranking, StepPercent, Vote,
+  dropping_a_replaced_ballot_keeps_what_stands, is_replaced, is_valid, lacks_ballot,
+  same_approvals_give_same_election,
+}
+import ./equal_shares { Outcome, count }
 import ./leftovers { money_at_turn, money_left, turn_is_short_or_last }
 import ./raising { Stop }
 import ./receipt { Payment, Receipt, replay }
@@ -113,6 +117,21 @@ pub fn account_of(outcome: Outcome) -> Account {
     winners: outcome.winner_ids(),
     unfunded: unfunded_of(outcome),
   }
+}
+
+// But for the number replaced, the account is what it would be without a replaced ballot.
+pub proof fn a_replaced_ballot_sways_nothing(vote: Vote, without: Vote, at: Size) {
+  require lacks_ballot(without, vote, at), is_replaced(vote.ballots[at], vote.ballots)
+  claim if is_valid(vote) { is_valid(without) }
+  claim if count(vote) returns first
+      and count(without) returns second
+      and account_of(first) returns account
+      and account_of(second) returns other {
+    account == Account { ..other, replaced_ballots: account.replaced_ballots }
+  }
+
+  dropping_a_replaced_ballot_keeps_what_stands(vote, without, at)
+  same_approvals_give_same_election(vote, without)
 }
 
 pub fn statement_of(outcome: Outcome, receipt: Receipt) -> Statement {

@@ -252,26 +252,31 @@ pub spec fn are_ballots_of(ballots: [List<Position>], vote: Vote) -> Bool {
   )
 }
 
-// The two votes differ only in the order of their ballots.
-pub spec fn is_shuffle(a: Vote, b: Vote) -> Bool {
+spec fn have_same_terms(a: Vote, b: Vote) -> Bool {
   a.budget == b.budget
     and a.leftovers == b.leftovers
     and a.ranking == b.ranking
     and a.raise == b.raise
     and a.projects == b.projects
     and a.rivals == b.rivals
-    and is_permutation(a.ballots, b.ballots)
+}
+
+// The two votes differ only in the order of their ballots.
+pub spec fn is_shuffle(a: Vote, b: Vote) -> Bool {
+  have_same_terms(a, b) and is_permutation(a.ballots, b.ballots)
+}
+
+// The two votes differ only in that `without` lacks the ballot at this place.
+pub spec fn lacks_ballot(without: Vote, vote: Vote, at: Size) -> Bool {
+  have_same_terms(vote, without)
+    and at < vote.ballots.size
+    and without.ballots == vote.ballots[..at] + vote.ballots[at + 1..]
 }
 
 // The two votes have the same terms and the same approvals on the ballots that stand, whoever cast
 // them, whenever and in whatever order.
 pub spec fn differ_only_in_voters(a: Vote, b: Vote) -> Bool {
-  a.budget == b.budget
-    and a.leftovers == b.leftovers
-    and a.ranking == b.ranking
-    and a.raise == b.raise
-    and a.projects == b.projects
-    and a.rivals == b.rivals
+  have_same_terms(a, b)
     and is_permutation(
       standing(a.ballots).map(ballot => named(ballot.approves, a.projects)),
       standing(b.ballots).map(ballot => named(ballot.approves, b.projects)),
@@ -337,6 +342,38 @@ pub proof fn rivals_are_as_listed(vote: Vote, election: Election, a: Position, b
   require election.stands_for(vote), a < vote.projects.size, b < vote.projects.size, a != b
   claim election.are_rivals(a, b)
     == vote.rivals.any(ids => ids.has(vote.projects[a].id) and ids.has(vote.projects[b].id))
+}
+
+// However often I voted, just one of my ballots is counted, so I get just one purse.
+pub proof fn one_ballot_stands_for_each_voter(vote: Vote, mine: Ballot) {
+  require is_valid(vote), vote.ballots.has(mine)
+  claim standing(vote.ballots).count(ballot => same_voter(ballot, mine)) == 1
+
+  at = place_of_latest(mine, vote.ballots)
+  prove every place, ballot in vote.ballots {
+    (same_voter(ballot, mine) and not is_replaced(ballot, vote.ballots)) == (place == at)
+  }
+
+  prove vote.ballots.count(
+    ballot => same_voter(ballot, mine) and not is_replaced(ballot, vote.ballots)
+  ) == 1
+}
+
+// If my ballot is later than all of my others, it's counted, and they aren't.
+pub proof fn my_latest_ballot_counts(vote: Vote, election: Election, mine: Ballot, time: CastAt) {
+  require is_valid(vote), election.stands_for(vote), vote.ballots.has(mine), mine.cast_at == time
+  require every other in vote.ballots {
+    if voter_key(other.voter) == voter_key(mine.voter) and other != mine {
+      other.cast_at is some(earlier) and earlier < time
+    }
+  }
+
+  claim election.was_cast(mine.approves)
+  claim every ballot in standing(vote.ballots) {
+    if voter_key(ballot.voter) == voter_key(mine.voter) { ballot == mine }
+  }
+
+  prove standing(vote.ballots).has(mine)
 }
 
 // Breaks a tie by more approvals, then by lower cost, and then by the order of the list.

@@ -77,3 +77,47 @@ proof fn shuffling_makes_no_tie(a: [Ballot], b: [Ballot]) {
     )
   }
 }
+
+// Where this voter's latest ballot is, or -1 if they have none.
+spec fn place_of_latest(mine: Ballot, ballots: [Ballot]) -> Int {
+  claim -1 <= result < ballots.size and (result == -1 or same_voter(ballots[result], mine))
+  claim every other in ballots {
+    if same_voter(other, mine) {
+      result >= 0 and (other.cast_at else -1) <= (ballots[result].cast_at else -1)
+    }
+  }
+
+  last = ballots.last() else return -1
+  at = place_of_latest(mine, ballots[..ballots.size - 1])
+  is_later = at == -1 or (ballots[at].cast_at else -1) < (last.cast_at else -1)
+  if same_voter(last, mine) and is_later { ballots.size - 1 } else { at }
+}
+
+pub proof fn dropping_a_replaced_ballot_keeps_what_stands(vote: Vote, without: Vote, at: Size) {
+  require lacks_ballot(without, vote, at), is_replaced(vote.ballots[at], vote.ballots)
+  claim if is_valid(vote) { is_valid(without) }
+  claim differ_only_in_voters(vote, without)
+
+  all = vote.ballots
+  prove every place, ballot in without.ballots {
+    ballot == all[if place < at { place } else { place + 1 }]
+  }
+
+  prove every place, ballot in all { place == at or without.ballots.has(ballot) }
+
+  // What the dropped ballot replaced is also replaced by the one that replaced it.
+  prove every ballot: Ballot {
+    is_replaced(ballot, all) == is_replaced(ballot, without.ballots)
+  }
+
+  filter_same(
+    without.ballots,
+    ballot => not is_replaced(ballot, all),
+    ballot => not is_replaced(ballot, without.ballots),
+  )
+  filter_join(all[..at], all[at + 1..], ballot => not is_replaced(ballot, all))
+  prove all == all[..at] + [all[at]] + all[at + 1..]
+  filter_join(all[..at], [all[at]], ballot => not is_replaced(ballot, all))
+  filter_join(all[..at] + [all[at]], all[at + 1..], ballot => not is_replaced(ballot, all))
+  prove standing(all) == standing(without.ballots)
+}
