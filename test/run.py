@@ -191,7 +191,24 @@ def check_a_whole_city(rng, ranking, members=None):
     assert run(vote) == account
 
 
+def check_a_city_that_changes_its_mind(rng):
+    """Of 100,000 ballots, half are replaced, and 20,000 of those are one voter's."""
+    vote = random_vote(rng, "per_cost", voters=100_000, projects=200)
+    standing, earlier = vote["ballots"][:50_000], vote["ballots"][50_000:]
+    weeded = {**vote, "ballots": standing}
+    vote["ballots"] = [{**ballot, "cast_at": rng.randrange(1, 2**63)} for ballot in standing]
+    for at, ballot in enumerate(earlier):
+        latest = vote["ballots"][0 if at < 20_000 else rng.randrange(50_000)]
+        time = rng.choice([0, latest["cast_at"] - 1, rng.randrange(latest["cast_at"])])
+        vote["ballots"].append({**ballot, "voter": latest["voter"].upper(), "cast_at": time})
+    rng.shuffle(vote["ballots"])
+
+    assert run(vote) == {**run(weeded), "replaced_ballots": 50_000}
+    assert run(vote, "--voter", "v0") == run(weeded, "--voter", "v0")
+
+
 if __name__ == "__main__":
+    check_a_city_that_changes_its_mind(random.Random(0))
     for ranking in ["top_contribution", "per_cost"]:
         for seed in range(3):
             check_against_plain_count(random.Random(seed), ranking)
