@@ -31,7 +31,7 @@ Every voter gets an equal purse. Each round funds the project whose supporters c
 }
 ```
 
-The budget and costs are whole numbers. `name`, `rivals`, `ranking` and `raise` may be left out. `leftovers` is one of:
+The budget and costs are whole numbers. `name`, `rivals`, `ranking`, `raise` and a ballot's `cast_at` may be left out. `leftovers` is one of:
 
 | Rule | What happens to the leftovers |
 |-|-|
@@ -68,7 +68,7 @@ A project that lost for lack of money is told how far short its supporters were.
 
     hall, cost 95, 4 approvals: its supporters had 70 left, which is 25 short; the leftovers had 90 at its turn
 
-A voter may have only one ballot. That check and `--voter` both ignore just these differences between voters' ids:
+Only one of a voter's ballots counts (see [Correcting a ballot](#correcting-a-ballot)). The count and `--voter` both ignore just these differences between voters' ids:
 
 - **Letter case,** by Unicode's full case folding. So `a123` is `A123`, and `ß` is `SS` as `ﬁ` is `FI`. The Turkish `ı` and `İ` don't match `I` and `i`.
 - **Full or half width.** So `Ａ１２３` is `A123`, `ｶﾞ` is `ガ`, and a full-width space is a space. A character that comes in two widths is compared in its NFKD form, so `ガ` is also `カ` with a combining mark.
@@ -77,6 +77,23 @@ A voter may have only one ballot. That check and `--voter` both ignore just thes
 Any other difference makes two voters, such as a space inside an id, an accent or how it's encoded, a zero-width character, or `①` for `1`. Projects' ids are compared exactly.
 
 It exits with 1 for a mistake in the vote or an unknown voter, with 2 for a wrong option or a file that can't be read, and with 3 if output was lost. With about ten approvals on a ballot, a count of 100,000 ballots and 200 projects takes about 2 seconds and 120 MB, and one of a million ballots and 500 projects takes about a minute and 1.3 GB. The time grows with the number of ballots, and with the square of the number of winners.
+
+## Correcting a ballot
+
+A ballot may say when it was cast. `cast_at` is a whole number, 0 or more, that fits a signed 64-bit number. Larger is later, and the organizers choose the unit. In [samples/corrected.json](samples/corrected.json), Ann changes her mind:
+
+    {"voter": "ann", "cast_at": 20270103, "approves": ["court"]},
+    ...
+    {"voter": "ann", "cast_at": 20270105, "approves": ["garden"]}
+
+Her latest ballot replaces the others whole, wherever it's listed and even if it's blank. The count, any raise, the account and receipts use only the ballots that stand, and show no times. So that observers can match it to the ballots received, the account says how many were replaced ([samples/corrected.txt](samples/corrected.txt)):
+
+    Voters: 3, each with a purse of 30
+    Ballots replaced by later ones: 1
+
+In JSON, that's `replaced_ballots`. Both are left out if none was replaced.
+
+A voter with one ballot needs no `cast_at`. The vote is refused if one of a voter's several ballots lacks it, or if two of them share the latest time. So choose a unit that's fine enough to tell a voter's ballots apart. A replaced ballot that names an unknown project still refuses the vote.
 
 ## Raising the purses
 
@@ -135,10 +152,16 @@ fn main() {
     ranking: :per_cost,  // This and the raise may be left out.
     raise: Raise { step_percent: 10, max_steps: 20 },
     projects: [Project { id: "lamps", cost: 25 }],
-    ballots: [Ballot { voter: "ann", approves: ["lamps"] }, Ballot { voter: "bo", approves: [] }],
+    ballots: [
+      Ballot { voter: "ann", cast_at: 1, approves: [] },
+      Ballot { voter: "ann", cast_at: 2, approves: ["lamps"] },
+      Ballot { voter: "bo", approves: [] },
+    ],
   })
 
   Console.print(account_text(account_of(outcome)))
+
+  // A receipt is found by what the voter's latest ballot approves.
   if receipt_for(outcome, ["lamps"]) is some(receipt) { Console.print(receipt.pooled.exact()) }
 }
 ```
@@ -147,6 +170,11 @@ fn main() {
 
 These hold for every call that finishes, under either ranking, and with or without a raise. With one, the purses and main rounds are those of the step that stands.
 
+**Corrections.** src/election.stet and src/account.stet have the claims.
+
+- The count has just the ballots that no later one from the same voter replaced, which is exactly one for each voter. If your ballot is later than all of your others, it's that one.
+- Taking a replaced ballot out of a vote that was counted doesn't get it refused, and changes nothing in the account but the number replaced.
+
 **The count.** src/equal_shares.stet has the claims, and src/method.stet, src/raising.stet and src/leftovers.stet define their terms.
 
 - The winners cost no more than the budget, none wins twice, and no two are in the same set of rivals. That includes the leftovers.
@@ -154,12 +182,13 @@ These hold for every call that finishes, under either ranking, and with or witho
 - Each main round funds the project with the smallest top contribution, or under `per_cost` the smallest for each unit of its cost, among those that haven't won or lost to a rival, with ties broken as NOTES.md says. The rounds end only when none of those can be paid for.
 - Each step of a raise has the winners of main rounds that follow those two rules, from purses that are raised by just that step's percent. The step that stands is the first with a reason to stop, and `stopped` is the first reason that applies there. With no raise, nothing is raised.
 - With `keep`, the leftovers fund nothing. With another rule, each pick is that rule's first choice, ties included, among the approved projects that still fit and haven't won or lost to a rival. The picks go on until there are none of those. So a project is never passed over for one that has fewer approvals and costs no less.
-- Shuffling the ballots changes nothing in the outcome, and nor does changing who cast them.
-- `count` refuses a vote only if it has no ballots, repeats a project or a voter, or names a project that isn't there. It refuses all of those. Two ids are one voter's if src/voter.stet gives them the same key, and which ids those are is only tested.
+- Shuffling the ballots changes nothing in the outcome, and nor does changing who cast them or when, so long as the same ballots stand.
+- `count` refuses a vote only if it has no ballots, repeats a project, names a project that isn't there, or has several ballots from one voter of which any lacks `cast_at` or two share the latest. It refuses all of those. Two ids are one voter's if src/voter.stet gives them the same key, and which ids those are is only tested.
 
 **The account.** src/audit.stet says what each field of an `Account` has to be.
 
 - Its totals, ranking, winners and rounds are the count's, in order. Each award has the right project, approvals and budget left, and rules out just those rivals that were still in the running.
+- It has `replaced_ballots` just if any were replaced, and that's how many.
 - It has a `raise` just if the vote declared one, with the count's starting purse, step, percent and reason to stop. `changes` has step 0 and just those steps whose set of winners differs from the step before, including one that went over. Each has the right percent and spending, and the ids that it adds and drops, in the projects' order.
 - `top_payers` is the number of supporters who paid the top contribution. The others paid less, which was all that they had.
 - Every project that lost is listed once, with a true reason. If that's a rival, it's the one whose award rules it out. If it's what its supporters had left, that's the right sum, and it's less than the cost.
@@ -168,7 +197,7 @@ These hold for every call that finishes, under either ranking, and with or witho
 
 **Receipts.** src/receipt.stet has the claims.
 
-- Every ballot that was cast has a receipt, and no other does. The command's lookup for `--voter` finds that voter's, by the same key, and refuses only a voter who has no ballot.
+- There's a receipt for the approvals of each ballot that stands, and for no others. The command's lookup for `--voter` finds the one for that voter's latest ballot, by the same key, and refuses only a voter who has no ballot.
 - A receipt has one payment for each main round whose project the voter approved, in order, even if it's 0. Each is what the count charged, and with what's pooled they add up to the purse, including any raise.
 - It has one share for each project that the leftovers funded. It has a part that's taken back just if the vote declared a raise. Those and the unspent part are in proportion to what the voter pooled, and add up to it.
 - Everyone's receipts together pay each winner exactly its cost, and give back the whole raise.
@@ -178,11 +207,11 @@ The proofs start at a `Vote`, and stop at an `Account` or a `Statement`. They re
 
 ## What's only tested
 
-- Reading the JSON into a `Vote`, including a raise, and which mistake a refusal names.
+- Reading the JSON into a `Vote`, including a raise and `cast_at`, and which mistake a refusal names.
 - That two voters' ids get the same key just when they differ only in case, width or white space at either end.
 - Laying out an `Account` or a `Statement` as text or JSON: the wording, which figure goes on which line, the commas in whole numbers such as costs, quoting odd ids and replacing control characters.
 - That each call in equal_shares.stet passes its arguments on to the code in src/.
 - The command's options and exit codes, and that it prints the account or the receipt that was asked for.
 - That a count, an account or a receipt finishes without a crash. Indexes and arithmetic are checked as it runs.
 
-The tests compare thousands of small votes, and each line of their text accounts, with a separate, plain count. They compare the command's whole output with the files in samples/. test/run.py compares larger votes with Python's fractions under each ranking and leftover rule and with raises, and counts 100,000 ballots in two orders. test/rivals.py times votes that have thousands of sets of rivals, test/lost_output.sh tries each option on a full disk, and test/package.sh uses the library from another project. slow/many_steps.py, which is run by hand as `PROGRAM=tmp/main slow/many_steps.py`, times raises of 100 and 1,000 steps.
+The tests compare thousands of small votes, and each line of their text accounts, with a separate, plain count. They compare the command's whole output with the files in samples/. test/run.py compares larger votes with Python's fractions under each ranking and leftover rule and with raises, counts 100,000 ballots in two orders, and compares 100,000 of which half are replaced with just those that stand. test/rivals.py times votes that have thousands of sets of rivals, test/lost_output.sh tries each option on a full disk, and test/package.sh uses the library from another project. slow/many_steps.py, which is run by hand as `PROGRAM=tmp/main slow/many_steps.py`, times raises of 100 and 1,000 steps.

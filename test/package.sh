@@ -13,6 +13,7 @@ stet add "$library" civic/equal_shares
 sed -n '/^```stet$/,/^```$/p' "$library/README.md" | grep -v '^```' > src/main.stet
 [ "$(stet run src/main.stet | tail -n 4)" = "$(printf 'Winners: lamps\nUnspent: 75\n\n25')" ]
 stet run src/main.stet | grep -qx 'Raising the purses from 50, in steps of 10%'
+stet run src/main.stet | grep -qx 'Ballots replaced by later ones: 1'
 
 # A caller can do all that the command does.
 cp "$library/samples/riverside.json" src/vote.json
