@@ -47,17 +47,10 @@ pub proof fn shuffling_keeps_what_stands(a: Vote, b: Vote) {
     is_replaced(ballot, a.ballots) == is_replaced(ballot, b.ballots)
   }
 
-  permutation_filter(a.ballots, b.ballots, ballot => not is_replaced(ballot, a.ballots))
   filter_same(
     b.ballots,
     ballot => not is_replaced(ballot, a.ballots),
     ballot => not is_replaced(ballot, b.ballots),
-  )
-  prove is_permutation(standing(a.ballots), standing(b.ballots))
-  permutation_map(
-    standing(a.ballots),
-    standing(b.ballots),
-    ballot => named(ballot.approves, a.projects),
   )
   shuffling_makes_no_tie(a.ballots, b.ballots)
   shuffling_makes_no_tie(b.ballots, a.ballots)
@@ -66,16 +59,6 @@ pub proof fn shuffling_keeps_what_stands(a: Vote, b: Vote) {
 proof fn shuffling_makes_no_tie(a: [Ballot], b: [Ballot]) {
   require is_permutation(a, b)
   claim if has_no_tie(b) { has_no_tie(a) }
-
-  prove every ballot in a { is_replaced(ballot, a) == is_replaced(ballot, b) }
-
-  if has_no_tie(b) {
-    permutation_all_pairs(
-      a,
-      b,
-      (x, y) => not same_voter(x, y) or is_replaced(x, b) or is_replaced(y, b),
-    )
-  }
 }
 
 // Where this voter's latest ballot is, or -1 if they have none.
