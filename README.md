@@ -168,47 +168,48 @@ fn main() {
 
 ## What's proved
 
-These hold for every call that finishes, under either ranking, and with or without a raise. With one, the purses and main rounds are those of the step that stands.
+These rules hold under either ranking, and with or without a raise. With one, the purses and main rounds are those of the step that stands. A project is *in the running* until it or a rival wins.
+
+The proofs start at a `Vote`, stop at an `Account` or a `Statement`, and cover every call that finishes. They rely on the claims of Stet's own libraries, such as its big integers. Where a rule speaks of one voter, it means the ids that the program matches. Which ids match is only tested.
 
 **Corrections.** src/election.stet and src/account.stet have the claims.
 
-- The count has just the ballots that no later one from the same voter replaced, which is exactly one for each voter. If your ballot is later than all of your others, it's that one.
-- Taking a replaced ballot out of a vote that was counted doesn't get it refused, and changes nothing in the account but the number replaced.
+- Exactly one of each voter's ballots counts, and it's their latest.
+- Taking a replaced ballot out of a vote that was counted doesn't get the vote refused, and changes nothing in the account but the number replaced.
 
 **The count.** src/equal_shares.stet has the claims, and src/method.stet, src/raising.stet and src/leftovers.stet define their terms.
 
-- The winners cost no more than the budget, none wins twice, and no two are in the same set of rivals. That includes the leftovers.
-- The purses are equal and add up to the budget plus the whole raise. In each main round, only the project's supporters pay, nobody pays more than is in their purse, and together they pay exactly its cost.
-- Each main round funds the project with the smallest top contribution, or under `per_cost` the smallest for each unit of its cost, among those that haven't won or lost to a rival, with ties broken as NOTES.md says. The rounds end only when none of those can be paid for.
-- Each step of a raise has the winners of main rounds that follow those two rules, from purses that are raised by just that step's percent. The step that stands is the first with a reason to stop, and `stopped` is the first reason that applies there. With no raise, nothing is raised.
-- With `keep`, the leftovers fund nothing. With another rule, each pick is that rule's first choice, ties included, among the approved projects that still fit and haven't won or lost to a rival. The picks go on until there are none of those. So a project is never passed over for one that has fewer approvals and costs no less.
-- Shuffling the ballots changes nothing in the outcome, and nor does changing who cast them or when, so long as the same ballots stand.
-- `count` refuses a vote only if it has no ballots, repeats a project, names a project that isn't there, or has several ballots from one voter of which any lacks `cast_at` or two share the latest. It refuses all of those. Two ids are one voter's if src/voter.stet gives them the same key, and which ids those are is only tested.
+- The winners cost no more than the budget, none wins twice, and no two are in the same set of rivals. That includes those that the leftovers fund.
+- The purses are equal, and add up to the budget plus any raise. In each main round, only the project's supporters pay, nobody pays more than is in their purse, and together they pay exactly its cost.
+- Each main round funds the project in the running that has the smallest top contribution, or under `per_cost` the smallest for each unit of its cost. Ties are broken as NOTES.md says. The rounds end only when no project in the running can be paid for.
+- Each step of a raise runs the main rounds by the same rules, with the purses raised by that step's percent. The step that stands is the first with a reason to stop, and `stopped` is the first reason that applies there. If the vote declares no raise, nothing is raised.
+- With `keep`, the leftovers fund nothing. With another rule, each pick is that rule's first choice, ties included, among the approved projects in the running that still fit. The picks go on until there are none of those. So the leftovers never pass over one of those for a project that has fewer approvals and costs no less.
+- Shuffling the ballots changes nothing in the outcome. Nor does changing who cast them or when, so long as the same ballots stand.
+- `count` refuses a vote that has no ballots, repeats a project or names one that isn't there. It also refuses one in which a voter has several ballots, and one of them lacks `cast_at` or two share the latest time. It refuses no other vote.
 
 **The account.** src/audit.stet says what each field of an `Account` has to be.
 
-- Its totals, ranking, winners and rounds are the count's, in order. Each award has the right project, approvals and budget left, and rules out just those rivals that were still in the running.
-- It has `replaced_ballots` just if any were replaced, and that's how many.
-- It has a `raise` just if the vote declared one, with the count's starting purse, step, percent and reason to stop. `changes` has step 0 and just those steps whose set of winners differs from the step before, including one that went over. Each has the right percent and spending, and the ids that it adds and drops, in the projects' order.
+- Its totals, ranking, winners and rounds are the count's, in order. Each round has the right project, approvals and budget left, and rules out exactly those rivals that were still in the running.
+- `replaced_ballots` is the number of ballots that were replaced, and is left out if none was.
+- `raise` has the count's starting purse, step size, final percent and reason to stop, and is left out if the vote declared no raise. Its `changes` are step 0 and each step whose set of winners differs from the step before, including one that went over the budget. Each has the right percent and spending, and the ids that it adds and drops, in the projects' order.
 - `top_payers` is the number of supporters who paid the top contribution. The others paid less, which was all that they had.
-- Every project that lost is listed once, with a true reason. If that's a rival, it's the one whose award rules it out. If it's what its supporters had left, that's the right sum, and it's less than the cost.
-- Just those last losers have a `short_by`, which is the cost less that sum, and is more than 0. Unless the rule is `keep`, just those have a `leftovers_at_turn`. It's the leftovers, less the leftover winners that the rule puts ahead of the loser, ties included, and it's less than the cost.
+- Every project that lost is listed once, with a true reason. If it lost to a rival, the account names the one that ruled it out.
+- A project that lost for lack of money is told what its supporters had left. `short_by` is its cost less that sum, and is more than 0. Unless the rule is `keep`, `leftovers_at_turn` is what the leftovers had when its turn came in the rule's order, and is less than its cost. Other losers have neither field.
 - A figure's `exact` text is the amount that was counted, in lowest terms. Its `readable` text is that amount to the nearest hundredth, half up, and says so if it's rounded. src/amount.stet has those claims.
 
-**Receipts.** src/receipt.stet has the claims.
+**Receipts.** src/receipt.stet has most of the claims, and src/main.stet has those about `--voter`.
 
-- There's a receipt for the approvals of each ballot that stands, and for no others. The command's lookup for `--voter` finds the one for that voter's latest ballot, by the same key, and refuses only a voter who has no ballot.
-- A receipt has one payment for each main round whose project the voter approved, in order, even if it's 0. Each is what the count charged, and with what's pooled they add up to the purse, including any raise.
-- It has one share for each project that the leftovers funded. It has a part that's taken back just if the vote declared a raise. Those and the unspent part are in proportion to what the voter pooled, and add up to it.
+- There's a receipt for the approvals of each ballot that stands, and for no other approvals.
+- The command's lookup for `--voter` finds the receipt for that voter's latest ballot, and refuses only a voter who has no ballot. The library has no such lookup, so its caller has to find the latest ballot.
+- A receipt has one payment for each main round whose project the voter approved, in order, even if it's 0. Each is what the count charged. The payments and what the voter had left add up to the purse, including any raise.
+- What the voter had left is divided, with nothing lost, among the projects that the leftovers funded, any raise that's taken back and the unspent money. Voters share each of those in proportion to what they had left.
 - Everyone's receipts together pay each winner exactly its cost, and give back the whole raise.
-- A `Statement` shows each of those lines, with its project and its amount.
-
-The proofs start at a `Vote`, and stop at an `Account` or a `Statement`. They rely on the claims of Stet's own libraries, such as its big integers.
+- A `Statement` shows each line of a receipt, with its project and its amount. A caller has to give `statement_of` the outcome that the receipt came from, since it doesn't check.
 
 ## What's only tested
 
 - Reading the JSON into a `Vote`, including a raise and `cast_at`, and which mistake a refusal names.
-- That two voters' ids get the same key just when they differ only in case, width or white space at either end.
+- That two voters' ids match if they differ only in case, width or white space at either end, and otherwise don't.
 - Laying out an `Account` or a `Statement` as text or JSON: the wording, which figure goes on which line, the commas in whole numbers such as costs, quoting odd ids and replacing control characters.
 - That each call in equal_shares.stet passes its arguments on to the code in src/.
 - The command's options and exit codes, and that it prints the account or the receipt that was asked for.
