@@ -34,3 +34,36 @@ I saw each of these. The ticket, README.md, NOTES.md or the library's comments a
 5. **The library trusts its caller.** A negative `cast_at` stops the caller's program, with no `Problem` to catch. Given another outcome's receipt, `statement_of` can name the wrong project.
 6. **A raise can spend minutes on steps that change nothing.** I gave it 100,000 ballots, 30 projects that win at step 0, one more that fits but has a single supporter, and 1,000 steps. That took 130 seconds, against 0.3 with no raise.
 7. **One voter can take a site from all the others,** under the default ranking. With a budget of 100, nine voters want a park at 90, and one a rival sign at 5. The sign wins, the nine get nothing, and 95 stays unspent.
+
+## 2027-01-08, at 0761bcb
+
+A second look at the same code, where the review above didn't go. I found one more form of its small bug, and none in the count, the corrections or the receipts.
+
+### What I tried
+- 2,000 random votes, comparing each whole text account, and all 6,430 voters' text receipts, with my own layout of the JSON. The receipts paid each winner exactly. For 200 of the votes, making 1,001 of each voter kept the winners.
+- Voters' ids against Python's Unicode tables: 3,479 pairs that differ in case or width, all 144,762 assigned characters, and each kind of space. They match as README.md says. I also put each control and format character in a project's id.
+- About 70 wrong shapes of JSON, including numbers that could wrap, escaped member names and deep nesting. Refusals give the right line and column after Chinese text, CRLF and a byte-order mark.
+- Voters' ids that look like options, closed, slow and non-blocking input or output, a folder as the file, and a file name that isn't UTF-8.
+- Up to 10,000 projects (20 seconds), large sites written as pairs, and long ballots. A million ballots and 500 projects took under 40 seconds and about 1.3 GB under either ranking. A vote without `cast_at` has the same output and speed as before that ticket.
+- Through the library, every receipt of a vote with 100,000 ballots (28 seconds), and an account written as JSON and read back.
+
+### Bug: an id that ends in "; drops" isn't quoted either
+```json
+{"budget": 100, "leftovers": "keep", "raise": {"step_percent": 10, "max_steps": 1},
+ "projects": [{"id": "a; drops", "cost": 10}, {"id": "b", "cost": 20}],
+ "ballots": [{"voter": "ann", "approves": ["a; drops", "b"]}]}
+```
+
+The step's line should end with `adds "a; drops", b`, since NOTES.md quotes an id in which a semicolon is followed by the word "drops". The program prints this, although b wins:
+
+    At +0%: spends 30; adds a; drops, b
+
+The winners are right, and such an id is unlikely. It can be mended along with the bug above, which is still there.
+
+### For the owner to decide
+I saw each of these too, and README.md and NOTES.md don't rule them out.
+
+1. **A project that the leftovers passed over isn't told why, if its rival then wins.** Take a budget of 100 and `most_approved`. Nine voters want lamps at 30 and a hall at 80, and one wants a bench at 20 on the hall's site. The lamps win, the hall doesn't fit in the 70 that's left, and the bench does. The account says only "hall, cost 80, 9 approvals: its rival bench won", so one approval seems to have beaten nine. Should it also give the shortfall and what the leftovers had at its turn?
+2. **`per_cost` is slow when many voters approve the same long list.** With 100,000 ballots and 200 projects, four neighborhoods that each approve their own 50 took 19 seconds, against 3.5 by default. If everyone approves all 200, it's 113 against 10. Each step of a raise is another count.
+3. **Two projects can look the same in text.** The ids `"a\tb"` and `"a\nb"` are both printed as `a�b`, so one seems to win and lose. An id of just a zero-width space is printed as nothing, without the quotes that an empty one gets. The JSON tells them apart.
+4. **`--voter ann --voter bo` prints Bo's receipt without warning.** A receipt has no name on it, so it could be handed to Ann, and it shows which winners Bo approved. Should a second `--voter` be refused?
