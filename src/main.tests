@@ -432,6 +432,24 @@ test "a correction that can't be counted is named" with scenarios {
   with_tool(() => { expect run_command("-", input: vote) == refused(message) })
 }
 
+test "a ballot with no voter id refuses the vote, and the first is named" with scenarios {
+  timed = vote_by([
+    `{"voter": "ann", "cast_at": 1, "approves": ["lamps"]}`,
+    `{"voter": "", "cast_at": 1, "approves": ["garden"]}`,
+    `{"voter": "", "cast_at": 2, "approves": ["garden"]}`,
+    `{"voter": " ", "cast_at": 3, "approves": ["lamps"]}`,
+  ])
+  untimed = vote_by([
+    `{"voter": "ann", "approves": ["lamps"]}`,
+    `{"voter": "bo", "approves": ["garden"]}`,
+    `{"voter": "\u3000\t", "approves": ["garden"]}`,
+  ])
+  with_tool(() => {
+    expect run_command("-", input: timed) == refused("ballot 2 has no voter id")
+    expect run_command("- --voter ann", input: untimed) == refused("ballot 3 has no voter id")
+  })
+}
+
 test "output that's lost exits with 3" with scenarios {
   options = each("", "--json", "--voter town-6")
   with_tool(() => {
