@@ -83,11 +83,12 @@ fn repeated_text(first: Str, second: Str) -> Text {
   if first == second { text } else { "{text}, one of them as {json.quote(second)}" }
 }
 
-// There's a ballot, no project is there twice, it's clear which ballot is each voter's latest, and
-// every id belongs to a project, even on a ballot that was replaced.
+// There's a ballot, no project is there twice, it's clear whose each ballot is and which is their
+// latest, and every id that's named belongs to a project, even on a ballot that was replaced.
 pub spec fn is_valid(vote: Vote) -> Bool {
   vote.ballots.size > 0
     and has_distinct_ids(vote.projects)
+    and (every ballot in vote.ballots { has_voter_id(ballot) })
     and are_repeats_timed(vote.ballots)
     and has_no_tie(vote.ballots)
     and (every ids in vote.rivals { are_known(ids, vote.projects) })
@@ -99,6 +100,9 @@ pub spec fn has_distinct_ids(projects: [Project]) -> Bool {
     every i in 0..j { projects[i].id != projects[j].id }
   }
 }
+
+// Ballots whose ids were lost would all seem to be one voter's, and would replace each other.
+fn has_voter_id(ballot: Ballot) -> Bool { ballot.voter.chars.any(char => not char.is_space()) }
 
 pub spec fn same_voter(a: Ballot, b: Ballot) -> Bool { voter_key(a.voter) == voter_key(b.voter) }
 

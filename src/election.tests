@@ -122,3 +122,32 @@ test "two ballots are refused just when they're from one voter, however the id w
     expect (vote.ballots, purses) == (vote.ballots, if id == other { 0 } else { 3 })
   }
 }
+
+// Unicode's White_Space characters.
+const white_space = "\t\n\u{b}\u{c}\r \u{85}\u{a0}\u{1680}\u{2000}\u{2001}\u{2002}\u{2003}\u{2004}"
+  + "\u{2005}\u{2006}\u{2007}\u{2008}\u{2009}\u{200a}\u{2028}\u{2029}\u{202f}\u{205f}\u{3000}"
+
+test "the first ballot whose id is only white space is named, and any other id is counted" {
+  spaces = white_space.char_list()
+  marks: List<Str> = ["a", "0", "王", "\u{200b}", "\u{feff}", "\u{0}"]
+  for seed in 0..3000 {
+    var rng = random.new(u64(seed)), vote = vote_of(9, [("a", 1)], ["a", "", "a", ""])
+    var lost = List<Int>()
+    for at, edit ballot in vote.ballots {
+      padding = List.filled_by(rng.below(3), _ => "{spaces[rng.below(spaces.size)]}").join("")
+      is_lost = rng.below(3) == 0
+      if is_lost { lost.push(at + 1) }
+      ballot.voter = if is_lost { padding } else { "{padding}{marks[(seed + at) % marks.size]}" }
+      if rng.below(3) > 0 { ballot.cast_at = rng.below(3) }
+    }
+
+    answer = "{Election(vote).ballots.size} purses" catch problem { "{problem}" }
+    expected = if lost.first() is some(place) {
+      "ballot {place} has no voter id"
+    } else {
+      "4 purses"
+    }
+
+    expect (vote.ballots, answer) == (vote.ballots, expected)
+  }
+}
