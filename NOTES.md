@@ -21,6 +21,7 @@
 15. Everyone's receipts together pay each winner exactly, and give back the whole raise.
 16. If I correct my ballot, my latest one counts, and my receipt is for that one.
 17. A replaced ballot sways nothing: but for the number replaced, the account is what it would be without that ballot.
+18. My ballot is never replaced by another just because neither has an id.
 
 ## Other rules that a user would notice
 - Under either ranking, a tie goes to the project with more approvals, then to the cheaper one, and then to the one that's listed first. To settle the last kind by lot, draw the order of the list before the vote.
@@ -34,6 +35,7 @@
 - The raising asks whether another project fits even under `keep`, whose leftovers would fund nothing.
 - A step whose winners only come in another order isn't listed as a change.
 - Projects' ids are compared exactly, including case and spaces.
+- Ballots are checked in the order of the list, so a mistake on an earlier one is named ahead of a missing id. A tie for the latest `cast_at` is named last.
 - A vote with several ballots from one voter is refused if any of them lacks `cast_at`, or if two share the latest. If the two that clash spell the id differently, the message gives both spellings, in the order of the ballots.
 - Two of a voter's ballots may share a `cast_at` if a later one replaces both.
 - A replaced ballot that names an unknown project still refuses the vote.

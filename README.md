@@ -76,6 +76,8 @@ Only one of a voter's ballots counts (see [Correcting a ballot](#correcting-a-ba
 
 Any other difference makes two voters, such as a space inside an id, an accent or how it's encoded, a zero-width character, or `①` for `1`. Projects' ids are compared exactly.
 
+An id that's empty or only white space refuses the vote, as in "ballot 2 has no voter id". That's the first such ballot's place in the list, counting from 1.
+
 It exits with 1 for a mistake in the vote or an unknown voter, with 2 for a wrong option or a file that can't be read, and with 3 if output was lost. With about ten approvals on a ballot, a count of 100,000 ballots and 200 projects takes about 2 seconds and 120 MB, and one of a million ballots and 500 projects takes about a minute and 1.3 GB. The time grows with the number of ballots, and with the square of the number of winners.
 
 ## Correcting a ballot
@@ -185,7 +187,7 @@ The proofs start at a `Vote`, stop at an `Account` or a `Statement`, and cover e
 - Each step of a raise runs the main rounds by the same rules, with the purses raised by that step's percent. The step that stands is the first with a reason to stop, and `stopped` is the first reason that applies there. If the vote declares no raise, nothing is raised.
 - With `keep`, the leftovers fund nothing. With another rule, each pick is that rule's first choice, ties included, among the approved projects in the running that still fit. The picks go on until there are none of those. So the leftovers never pass over one of those for a project that has fewer approvals and costs no less.
 - Shuffling the ballots changes nothing in the outcome. Nor does changing who cast them or when, so long as the same ballots stand.
-- `count` refuses a vote that has no ballots, repeats a project or names one that isn't there. It also refuses one in which a voter has several ballots, and one of them lacks `cast_at` or two share the latest time. It refuses no other vote.
+- `count` refuses a vote that has no ballots, has a ballot with no voter id, repeats a project or names one that isn't there. It also refuses one in which a voter has several ballots, and one of them lacks `cast_at` or two share the latest time. It refuses no other vote.
 
 **The account.** src/audit.stet says what each field of an `Account` has to be.
 
@@ -209,7 +211,7 @@ The proofs start at a `Vote`, stop at an `Account` or a `Statement`, and cover e
 ## What's only tested
 
 - Reading the JSON into a `Vote`, including a raise and `cast_at`, and which mistake a refusal names.
-- That two voters' ids match if they differ only in case, width or white space at either end, and otherwise don't.
+- That two voters' ids match if they differ only in case, width or white space at either end, and otherwise don't. Also that an id counts as missing just if it's empty or only white space.
 - Laying out an `Account` or a `Statement` as text or JSON: the wording, which figure goes on which line, the commas in whole numbers such as costs, quoting odd ids and replacing control characters.
 - That each call in equal_shares.stet passes its arguments on to the code in src/.
 - The command's options and exit codes, and that it prints the account or the receipt that was asked for.

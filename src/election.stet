@@ -58,6 +58,7 @@ pub data Vote {
 pub type Problem =
   | no_ballots
   | repeated_project(id: Text)
+  | no_voter_id(place: Int)                    // The ballot's place in the list, counting from 1.
   | repeated_voter(first: Text, second: Text)  // The id as it's written on each ballot.
   | tied_ballots(first: Text, second: Text)    // The same, for two that share the latest time.
   | unknown_rival(id: Text)
@@ -68,6 +69,7 @@ pub Problem is Shown {
     match self {
       :no_ballots => "there are no ballots to share the budget among"
       :repeated_project(id) => "two projects have the id {json.quote(id)}"
+      :no_voter_id(place) => "ballot {place} has no voter id"
       :repeated_voter(first, second) => repeated_text(first, second)
       :tied_ballots(first, second) =>
         "{repeated_text(first, second)}, and two share the latest cast_at"
@@ -436,6 +438,7 @@ fn check_rivals(rivals: [List<Text>], index: Map<Text, Position>) fails Problem 
 fn places_that_stand(ballots: [Ballot], index: Map<Text, Position>) -> List<Size> fails Problem {
   claim succeeds
     == (ballots.size > 0
+      and (every ballot in ballots { has_voter_id(ballot) })
       and are_repeats_timed(ballots)
       and has_no_tie(ballots)
       and every ballot in ballots { ballot.approves.all(id => index.has(id)) })
@@ -480,10 +483,11 @@ spec fn has_latest(latest: Map<Text, Size>, ballots: [Ballot]) -> Bool {
 }
 
 // For each voter's key, returns the place of the first of their ballots that has their latest time.
-// It checks the approvals as it goes, so that it names the first mistake in the list.
+// It checks ids and approvals as it goes, so that it names the first mistake in the list.
 fn latest_by_voter(ballots: [Ballot], index: Map<Text, Position>) -> Map<Text, Size> fails Problem {
   claim succeeds
-    == (are_repeats_timed(ballots)
+    == ((every ballot in ballots { has_voter_id(ballot) })
+      and are_repeats_timed(ballots)
       and every ballot in ballots { ballot.approves.all(id => index.has(id)) })
   claim if succeeds { has_latest(result, ballots) }
 
@@ -491,6 +495,7 @@ fn latest_by_voter(ballots: [Ballot], index: Map<Text, Position>) -> Map<Text, S
   for at, ballot in ballots {
     invariant has_latest(latest, ballots[..at]) and are_repeats_timed(ballots[..at])
 
+    if not has_voter_id(ballot) { fail :no_voter_id(at + 1) }
     key = voter_key(ballot.voter)
     if latest.get(key) is some(place) {
       other = ballots[place]
