@@ -27,6 +27,10 @@ const corrected_and_raised: [u8] = embed "../samples/corrected_and_raised.json"
 const corrected_and_raised_account: [u8] = embed "../samples/corrected_and_raised.txt"
 const none_replaced: [u8] = embed "../samples/none_replaced.json"
 const none_replaced_account: [u8] = embed "../samples/none_replaced.txt"
+const hall_too_dear: [u8] = embed "../samples/hall_too_dear.json"
+const hall_too_dear_account: [u8] = embed "../samples/hall_too_dear.txt"
+const pool_too_dear: [u8] = embed "../samples/pool_too_dear.json"
+const pool_too_dear_account: [u8] = embed "../samples/pool_too_dear.account.json"
 
 fn with_tool(scene: fn()) {
   scenarios.run(main, autostart: false, files: [("vote.json", riverside)], scene)
@@ -173,6 +177,16 @@ test "with keep, a loser's JSON has its shortfall and no turn" with scenarios {
     expect json.parse(printed).at("unfunded").item(2).at("project").at("id").text() == "path"
     expect json.parse(printed).at("unfunded").item(2).at("short_by").at("exact").text() == "35/3"
     expect not printed.contains("leftovers_at_turn")
+  })
+}
+
+test "a project that didn't fit at its turn is told so, even if its rival then won" with scenarios {
+  (options, vote, account) = each(
+    ("", hall_too_dear, hall_too_dear_account),
+    ("--json", pool_too_dear, pool_too_dear_account),
+  )
+  with_tool(() => {
+    expect run_command("- {options}", input: vote) == CommandResult { stdout: account.utf8_lossy() }
   })
 }
 
