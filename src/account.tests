@@ -49,10 +49,11 @@ test "a loser is told of the first rival that won, even if that won from the lef
 test "the awards' budgets and rivals agree with the vote as the organizers wrote it" {
   ranking = each(Ranking.all)
   has_raise = each(false, true)
+  var ruled_out_after_turn = 0
   for seed in 0..1000 {
     vote = random_vote(u64(seed), ranking, has_raise)
     account = account_of(count(vote))
-    var left = vote.budget, running = vote.projects, beaten_by = Map<Text, Text>()
+    var left = vote.budget, running = copy vote.projects, beaten_by = Map<Text, Text>()
     for award in account.rounds.map(round => round.award) + account.leftover_rounds {
       winner = running.remove(
         running.find_where(p => p.id == award.project.id) else panic("it was running")
@@ -66,17 +67,21 @@ test "the awards' budgets and rivals agree with the vote as the organizers wrote
     }
 
     expect account.unspent == left
+    open_at_turn = model_count(vote).open_at_turn
     for lost in account.unfunded {
       id = lost.project.id
       if not vote.ballots.any(ballot => ballot.approves.has(id)) {
         expect lost.reason == :no_approvals
-      } else if beaten_by.get(id) is some(rival) {
+      } else if beaten_by.get(id) is some(rival) and not open_at_turn.has(id) {
         expect lost.reason == :rival_won(rival)
       } else {
         expect lost.reason is :supporters_had(_)
+        if beaten_by.has(id) { ruled_out_after_turn += 1 }
       }
     }
   }
+
+  expect ruled_out_after_turn > 0
 }
 
 test "the account has every project once, and its figures match the model's" {

@@ -7,7 +7,7 @@ import ./account {
 import ./amount { Amount, is_exact, is_readable }
 import ./election { Election, Position, voters_for }
 import ./equal_shares { Outcome }
-import ./leftovers { left_at_turn }
+import ./leftovers { left_at_turn, ranks_above }
 import ./method { cost_in_parts, holdings }
 import ./receipt { Payment, Receipt }
 
@@ -181,8 +181,15 @@ pub spec fn is_ruled_out(
   is_running(election, winners[..at], project) and election.are_rivals(project, winners[at])
 }
 
-// A loser is told of the rival whose award rules it out, or else that its supporters had too
-// little.
+// The winner at this position won in a main round, or comes before the project in the leftovers.
+spec fn won_before_turn(outcome: Outcome, at: Int, project: Position) -> Bool {
+  require 0 <= at < outcome.winners().size, project < outcome.election.projects.size
+
+  at < outcome.ledger.rounds.size or ranks_above(outcome.election, outcome.winners()[at], project)
+}
+
+// A loser is told of the rival that ruled it out before its turn in the leftovers. If none did,
+// it's told that its supporters had too little.
 pub spec fn is_reason(outcome: Outcome, project: Position, reason: Reason) -> Bool {
   require project < outcome.election.projects.size
 
@@ -194,10 +201,15 @@ pub spec fn is_reason(outcome: Outcome, project: Position, reason: Reason) -> Bo
   match reason {
     :no_approvals => not is_approved
     :rival_won(id) => is_approved and any at, winner in winners {
-      is_ruled_out(election, winners, at, project) and election.projects.get(winner)?.id == id
+      is_ruled_out(election, winners, at, project)
+        and won_before_turn(outcome, at, project)
+        and election.projects.get(winner)?.id == id
     }
     :supporters_had(figure) => is_approved
-      and is_running(election, winners, project)
+      and not winners.has(project)
+      and (every at, winner in winners {
+        if election.are_rivals(project, winner) { not won_before_turn(outcome, at, project) }
+      })
       and is_figure(figure, held, ledger.scale.value())
       and held < cost_in_parts(election, ledger, project)
   }

@@ -74,7 +74,7 @@ spec fn is_first_choice(election: Election, earlier: [Position], choice: Positio
   }
 }
 
-spec fn ranks_above(election: Election, a: Int, b: Int) -> Bool {
+pub spec fn ranks_above(election: Election, a: Int, b: Int) -> Bool {
   opaque
 
   require 0 <= a < election.projects.size, 0 <= b < election.projects.size

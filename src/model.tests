@@ -38,6 +38,7 @@ pub data Model {
   winners: List<Project> = [],
   tops: List<Ratio> = [],
   left_at_turn: Map<Text, Int> = Map(),  // What the leftovers had when they came to each project.
+  open_at_turn: Set<Text> = Set(),       // The projects that were still in the running then.
   percent: Int,
   purse: Ratio,                     // What each voter started with.
   steps: List<List<Project>> = [],  // The winners of each step that the raising had to look at.
@@ -124,6 +125,7 @@ pub fn model_count(received: Vote) -> Model {
 
   for project in leftover_queue {
     model.left_at_turn[project.id] = model.left(vote)
+    if model.is_open(vote, project) { model.open_at_turn.add(project.id) }
     if model.has_room(vote, project) { model.winners.push(project) }
   }
 

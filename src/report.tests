@@ -173,9 +173,10 @@ fn Auditor.true_reasons(self) -> List<Text> {
   for lost in @vote.projects.filter(project => not @model.winners.has(project)) {
     start = "  {@entry(lost)}:"
     if @approvals(lost) == 0 { lines.push("{start} nobody approved it") }
-    if @running.has(lost) and @lack_of_money(lost) is some(why) { lines.push("{start} {why}") }
-    for winner in @model.winners {
-      if @are_rivals(lost, winner) { lines.push("{start} its rival {winner.id} won") }
+    if @running.has(lost) or @model.open_at_turn.has(lost.id) {
+      if @lack_of_money(lost) is some(why) { lines.push("{start} {why}") }
+    } else if @model.winners.first_where(winner => @are_rivals(lost, winner)) is some(rival) {
+      lines.push("{start} its rival {rival.id} won")
     }
   }
 
