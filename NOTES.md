@@ -22,6 +22,7 @@
 16. If I correct my ballot, my latest one counts, and my receipt is for that one.
 17. A replaced ballot sways nothing: but for the number replaced, the account is what it would be without that ballot.
 18. My ballot is never replaced by another just because neither has an id.
+19. If my project is told that a rival won, that rival won before my project's turn in the leftovers, if it had one.
 
 ## Other rules that a user would notice
 - Under either ranking, a tie goes to the project with more approvals, then to the cheaper one, and then to the one that's listed first. To settle the last kind by lot, draw the order of the list before the vote.
@@ -43,7 +44,7 @@
 - A project can be in several sets of rivals. A rival's rival isn't a rival.
 - A project that nobody approved is never funded, even from the leftovers.
 - The leftovers break ties as the main rounds do, and skip a project that doesn't fit in favor of later ones that do.
-- A project that lost to more than one rival is told of the first that won, even if that won from the leftovers. One that nobody approved is told that instead.
+- A project that lost to more than one rival before its turn is told of the first that won, even if that won from the leftovers, and even if the project wouldn't have fit. One that nobody approved is told that instead.
 - A receipt lists every main round whose project the voter approved, even if the voter had nothing left to pay.
 - A receipt charges each voter for the leftover projects, and takes back any raise, in proportion to what was left in their purse, whether or not they approved those projects.
 - The account names no voters, and neither it nor a receipt shows when a ballot was cast. A receipt shows which winners its voter approved, so give it only to that voter.

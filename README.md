@@ -68,6 +68,8 @@ A project that lost for lack of money is told how far short its supporters were.
 
     hall, cost 95, 4 approvals: its supporters had 70 left, which is 25 short; the leftovers had 90 at its turn
 
+That includes a project that didn't fit at its turn, and whose rival won only afterward, although the rival's round lists it under "Rules out" ([samples/hall_too_dear.txt](samples/hall_too_dear.txt)).
+
 Only one of a voter's ballots counts (see [Correcting a ballot](#correcting-a-ballot)). The count and `--voter` both ignore just these differences between voters' ids:
 
 - **Letter case,** by Unicode's full case folding. So `a123` is `A123`, and `ß` is `SS` as `ﬁ` is `FI`. The Turkish `ı` and `İ` don't match `I` and `i`.
@@ -195,8 +197,8 @@ The proofs start at a `Vote`, stop at an `Account` or a `Statement`, and cover e
 - `replaced_ballots` is the number of ballots that were replaced, and is left out if none was.
 - `raise` has the count's starting purse, step size, final percent and reason to stop, and is left out if the vote declared no raise. Its `changes` are step 0 and each step whose set of winners differs from the step before, including one that went over the budget. Each has the right percent and spending, and the ids that it adds and drops, in the projects' order.
 - `top_payers` is the number of supporters who paid the top contribution. The others paid less, which was all that they had.
-- Every project that lost is listed once, with a true reason. If it lost to a rival, the account names the one that ruled it out.
-- A project that lost for lack of money is told what its supporters had left. `short_by` is its cost less that sum, and is more than 0. Unless the rule is `keep`, `leftovers_at_turn` is what the leftovers had when its turn came in the rule's order, and is less than its cost. Other losers have neither field.
+- Every project that lost is listed once, with a true reason. An approved one is told that a rival won just if one did before its turn in the leftovers: in a main round, or earlier in the rule's order. The account names the first that won.
+- Any other approved project lost for lack of money, and is told what its supporters had left. `short_by` is its cost less that sum, and is more than 0. Unless the rule is `keep`, `leftovers_at_turn` is what the leftovers had when its turn came in the rule's order, and is less than its cost. Other losers have neither field.
 - A figure's `exact` text is the amount that was counted, in lowest terms. Its `readable` text is that amount to the nearest hundredth, half up, and says so if it's rounded. src/amount.stet has those claims.
 
 **Receipts.** src/receipt.stet has most of the claims, and src/main.stet has those about `--voter`.

@@ -6,7 +6,7 @@ import ./amount { Amount, minus, natural, times }
 import ./audit {
   are_changes, are_charges, are_unfunded, has_right_raise, has_right_rounds, has_right_shortfall,
   has_right_totals, has_right_turn, has_right_winners, ids_only_among, is_award, is_entry,
-  is_figure, is_purse, is_reason, is_statement, ruled_out_by,
+  is_figure, is_purse, is_reason, is_ruled_out, is_running, is_statement, ruled_out_by,
 }
 import ./election {
   Budget, Cost, Election, LeftoverRule, Position, Ranking, StepPercent, Vote,
@@ -14,7 +14,8 @@ import ./election {
   same_approvals_give_same_election,
 }
 import ./equal_shares { Outcome, count }
-import ./leftovers { money_at_turn, money_left, turn_is_short_or_last }
+import ./leftovers { money_left, turn_of }
+import ./method { is_open }
 import ./raising { Stop }
 import ./receipt { Payment, Receipt, replay }
 import ./rounds { Percent, are_purses }
@@ -277,10 +278,19 @@ fn why_unfunded(outcome: Outcome, project: Position, purses: [Nat]) -> Unfunded 
   if election.approvals(project) == 0 { return Unfunded { project: entry, reason: :no_approvals } }
   prove election.ballots[election.supporters[project][0]].has(project)
 
+  // A rival that won after the project's turn isn't why it lost.
+  ledger = outcome.ledger
   winners = outcome.winners()
-  if winners.first_where(winner => election.share_a_site(project, winner)) is some(rival) {
-    return Unfunded { project: entry, reason: :rival_won(election.projects[rival].id) }
+  turn = turn_of(election, ledger.winners(), outcome.leftover_winners, project)
+  if winners.find_where(winner => election.share_a_site(project, winner)) is some(at)
+      and at < turn {
+    prove is_ruled_out(election, winners, at, project)
+    return Unfunded { project: entry, reason: :rival_won(election.projects[winners[at]].id) }
   }
+
+  prove is_running(election, winners[..turn], project)
+  prove every at in 0..ledger.rounds.size { ledger.rounds[at].project == winners[at] }
+  prove is_open(election, ledger, ledger.rounds.size, project)
 
   var held = Nat.zero()
   for at, voter in election.supporters[project] {
@@ -290,13 +300,12 @@ fn why_unfunded(outcome: Outcome, project: Position, purses: [Nat]) -> Unfunded 
     held = held.add(purses[voter])
   }
 
-  ledger = outcome.ledger
-  proof turn_is_short_or_last(election, ledger.winners(), outcome.leftover_winners, project)
+  left = money_left(election, winners[..turn])
   short = minus(times(ledger.scale, election.cost(project)), held)
   Unfunded {
     project: entry,
     reason: :supporters_had(figure_of(ledger.amount(held))),
     short_by: figure_of(ledger.amount(short)),
-    leftovers_at_turn: money_at_turn(election, ledger.winners(), outcome.leftover_winners, project),
+    leftovers_at_turn: if election.leftovers is :keep { none } else { left },
   }
 }

@@ -126,23 +126,40 @@ pub fn money_left(election: Election, winners: [Position]) -> Budget {
   election.budget - winners.sum(winner => election.cost(winner))
 }
 
-// Returns what the leftovers had when they came to a project, or none if they were kept.
-pub fn money_at_turn(
+// Returns how many projects had won when the leftovers came to this one.
+pub fn turn_of(
   election: Election,
   main_winners: [Position],
   leftover_winners: [Position],
   project: Position,
-) -> Budget? {
+) -> Size {
+  spec winners = main_winners + leftover_winners
+
   proved require project < election.projects.size
   proved require every winner in leftover_winners { winner < election.projects.size }
-  claim (result is none) == (election.leftovers is :keep)
-  claim if result is some(left) {
-    left == left_at_turn(election, main_winners, leftover_winners, project)
+  proved require election.can_fund(winners), follows_rule(election, winners, main_winners.size)
+  claim main_winners.size <= result <= winners.size
+  claim every at, winner in winners {
+    (at < result) == (at < main_winners.size or ranks_above(election, winner, project))
   }
 
-  if election.leftovers is :keep { return none }
+  claim election.budget - election.total_cost(winners[..result])
+    == left_at_turn(election, main_winners, leftover_winners, project)
+
+  // If the project had had room at its turn, it would have won.
+  claim if is_full(election, winners) and not winners.has(project) {
+    not has_room(election, winners[..result], project)
+  }
+
   ahead = leftover_winners.filter(winner => goes_first(election, winner, project))
-  money_left(election, main_winners + ahead)
+  proof picks_ahead_come_first(election, main_winners, leftover_winners, project)
+  prove ahead == leftover_winners.filter(winner => ranks_above(election, winner, project))
+  prove main_winners + ahead == winners[..main_winners.size + ahead.size]
+  prove if ahead.size < leftover_winners.size {
+    is_first_choice(election, main_winners + ahead, leftover_winners[ahead.size])
+  }
+
+  main_winners.size + ahead.size
 }
 
 // A project that nobody approved isn't funded just because there's money for it.

@@ -88,6 +88,13 @@ def check_shortfalls(vote, account, purses, picks):
     per_cost = vote["leftovers"] == "best_value"
     value = {id: Fraction(len(held[id]), costs[id] if per_cost else 1) for id in costs}
     queue = sorted(costs, key=lambda id: (-value[id], -len(held[id]), costs[id]))
+    main_winners = [id for id in account["winners"] if id not in picks]
+    for lost in account["unfunded"]:
+        id = lost["project"]["id"]
+        earlier = main_winners + [ahead for ahead in queue[:queue.index(id)] if ahead in picks]
+        rivals = (won for won in earlier if held[id] and any(id in ids and won in ids for ids in vote["rivals"]))
+        assert ("rival_won" in lost["reason"] and lost["reason"]["rival_won"]) == next(rivals, False)
+
     short = [lost for lost in account["unfunded"] if "supporters_had" in lost["reason"]]
     assert short
     for lost in short:

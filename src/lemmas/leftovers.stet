@@ -58,34 +58,38 @@ proof fn rule_is_still_followed(
   claim follows_rule(election, winners + [next], first)
 }
 
-// While a project that's in the running still fits, each pick is ahead of it. So it either didn't
-// fit at its turn, or its turn came after them all.
-pub proof fn turn_is_short_or_last(
+// The picks are made in the rule's order, so those that are ahead of a project are the first few.
+proof fn picks_ahead_come_first(
   election: Election,
   main_winners: [Position],
   picks: [Position],
   project: Position,
 ) {
   spec winners = main_winners + picks
-  spec left = left_at_turn(election, main_winners, picks, project)
 
-  require project < election.projects.size, election.supporters[project].size > 0
+  require project < election.projects.size
   require every pick in picks { pick < election.projects.size }
-  require follows_rule(election, winners, main_winners.size)
-  require every winner in winners {
-    winner != project and not election.are_rivals(project, winner)
-  }
+  require election.can_fund(winners), follows_rule(election, winners, main_winners.size)
 
   decreases picks.size
 
-  claim left < election.projects[project].cost
-    or left == election.budget - election.total_cost(winners)
+  spec ahead = picks.filter(pick => ranks_above(election, pick, project))
+  claim ahead == picks[..ahead.size]
+  claim every at, pick in picks { ranks_above(election, pick, project) == (at < ahead.size) }
 
   if picks.last() is some(last) {
     earlier = picks[..picks.size - 1]
-    turn_is_short_or_last(election, main_winners, earlier, project)
+    picks_ahead_come_first(election, main_winners, earlier, project)
 
-    // If the project still had room, the last pick was chosen over it.
-    prove is_first_choice(election, main_winners + earlier, last)
+    // The last pick had room when the one before it was chosen, so it ranks below that one.
+    if earlier.last() is some(previous) {
+      before = main_winners + picks[..picks.size - 2]
+      prove winners == before + [previous] + [last]
+      prove is_first_choice(election, before, previous)
+      prove has_room(election, before, last)
+      if ranks_above(election, last, project) {
+        ranking_is_transitive(election, previous, last, project)
+      }
+    }
   }
 }
