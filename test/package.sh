@@ -40,3 +40,33 @@ for options in "" "--json" "--voter town-6" "--voter town-6 --json"; do
   "$PROGRAM" src/vote.json $options
 done > from_command.txt
 diff from_command.txt from_library.txt
+
+# A caller finds the receipt for a voter's latest ballot by any spelling of their id, as --voter does.
+cat > src/vote.json <<'JSON'
+{"budget": 100, "leftovers": "keep",
+ "projects": [{"id": "court", "cost": 40}, {"id": "garden", "cost": 30}],
+ "ballots": [{"voter": "a123", "cast_at": 1, "approves": ["court"]},
+             {"voter": "Ａ１２３", "cast_at": 2, "approves": ["garden"]},
+             {"voter": "bo", "approves": ["court"]}]}
+JSON
+cat > src/main.stet <<'STET'
+import civic/equal_shares { count, read_vote, receipt_for_voter, statement_of, statement_text }
+
+const input: [u8] = embed "vote.json"
+
+fn main() {
+  vote = read_vote(input)
+  outcome = count(vote)
+  for voter in ["a123", "Ａ１２３", "BO", "chen"] {
+    receipt = receipt_for_voter(vote, outcome, voter)
+    Console.print(receipt.map(found => statement_text(statement_of(outcome, found))) else "none")
+  }
+}
+STET
+
+stet run src/main.stet > from_library.txt
+for voter in a123 Ａ１２３ BO chen; do
+  "$PROGRAM" src/vote.json --voter $voter 2> /dev/null && echo || echo none
+done > from_command.txt
+diff from_command.txt from_library.txt
+[ "$(sed -n 2p from_library.txt)" = '  garden: 30' ]
