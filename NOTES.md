@@ -23,6 +23,7 @@
 17. A replaced ballot sways nothing: but for the number replaced, the account is what it would be without that ballot.
 18. My ballot is never replaced by another just because neither has an id.
 19. If my project is told that a rival won, that rival won before my project's turn in the leftovers, if it had one.
+20. I get the receipt for my latest ballot by my id, from the command and the library alike.
 
 ## Other rules that a user would notice
 - Under either ranking, a tie goes to the project with more approvals, then to the cheaper one, and then to the one that's listed first. To settle the last kind by lot, draw the order of the list before the vote.

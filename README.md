@@ -70,7 +70,7 @@ A project that lost for lack of money is told how far short its supporters were.
 
 That includes a project that didn't fit at its turn, and whose rival won only afterward, although the rival's round lists it under "Rules out" ([samples/hall_too_dear.txt](samples/hall_too_dear.txt)).
 
-Only one of a voter's ballots counts (see [Correcting a ballot](#correcting-a-ballot)). The count and `--voter` both ignore just these differences between voters' ids:
+Only one of a voter's ballots counts (see [Correcting a ballot](#correcting-a-ballot)). The count, `--voter` and the library's `receipt_for_voter` all ignore just these differences between voters' ids:
 
 - **Letter case,** by Unicode's full case folding. So `a123` is `A123`, and `ß` is `SS` as `ﬁ` is `FI`. The Turkish `ı` and `İ` don't match `I` and `i`.
 - **Full or half width.** So `Ａ１２３` is `A123`, `ｶﾞ` is `ガ`, and a full-width space is a space. A character that comes in two widths is compared in its NFKD form, so `ガ` is also `カ` with a combining mark.
@@ -147,10 +147,12 @@ The raise was never real money, so a receipt gives it back. What a voter has lef
 Add it to a Stet project with `stet add DIR civic/equal_shares`, where DIR is this folder. It does no input or output, and equal_shares.stet lists its calls and types. A `Vote` comes from `read_vote`, which takes the JSON above, or can be written out:
 
 ```stet
-import civic/equal_shares { Ballot, Project, Raise, Vote, account_of, account_text, count, receipt_for }
+import civic/equal_shares {
+  Ballot, Project, Raise, Vote, account_of, account_text, count, receipt_for_voter,
+}
 
 fn main() {
-  outcome = count(Vote {
+  vote = Vote {
     budget: 100,
     leftovers: :keep,
     ranking: :per_cost,  // This and the raise may be left out.
@@ -158,17 +160,22 @@ fn main() {
     projects: [Project { id: "lamps", cost: 25 }],
     ballots: [
       Ballot { voter: "ann", cast_at: 1, approves: [] },
-      Ballot { voter: "ann", cast_at: 2, approves: ["lamps"] },
+      Ballot { voter: "Ann", cast_at: 2, approves: ["lamps"] },
       Ballot { voter: "bo", approves: [] },
     ],
-  })
+  }
 
+  outcome = count(vote)
   Console.print(account_text(account_of(outcome)))
 
-  // A receipt is found by what the voter's latest ballot approves.
-  if receipt_for(outcome, ["lamps"]) is some(receipt) { Console.print(receipt.pooled.exact()) }
+  // This is for Ann's latest ballot. Someone who didn't vote gets none.
+  if receipt_for_voter(vote, outcome, "ann") is some(receipt) {
+    Console.print(receipt.pooled.exact())
+  }
 }
 ```
+
+`receipt_for_voter` gives the same answer as `--voter`. An outcome has no names, so it also takes the vote that was counted, and each call looks through its ballots. `receipt_for` finds a receipt by the approvals of a ballot that stands.
 
 ## What's proved
 
@@ -201,10 +208,10 @@ The proofs start at a `Vote`, stop at an `Account` or a `Statement`, and cover e
 - Any other approved project lost for lack of money, and is told what its supporters had left. `short_by` is its cost less that sum, and is more than 0. Unless the rule is `keep`, `leftovers_at_turn` is what the leftovers had when its turn came in the rule's order, and is less than its cost. Other losers have neither field.
 - A figure's `exact` text is the amount that was counted, in lowest terms. Its `readable` text is that amount to the nearest hundredth, half up, and says so if it's rounded. src/amount.stet has those claims.
 
-**Receipts.** src/receipt.stet has most of the claims, and src/main.stet has those about `--voter`.
+**Receipts.** src/receipt.stet has the claims.
 
 - There's a receipt for the approvals of each ballot that stands, and for no other approvals.
-- The command's lookup for `--voter` finds the receipt for that voter's latest ballot, and refuses only a voter who has no ballot. The library has no such lookup, so its caller has to find the latest ballot.
+- `receipt_for_voter`, which `--voter` also uses, finds the receipt for that voter's latest ballot, and gives none just if they have no ballot. A caller has to give it a vote and that vote's outcome. With another's, it may panic or give a wrong receipt.
 - A receipt has one payment for each main round whose project the voter approved, in order, even if it's 0. Each is what the count charged. The payments and what the voter had left add up to the purse, including any raise.
 - What the voter had left is divided, with nothing lost, among the projects that the leftovers funded, any raise that's taken back and the unspent money. Voters share each of those in proportion to what they had left.
 - Everyone's receipts together pay each winner exactly its cost, and give back the whole raise.

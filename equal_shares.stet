@@ -66,8 +66,14 @@ pub fn count(vote: Vote) -> Outcome fails Problem { counting.count(vote) }
 pub fn account_of(outcome: Outcome) -> Account { accounts.account_of(outcome) }
 pub fn account_text(account: Account) -> Text { report.account_text(account) }
 
+// Returns the receipt for a voter's latest ballot, or none if they didn't vote. Ids match as they
+// do in the count. The outcome has to be this vote's.
+pub fn receipt_for_voter(vote: Vote, outcome: Outcome, voter: Str) -> Receipt? {
+  receipts.receipt_for_voter(vote, outcome, voter)
+}
+
 // Returns the receipt of a voter whose latest ballot approves these projects, or none if nobody's
-// does.
+// does. To find a given voter's, use `receipt_for_voter`.
 pub fn receipt_for(outcome: Outcome, approves: [Text]) -> Receipt? {
   receipts.receipt_for(outcome, approves)
 }

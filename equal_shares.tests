@@ -23,7 +23,8 @@ test "any spelling of my id finds what my latest ballot paid, and a stranger's f
         else panic("the voter has a ballot")
       paid = receipt.payments.map(line => (vote.projects[line.project].id, line.amount.exact()))
       expect (seed, paid) == (seed, model.voters[at].paid.map(((id, sum)) => (id, sum.text())))
-      expect (seed, receipt) == (seed, receipt_for(outcome, ballot.approves) else panic("it stands"))
+      expect (seed, receipt)
+        == (seed, receipt_for(outcome, ballot.approves) else panic("it stands"))
     }
 
     for stranger in ["v{latest.ballots.size}", "v 0", "v", "", " "] {

@@ -4,12 +4,10 @@ import io
 import json
 import system
 import ./account { account_of, statement_of }
-import ./election { Vote, is_replaced, is_valid, named }
-import ./equal_shares { Outcome, count }
-import ./receipt { Receipt, is_receipt, receipt_for }
+import ./equal_shares { count }
+import ./receipt { receipt_for_voter }
 import ./report { account_text, statement_text }
 import ./vote_file { read_vote }
-import ./voter { voter_key }
 
 // Counts a budget vote by the method of equal shares, and prints a round-by-round account.
 data Options {
@@ -26,34 +24,14 @@ fn output_for(input: [u8], options: Options) -> Text fails Refusal {
   vote = read_vote(input) catch mistake { fail Refusal { message: mistake.message } }
   outcome = count(vote) catch problem { fail Refusal { message: "{problem}" } }
   if options.voter is some(voter) {
-    statement = statement_of(outcome, voters_receipt(vote, outcome, voter))
+    receipt = receipt_for_voter(vote, outcome, voter)
+      else fail Refusal { message: "voter {json.quote(voter)} has no ballot" }
+    statement = statement_of(outcome, receipt)
     return if options.as_json { json_page(statement) } else { statement_text(statement) }
   }
 
   account = account_of(outcome)
   if options.as_json { json_page(account) } else { account_text(account) }
-}
-
-fn voters_receipt(vote: Vote, outcome: Outcome, voter: Str) -> Receipt fails Refusal {
-  proved require is_valid(vote), outcome.election.stands_for(vote)
-  claim succeeds == vote.ballots.any(ballot => voter_key(ballot.voter) == voter_key(voter))
-
-  // A receipt shows how its voter voted, so it must never be somebody else's, or an earlier one.
-  claim if succeeds {
-    every ballot in vote.ballots {
-      if voter_key(ballot.voter) == voter_key(voter) and not is_replaced(ballot, vote.ballots) {
-        is_receipt(outcome, named(ballot.approves, vote.projects), result)
-      }
-    }
-  }
-
-  key = voter_key(voter)
-  theirs = vote.ballots.filter(cast => voter_key(cast.voter) == key)
-
-  // A ballot with no time is its voter's only one.
-  ballot = theirs.max_by(cast => cast.cast_at else 0)
-    else fail Refusal { message: "voter {json.quote(voter)} has no ballot" }
-  receipt_for(outcome, ballot.approves) else panic("the ballot was counted")
 }
 
 fn json_page<T: json.Json>(value: T) -> Text { "{json.pretty(json.encode(value))}\n" }

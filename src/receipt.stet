@@ -9,6 +9,7 @@ import ./method {
   leftovers_are_in_the_purses, paid_in, purse_after, round_is_paid_whole, whole_raise,
 }
 import ./rounds { Ledger, contribution }
+import ./voter { voter_key }
 
 pub data Payment { project: Position, amount: Amount }
 
@@ -180,6 +181,36 @@ pub fn receipt_for(outcome: Outcome, approves: [Text]) -> Receipt? {
     taken_back: if outcome.election.raise is none { none } else { taken_back },
     unspent,
   }
+}
+
+// Returns the receipt for a voter's latest ballot, or none if they have no ballot. An outcome has
+// no names, so this also needs the vote that was counted.
+pub fn receipt_for_voter(vote: Vote, outcome: Outcome, voter: Str) -> Receipt? {
+  claim (result is not none)
+    == vote.ballots.any(ballot => voter_key(ballot.voter) == voter_key(voter))
+
+  // A receipt shows how its voter voted, so it must never be somebody else's, or an earlier one.
+  claim if is_valid(vote) and outcome.election.stands_for(vote) and result is some(receipt) {
+    every ballot in vote.ballots {
+      if voter_key(ballot.voter) == voter_key(voter) and not is_replaced(ballot, vote.ballots) {
+        is_receipt(outcome, named(ballot.approves, vote.projects), receipt)
+      }
+    }
+  }
+
+  key = voter_key(voter)
+  theirs = vote.ballots.filter(cast => voter_key(cast.voter) == key)
+
+  // A ballot with no time is its voter's only one.
+  ballot = try theirs.max_by(cast => cast.cast_at else 0)
+  prove vote.ballots.has(ballot) and not is_replaced(ballot, vote.ballots)
+  prove if is_valid(vote) {
+    every other in vote.ballots {
+      if voter_key(other.voter) == key and not is_replaced(other, vote.ballots) { other == ballot }
+    }
+  }
+
+  some(receipt_for(outcome, ballot.approves) else panic("the outcome is this vote's"))
 }
 
 pub proof fn every_voter_has_a_receipt(vote: Vote, outcome: Outcome, voter: Size) {
