@@ -484,3 +484,13 @@ test "a missing file or a wrong option exits with 2" with scenarios {
     expect run_command("vote.json --fast").exit_code == 2
   })
 }
+
+test "a second --voter is refused, even with the same id" with scenarios {
+  second = each("--voter town-6", "--voter town-1", "--json --voter=town-1")
+  with_tool(() => {
+    expect run_command("vote.json --voter town-6 {second}") == CommandResult {
+      exit_code: 2,
+      stderr: "equal-shares: --voter was given twice (see --help)\n",
+    }
+  })
+}
