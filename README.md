@@ -80,7 +80,7 @@ Any other difference makes two voters, such as a space inside an id, an accent o
 
 An id that's empty or only white space refuses the vote, as in "ballot 2 has no voter id". That's the first such ballot's place in the list, counting from 1.
 
-It exits with 1 for a mistake in the vote or an unknown voter, with 2 for a wrong option or a file that can't be read, and with 3 if output was lost. With about ten approvals on a ballot, a count of 100,000 ballots and 200 projects takes about 2 seconds and 120 MB, and one of a million ballots and 500 projects takes about a minute and 1.3 GB. The time grows with the number of ballots, and with the square of the number of winners.
+It exits with 1 for a mistake in the vote or an unknown voter, with 2 for a wrong option, a second `--voter` or a file that can't be read, and with 3 if output was lost. With about ten approvals on a ballot, a count of 100,000 ballots and 200 projects takes about 2 seconds and 120 MB, and one of a million ballots and 500 projects takes about a minute and 1.3 GB. The time grows with the number of ballots, and with the square of the number of winners.
 
 ## Correcting a ballot
 

@@ -48,7 +48,7 @@ fn print_output(output: Str) -> u8 {
 
 fn main() -> u8 {
   // If cli printed the help itself, losing it would end the program with 101.
-  options = cli.read<Options>("equal-shares", prints_help: false) catch e {
+  options = cli.read<Options>("equal-shares", reject_repeats: true, prints_help: false) catch e {
     if e.reason is not :help { return cli.report(e) }
     return print_output(e.help.map(line => "{line}\n").join(""))
   }

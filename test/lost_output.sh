@@ -10,9 +10,15 @@ options=$("$PROGRAM" --help | grep -oE ' --?[a-z-]+' | sed 's/--voter/--voter=to
 failed=0
 for first in "" $options; do
   for second in "" $options; do
-    "$PROGRAM" "$vote" $first $second > /dev/null
+    if [ "$first $second" = "--voter=town-6 --voter=town-6" ]; then
+      expected=2  # It's refused before there's any output to lose.
+    else
+      expected=3
+      "$PROGRAM" "$vote" $first $second > /dev/null
+    fi
+
     "$PROGRAM" "$vote" $first $second > /dev/full 2> /dev/null && code=0 || code=$?
-    if [ $code != 3 ]; then
+    if [ $code != $expected ]; then
       echo "with \"$first $second\", it exits with $code"
       failed=1
     fi
