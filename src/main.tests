@@ -31,6 +31,10 @@ const hall_too_dear: [u8] = embed "../samples/hall_too_dear.json"
 const hall_too_dear_account: [u8] = embed "../samples/hall_too_dear.txt"
 const pool_too_dear: [u8] = embed "../samples/pool_too_dear.json"
 const pool_too_dear_account: [u8] = embed "../samples/pool_too_dear.account.json"
+const odd_spaces: [u8] = embed "../samples/odd_spaces.json"
+const odd_spaces_account: [u8] = embed "../samples/odd_spaces.txt"
+const ends_in_drops: [u8] = embed "../samples/ends_in_drops.json"
+const ends_in_drops_account: [u8] = embed "../samples/ends_in_drops.txt"
 
 fn with_tool(scene: fn()) {
   scenarios.run(main, autostart: false, files: [("vote.json", riverside)], scene)
@@ -269,6 +273,23 @@ test "an id can't forge a line of a receipt" with scenarios {
       "  a\u{fffd}\u{fffd}[2K: 1",
       "Left after the main rounds: 9",
       "Unspent: 9",
+    ]
+  })
+}
+
+test "an id that has a semicolon is in quotes, in the account and on a receipt" with scenarios {
+  with_tool(() => {
+    expect run_command("-", input: ends_in_drops)
+      == CommandResult { stdout: ends_in_drops_account.utf8_lossy() }
+    expect run_command("-", input: odd_spaces)
+      == CommandResult { stdout: odd_spaces_account.utf8_lossy() }
+    expect run_command("- --voter ann", input: ends_in_drops).stdout.lines() == [
+      "Your purse: 100",
+      `  "a; drops": 10`,
+      "  b: 20",
+      "Left after the main rounds: 70",
+      "Raise taken back: 0",
+      "Unspent: 70",
     ]
   })
 }
