@@ -287,13 +287,13 @@ test "an id can't pass for a change of winners, and is otherwise written as in o
     == `  At +0%: spends 5; adds "a; drops b", "c；adds d", e; f, drops g, "h, i"`
 }
 
-// Reads a list as a person would. Outside quotes, any comma ends an id and the spaces around one
-// can't be seen.
+// Reads a list as a person would. Outside quotes, any comma or semicolon ends an id and the spaces
+// around one can't be seen.
 fn ids_read_from(list: Str) -> List<Text> {
   if list == "none" { return [] }
   var items: List<Text> = [""], is_quoted = false, is_escaped = false
   for char in list.chars {
-    if not is_quoted and char is ',' | '，' | '、' {
+    if not is_quoted and char is ',' | '，' | '、' | ';' | '；' {
       items.push("")
       continue
     }
@@ -313,17 +313,20 @@ fn ids_between(text: Str, before: Str, after: Str) -> List<Text> {
 }
 
 test "a reader of the account finds just the right ids, whatever they look like" {
-  pieces: List<Str> = ["a", "菜園", "none", ",", ", ", "，", "、", " ", "\u{3000}", `"`, `\`]
-  for seed in 0..1000 {
+  words: List<Str> = ["a", "菜園", "none", "adds", "drops"]
+  marks: List<Str> = [",", ", ", "，", "、", ";", "; ", "；", " ", "\u{a0}", "\u{3000}", `"`, `\`]
+  pieces = words + marks
+  for seed in 0..3000 {
     var rng = random.new(u64(seed)), ids = List<Text>()
     while ids.size < 4 {
       ids.push_unique(List.filled_by(rng.below(4), _ => pieces[rng.below(pieces.size)]).join(""))
     }
 
-    account = account_of(count(vote_on(ids, rng.below(3), [ids[..3]])))
+    account = account_of(count(raised(vote_on(ids, rng.below(3), [ids[..3]]), 1, 1)))
     text = account_text(account)
     expect ids_between(text, "Winners: ", "\n") == account.winners
     if account.winners.is_empty() { continue }
+    expect ids_between(text, "; adds ", "\n") == account.winners
     expect ids_between(text, "Round 1: ", ", cost 1") == ids[..1]
     expect ids_between(text, "Rules out: ", "\n") == ids[1..3]
     expect ids_between(text, "its rival ", " won") == ids[..1]
