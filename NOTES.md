@@ -51,5 +51,4 @@
 - The account names no voters, and neither it nor a receipt shows when a ballot was cast. A receipt shows which winners its voter approved, so give it only to that voter.
 - Text rounds an amount to two places, half up, and then says "about" or "less than 0.01". Nothing is rounded in the count.
 - Control characters in names and ids are replaced in text, so they can't forge a line of the account.
-- Text puts an id in quotes if it's empty or `none`, has a comma (`,` `，` `、`) or a `"`, or starts or ends with a space, so that a list of winners can't be misread.
-- In a step's `adds` and `drops`, text also quotes an id in which a semicolon (`;` `；`) is followed by the word "adds" or "drops", since that would tell of a change that didn't happen.
+- Text puts an id in quotes if it's empty or `none`, has a comma (`,` `，` `、`), a semicolon (`;` `；`) or a `"`, or starts or ends with a space, so that a list of winners or a step's line can't be misread. Names aren't quoted.

@@ -64,22 +64,9 @@ fn raise_lines(history: RaiseHistory) -> List<Text> {
 
 fn change_line(change: Change) -> Text {
   var line = "  At +{change.percent.with_commas()}%: spends {change.spends.readable}"
-  if not change.adds.is_empty() { line.add("; adds {changed_text(change.adds)}") }
-  if not change.drops.is_empty() { line.add("; drops {changed_text(change.drops)}") }
+  if not change.adds.is_empty() { line.add("; adds {list_text(change.adds)}") }
+  if not change.drops.is_empty() { line.add("; drops {list_text(change.drops)}") }
   line
-}
-
-// In a change's line, an id such as `a; drops b` would tell of a change that didn't happen.
-fn changed_text(ids: [Text]) -> Text {
-  ids.map(id => if reads_as_change(id) { json.quote(id) } else { id_text(id) }).join(", ")
-}
-
-fn reads_as_change(id: Str) -> Bool {
-  plain = id.replace("；", ";")
-  plain.split(';').list()[1..].any(clause => {
-    words = unicode.trim(clause)
-    words.starts_with("adds ") or words.starts_with("drops ")
-  })
 }
 
 table stop_text(stop: Stop) -> Str {
@@ -126,7 +113,7 @@ fn id_text(id: Str) -> Text {
   could_mislead = id.is_empty()
     or id == "none"
     or id != unicode.trim(id)
-    or id.chars.any(char => char is ',' | '，' | '、' | '"')
+    or id.chars.any(char => char is ',' | '，' | '、' | ';' | '；' | '"')
   if could_mislead { json.quote(id) } else { id }
 }
 

@@ -284,7 +284,7 @@ test "an id that would be misread as other projects, or as no project, is in quo
 test "an id can't pass for a change of winners, and is otherwise written as in other lists" {
   ids: List<Text> = ["a; drops b", "c；adds d", "e; f", "drops g", "h, i"]
   expect raising_in(text_of(raised(vote_on(ids, 5), 10, 1)))[1]
-    == `  At +0%: spends 5; adds "a; drops b", "c；adds d", e; f, drops g, "h, i"`
+    == `  At +0%: spends 5; adds "a; drops b", "c；adds d", "e; f", drops g, "h, i"`
 }
 
 // Reads a list as a person would. Outside quotes, any comma or semicolon ends an id and the spaces
