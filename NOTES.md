@@ -1,8 +1,5 @@
 # Notes
 
-## Open question
-- Which ballot stands if two of a voter's share the latest `cast_at`? The ticket doesn't say. Going by their order in the list would break rule 7, so the vote is refused. That's so even if they approve the same projects, since neither was replaced by a later one. With a coarse unit, such as days, organizers may still have to settle some of these by hand.
-
 ## Rules that must always hold
 1. A project is funded whole or not at all, and never twice.
 2. The winners never cost more than the real budget, however far the purses are raised.
@@ -38,7 +35,7 @@
 - A step whose winners only come in another order isn't listed as a change.
 - Projects' ids are compared exactly, including case and spaces.
 - Ballots are checked in the order of the list, so a mistake on an earlier one is named ahead of a missing id. A tie for the latest `cast_at` is named last.
-- A vote with several ballots from one voter is refused if any of them lacks `cast_at`, or if two share the latest. If the two that clash spell the id differently, the message gives both spellings, in the order of the ballots.
+- A vote with several ballots from one voter is refused if any of them lacks `cast_at`, or if two share the latest, even if they agree. If the two that clash spell the id differently, the message gives both spellings, in the order of the ballots.
 - Two of a voter's ballots may share a `cast_at` if a later one replaces both.
 - A replaced ballot that names an unknown project still refuses the vote.
 - A project that's named twice on a ballot, or in a set of rivals, counts once.

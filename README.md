@@ -78,6 +78,8 @@ Only one of a voter's ballots counts (see [Correcting a ballot](#correcting-a-ba
 
 Any other difference makes two voters, such as a space inside an id, an accent or how it's encoded, a zero-width character, or `①` for `1`. Projects' ids are compared exactly.
 
+**Voters' codes must differ by more than case.** If two people are given `aB3x` and `Ab3X`, they count as one voter, and the later ballot replaces the other's.
+
 An id that's empty or only white space refuses the vote, as in "ballot 2 has no voter id". That's the first such ballot's place in the list, counting from 1.
 
 It exits with 1 for a mistake in the vote or an unknown voter, with 2 for a wrong option, a second `--voter` or a file that can't be read, and with 3 if output was lost. With about ten approvals on a ballot, a count of 100,000 ballots and 200 projects takes about 2 seconds and 120 MB, and one of a million ballots and 500 projects takes about a minute and 1.3 GB. The time grows with the number of ballots, and with the square of the number of winners.
