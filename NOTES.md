@@ -9,41 +9,27 @@
 6. Each main round funds the project that comes first by the ranking that the vote declared, and the rounds go on while any can be paid for.
 7. Shuffling the ballots never changes the winners.
 8. The leftovers pick projects in the order of the rule that the vote declared.
-9. Every figure, reason and sentence in the published account is true of the count.
-10. If I voted, I get my own receipt, and it accounts for all of my purse, including any raise.
-11. I get one purse, however often I voted, whatever the case or width in which my id was typed, and whatever spaces are around it.
-12. If my project is told that it was short, the shortfall is right and more than nothing, and what the leftovers had at its turn is right and less than its cost.
+9. Every figure, reason and sentence in the published account is true of the count, and it tells each change of winners from one step to the next. If my project is told that it was short, the shortfall is right and more than nothing, and what the leftovers had at its turn is right and less than its cost. If it's told that a rival won, that rival won before my project's turn in the leftovers, if it had one.
+10. If I voted, my id gets me my own receipt, for my latest ballot, from the command and the library alike. It accounts for all of my purse, including any raise. Everyone's receipts together pay each winner exactly, and give back the whole raise.
+11. I get one purse, however often I voted, whatever the case or width in which my id was typed, and whatever spaces are around it. My ballot is never replaced by another just because neither has an id.
+12. If I correct my ballot, my latest one counts. A replaced ballot sways nothing: but for the number replaced, the account is what it would be without that ballot.
 13. The raising stops at the first step where no other approved project fits, the vote allows no more steps, or the next step's winners cost more than the budget. It gives the first of those reasons that applies, and that step stands.
-14. The account truly tells each change of winners from one step to the next.
-15. Everyone's receipts together pay each winner exactly, and give back the whole raise.
-16. If I correct my ballot, my latest one counts, and my receipt is for that one.
-17. A replaced ballot sways nothing: but for the number replaced, the account is what it would be without that ballot.
-18. My ballot is never replaced by another just because neither has an id.
-19. If my project is told that a rival won, that rival won before my project's turn in the leftovers, if it had one.
-20. I get the receipt for my latest ballot by my id, from the command and the library alike.
 
 ## Other rules that a user would notice
-- Under either ranking, a tie goes to the project with more approvals, then to the cheaper one, and then to the one that's listed first. To settle the last kind by lot, draw the order of the list before the vote.
+- In the main rounds and the leftovers, a tie goes to the project with more approvals, then to the cheaper one, and then to the one that's listed first. To settle the last kind by lot, draw the order of the list before the vote.
 - Each vote has to declare its leftover rule. There's no default.
 - A blank ballot gets a purse, which makes every purse smaller and is pooled whole after the main rounds.
 - Nothing is set aside for people whose only project loses its site. Their purses are pooled with the rest.
 - A cost is at least 1, and the budget may be 0. Both have to fit a signed 64-bit number.
-- One bad ballot refuses the whole vote, since dropping it would change everyone's purse.
-- A JSON member that isn't known, or that's there twice, is refused, so a misspelled or repeated `rivals` can't go unnoticed.
-- `"raise": null` is refused, as `"ranking": null` is. A vote with no raise leaves the member out.
+- One bad ballot refuses the whole vote, since dropping it would change everyone's purse. Ballots are checked in the order of the list, so the mistake that's named is on the earliest bad one. A tie for the latest `cast_at` is named last.
+- A JSON member that isn't known, or that's there twice, is refused, so a misspelled or repeated `rivals` can't go unnoticed. So is a `null` for `ranking`, `raise` or `cast_at`. To do without one of those, leave it out.
 - The raising asks whether another project fits even under `keep`, whose leftovers would fund nothing.
-- A step whose winners only come in another order isn't listed as a change.
-- Projects' ids are compared exactly, including case and spaces.
-- Ballots are checked in the order of the list, so a mistake on an earlier one is named ahead of a missing id. A tie for the latest `cast_at` is named last.
-- A vote with several ballots from one voter is refused if any of them lacks `cast_at`, or if two share the latest, even if they agree. If the two that clash spell the id differently, the message gives both spellings, in the order of the ballots.
-- Two of a voter's ballots may share a `cast_at` if a later one replaces both.
-- A replaced ballot that names an unknown project still refuses the vote.
+- Two of a voter's ballots that share the latest `cast_at` clash even if they agree. They may share a time if a later ballot replaces both.
+- If two ballots that clash spell their voter's id differently, the message gives both spellings, in the order of the ballots.
 - A project that's named twice on a ballot, or in a set of rivals, counts once.
 - A project can be in several sets of rivals. A rival's rival isn't a rival.
 - A project that nobody approved is never funded, even from the leftovers.
-- The leftovers break ties as the main rounds do, and skip a project that doesn't fit in favor of later ones that do.
 - A project that lost to more than one rival before its turn is told of the first that won, even if that won from the leftovers, and even if the project wouldn't have fit. One that nobody approved is told that instead.
-- A receipt lists every main round whose project the voter approved, even if the voter had nothing left to pay.
 - A receipt charges each voter for the leftover projects, and takes back any raise, in proportion to what was left in their purse, whether or not they approved those projects.
 - The account names no voters, and neither it nor a receipt shows when a ballot was cast. A receipt shows which winners its voter approved, so give it only to that voter.
 - Text rounds an amount to two places, half up, and then says "about" or "less than 0.01". Nothing is rounded in the count.
