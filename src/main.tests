@@ -1,43 +1,17 @@
 // These tests run the real main on a simulated machine.
 import server/scenarios { CommandResult, run_command, start_command }
 
-const riverside: [u8] = embed "../samples/riverside.json"
-const riverside_account: [u8] = embed "../samples/riverside.txt"
-const value_for_money: [u8] = embed "../samples/best_value.json"
-const json_account: [u8] = embed "../samples/best_value.account.json"
-const json_receipt: [u8] = embed "../samples/best_value.receipt.json"
-const per_cost: [u8] = embed "../samples/per_cost.json"
-const per_cost_account: [u8] = embed "../samples/per_cost.account.json"
-const hill: [u8] = embed "../samples/hill.json"
-const hill_account: [u8] = embed "../samples/hill.txt"
-const mural_dropped: [u8] = embed "../samples/mural_dropped.json"
-const mural_dropped_account: [u8] = embed "../samples/mural_dropped.account.json"
-const all_funded: [u8] = embed "../samples/all_funded.json"
-const all_funded_account: [u8] = embed "../samples/all_funded.txt"
-const vast: [u8] = embed "../samples/vast.json"
-const vast_account: [u8] = embed "../samples/vast.txt"
-const first_step_over: [u8] = embed "../samples/first_step_over.json"
-const first_step_over_account: [u8] = embed "../samples/first_step_over.txt"
-const first_step_over_receipt: [u8] = embed "../samples/first_step_over.receipt.json"
-const corrected: [u8] = embed "../samples/corrected.json"
-const corrected_account: [u8] = embed "../samples/corrected.txt"
-const corrected_to_blank: [u8] = embed "../samples/corrected_to_blank.json"
-const corrected_to_blank_account: [u8] = embed "../samples/corrected_to_blank.account.json"
-const corrected_and_raised: [u8] = embed "../samples/corrected_and_raised.json"
-const corrected_and_raised_account: [u8] = embed "../samples/corrected_and_raised.txt"
-const none_replaced: [u8] = embed "../samples/none_replaced.json"
-const none_replaced_account: [u8] = embed "../samples/none_replaced.txt"
-const hall_too_dear: [u8] = embed "../samples/hall_too_dear.json"
-const hall_too_dear_account: [u8] = embed "../samples/hall_too_dear.txt"
-const pool_too_dear: [u8] = embed "../samples/pool_too_dear.json"
-const pool_too_dear_account: [u8] = embed "../samples/pool_too_dear.account.json"
-const odd_spaces: [u8] = embed "../samples/odd_spaces.json"
-const odd_spaces_account: [u8] = embed "../samples/odd_spaces.txt"
-const ends_in_drops: [u8] = embed "../samples/ends_in_drops.json"
-const ends_in_drops_account: [u8] = embed "../samples/ends_in_drops.txt"
+// The samples are examples for people to read, and the fixtures are only for these tests.
+const samples = embed "../samples/"
+const fixtures = embed "../test/fixtures/"
+const files = samples[..] + fixtures[..]
 
-fn with_tool(scene: fn()) {
-  scenarios.run(main, autostart: false, files: [("vote.json", riverside)], scene)
+// The machine has all the samples and fixtures, in one folder.
+fn with_tool(scene: fn()) { scenarios.run(main, autostart: false, files: files, scene) }
+
+fn text_in(name: Str) -> Text {
+  (files.first_where(file => file.0 == name)
+    else panic("it's a sample or a fixture")).1.utf8_lossy()
 }
 
 // A vote with a budget of 10, whose leftovers are kept.
@@ -47,17 +21,48 @@ fn refused(message: Str) -> CommandResult {
   CommandResult { exit_code: 1, stderr: "equal-shares: {message}\n" }
 }
 
-test "the sample's account is printed, from a file or from standard input" with scenarios {
+test "each sample and fixture gives its saved output, from a file or from standard input"
+    with scenarios {
+  (vote, options, ending) = each(
+    ("riverside", "", "txt"),
+
+    // Other programs read these members' names, so renaming a field has to fail a test.
+    ("best_value", "--json", "account.json"),
+    ("best_value", "--json --voter ann", "receipt.json"),
+    ("per_cost", "--json", "account.json"),
+    ("mural_dropped", "--json", "account.json"),
+
+    // A project that didn't fit at its turn is told so, even if its rival then won.
+    ("hall_too_dear", "", "txt"),
+    ("pool_too_dear", "--json", "account.json"),
+
+    // A raise is shown whichever way it stopped, and a receipt takes it back even if it's 0.
+    ("hill", "", "txt"),
+    ("all_funded", "", "txt"),
+    ("vast", "", "txt"),
+    ("first_step_over", "", "txt"),
+    ("first_step_over", "--voter bo --json", "receipt.json"),
+
+    // The account says how many ballots were replaced, if any were.
+    ("corrected", "", "txt"),
+    ("corrected_to_blank", "--json", "account.json"),
+    ("corrected_and_raised", "", "txt"),
+    ("none_replaced", "", "txt"),
+
+    // An id that has a semicolon is in quotes.
+    ("ends_in_drops", "", "txt"),
+    ("odd_spaces", "", "txt"),
+  )
   with_tool(() => {
-    expected = CommandResult { stdout: riverside_account.utf8_lossy() }
-    expect run_command("vote.json") == expected
-    expect run_command("-", input: riverside) == expected
+    expected = CommandResult { stdout: text_in("{vote}.{ending}") }
+    expect run_command("{vote}.json {options}") == expected
+    expect run_command("- {options}", input: text_in("{vote}.json")) == expected
   })
 }
 
 test "the JSON account has exact fractions" with scenarios {
   with_tool(() => {
-    account = json.parse(run_command("vote.json --json").stdout)
+    account = json.parse(run_command("riverside.json --json").stdout)
     expect account.at("rounds").item(1).at("top_contribution").at("exact").text() == "500000/7"
     expect account.at("winners").decode<List<Text>>() == ["garden", "library", "lamps", "mural"]
     expect account.at("unfunded").item(0).at("reason").at("rival_won").text() == "garden"
@@ -67,7 +72,7 @@ test "the JSON account has exact fractions" with scenarios {
 // By approvals alone, the leftovers would go to the hall.
 test "the account names the best_value rule, and lists what it funded in order" with scenarios {
   with_tool(() => {
-    expect run_command("-", input: value_for_money).stdout.lines() == [
+    expect run_command("best_value.json").stdout.lines() == [
       "Budget: 100",
       "Voters: 4, each with a purse of 25",
       "",
@@ -161,42 +166,19 @@ test "a per_cost account names its ranking, and doesn't divide the top contribut
   })
 }
 
-// Other programs read these names, so renaming a field has to fail a test.
-test "the JSON account and receipt have every member" with scenarios {
-  with_tool(() => {
-    expect run_command("- --json", input: value_for_money)
-      == CommandResult { stdout: json_account.utf8_lossy() }
-    expect run_command("- --json --voter ann", input: value_for_money)
-      == CommandResult { stdout: json_receipt.utf8_lossy() }
-    expect run_command("- --json", input: per_cost)
-      == CommandResult { stdout: per_cost_account.utf8_lossy() }
-    expect run_command("- --json", input: mural_dropped)
-      == CommandResult { stdout: mural_dropped_account.utf8_lossy() }
-  })
-}
-
 test "with keep, a loser's JSON has its shortfall and no turn" with scenarios {
   with_tool(() => {
-    printed = run_command("- --json", input: value_for_money.replace("best_value", "keep")).stdout
+    vote = text_in("best_value.json").replace("best_value", "keep")
+    printed = run_command("- --json", input: vote).stdout
     expect json.parse(printed).at("unfunded").item(2).at("project").at("id").text() == "path"
     expect json.parse(printed).at("unfunded").item(2).at("short_by").at("exact").text() == "35/3"
     expect not printed.contains("leftovers_at_turn")
   })
 }
 
-test "a project that didn't fit at its turn is told so, even if its rival then won" with scenarios {
-  (options, vote, account) = each(
-    ("", hall_too_dear, hall_too_dear_account),
-    ("--json", pool_too_dear, pool_too_dear_account),
-  )
-  with_tool(() => {
-    expect run_command("- {options}", input: vote) == CommandResult { stdout: account.utf8_lossy() }
-  })
-}
-
 test "a voter sees where the purse went" with scenarios {
   with_tool(() => {
-    expect run_command("vote.json --voter town-6").stdout.lines() == [
+    expect run_command("riverside.json --voter town-6").stdout.lines() == [
       "Your purse: 100,000",
       "  社區菜園 Community garden (garden): about 34,285.71",
       "Left after the main rounds: about 65,714.29",
@@ -204,29 +186,16 @@ test "a voter sees where the purse went" with scenarios {
       "Unspent: about 16,428.57",
     ]
 
-    statement = json.parse(run_command("vote.json --voter town-6 --json").stdout)
+    statement = json.parse(run_command("riverside.json --voter town-6 --json").stdout)
     expect statement.at("payments").item(0).at("amount").at("exact").text() == "240000/7"
     expect statement.at("leftover_shares").item(0).at("amount").at("exact").text() == "345000/7"
-    expect run_command("vote.json --voter town-9") == refused(`voter "town-9" has no ballot`)
+    expect run_command("riverside.json --voter town-9") == refused(`voter "town-9" has no ballot`)
   })
 }
 
-test "the account of a raise is printed, whichever way it stopped" with scenarios {
-  (vote, account) = each(
-    (hill, hill_account),
-    (first_step_over, first_step_over_account),
-    (all_funded, all_funded_account),
-    (vast, vast_account),
-  )
+test "a receipt starts from the raised purse, and takes the raise back" with scenarios {
   with_tool(() => {
-    expect run_command("-", input: vote) == CommandResult { stdout: account.utf8_lossy() }
-  })
-}
-
-test "a receipt starts from the raised purse, and takes the raise back even if it's 0"
-    with scenarios {
-  with_tool(() => {
-    expect run_command("- --voter hill-1", input: hill).stdout.lines() == [
+    expect run_command("hill.json --voter hill-1").stdout.lines() == [
       "Your purse: 150",
       "  lamps: 120",
       "Left after the main rounds: 30",
@@ -234,9 +203,6 @@ test "a receipt starts from the raised purse, and takes the raise back even if i
       "Raise taken back: about 19.74",
       "Unspent: about 4.34",
     ]
-
-    expect run_command("- --voter bo --json", input: first_step_over)
-      == CommandResult { stdout: first_step_over_receipt.utf8_lossy() }
   })
 }
 
@@ -277,13 +243,9 @@ test "an id can't forge a line of a receipt" with scenarios {
   })
 }
 
-test "an id that has a semicolon is in quotes, in the account and on a receipt" with scenarios {
+test "an id that has a semicolon is in quotes on a receipt" with scenarios {
   with_tool(() => {
-    expect run_command("-", input: ends_in_drops)
-      == CommandResult { stdout: ends_in_drops_account.utf8_lossy() }
-    expect run_command("-", input: odd_spaces)
-      == CommandResult { stdout: odd_spaces_account.utf8_lossy() }
-    expect run_command("- --voter ann", input: ends_in_drops).stdout.lines() == [
+    expect run_command("ends_in_drops.json --voter ann").stdout.lines() == [
       "Your purse: 100",
       `  "a; drops": 10`,
       "  b: 20",
@@ -408,18 +370,6 @@ test "a voter is found by another spelling, but a space inside an id counts" wit
   })
 }
 
-test "the account says how many ballots were replaced, if any were" with scenarios {
-  (options, vote, account) = each(
-    ("", corrected, corrected_account),
-    ("--json", corrected_to_blank, corrected_to_blank_account),
-    ("", corrected_and_raised, corrected_and_raised_account),
-    ("", none_replaced, none_replaced_account),
-  )
-  with_tool(() => {
-    expect run_command("- {options}", input: vote) == CommandResult { stdout: account.utf8_lossy() }
-  })
-}
-
 // The garden and the court are rivals.
 fn vote_by(ballots: [Str]) -> Text {
   `{"budget": 90, "projects": [{"id": "garden", "cost": 60}, {"id": "court", "cost": 50}, `
@@ -490,7 +440,7 @@ test "output that's lost exits with 3" with scenarios {
   with_tool(() => {
     tool = start_command("- {options}")
     tool.close_output()
-    tool.type_bytes(riverside)
+    tool.type_bytes(text_in("riverside.json"))
     tool.close_input()
     expect tool.wait_for_exit(1s) == 3
     expect tool.stderr()
@@ -502,14 +452,14 @@ test "a missing file or a wrong option exits with 2" with scenarios {
   with_tool(() => {
     expect run_command("x")
       == CommandResult { exit_code: 2, stderr: "equal-shares: \"x\": no such file or folder\n" }
-    expect run_command("vote.json --fast").exit_code == 2
+    expect run_command("riverside.json --fast").exit_code == 2
   })
 }
 
 test "a second --voter is refused, even with the same id" with scenarios {
   second = each("--voter town-6", "--voter town-1", "--json --voter=town-1")
   with_tool(() => {
-    expect run_command("vote.json --voter town-6 {second}") == CommandResult {
+    expect run_command("riverside.json --voter town-6 {second}") == CommandResult {
       exit_code: 2,
       stderr: "equal-shares: --voter was given twice (see --help)\n",
     }
