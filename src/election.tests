@@ -1,6 +1,6 @@
 import random
 import ./model { weeded }
-import ./samples { timed_vote, vote_of }
+import ./samples { vote_by, vote_of }
 
 test "ballots are sorted, and a project that's approved twice counts once" {
   election = Election(vote_of(9, [("a", 1), ("b", 1), ("c", 1)], ["c a c", "b", "", "a"]))
@@ -20,34 +20,34 @@ test "a vote that can't be counted is refused" {
 }
 
 test "a voter's latest ballot replaces the others whole, even if it's blank" {
-  vote = timed_vote([("ann", 9, "a"), ("ＡNN ", 100, "b"), ("bo", none, "a b"), ("Ann", 10, "a")])
+  vote = vote_by([("ann", 9, "a"), ("ＡNN ", 100, "b"), ("bo", none, "a b"), ("Ann", 10, "a")])
   expect Election(vote).ballots == [[0, 1], [1]]
 
   most = Int.max_value()
-  expect Election(timed_vote([("ann", most - 1, "a"), ("ann", most, "")])).ballots == [[]]
+  expect Election(vote_by([("ann", most - 1, "a"), ("ann", most, "")])).ballots == [[]]
 }
 
 test "a tie refuses the vote just if it's for a voter's latest ballot" {
-  expect Election(timed_vote([
+  expect Election(vote_by([
     ("ann", 1, ""),
     ("Ann", 2, "a"),
     ("ANN", 2, each("a", "b")),
   ])) fails :tied_ballots("Ann", "ANN")
-  expect Election(timed_vote([("ann", 1, ""), ("ann", 1, "a"), ("ann", 2, "b")])).ballots == [[1]]
-  expect Election(timed_vote([("ann", 1, "a"), ("bo", 1, "b")])).ballots == [[0], [1]]
+  expect Election(vote_by([("ann", 1, ""), ("ann", 1, "a"), ("ann", 2, "b")])).ballots == [[1]]
+  expect Election(vote_by([("ann", 1, "a"), ("bo", 1, "b")])).ballots == [[0], [1]]
 }
 
 test "a correction doesn't excuse a ballot with no time, or one with an unknown project" {
-  expect Election(timed_vote([
+  expect Election(vote_by([
     ("ann", 1, "a"),
     ("ann", 2, "b"),
     ("Ann", none, ""),
   ])) fails :repeated_voter("ann", "Ann")
-  expect Election(timed_vote([
-    ("ann", each(1, 3), "pool"),
-    ("ann", 2, "a"),
-  ])) fails :unknown_approval("ann", "pool")
-  expect Election(timed_vote([("ann", 2, "a"), ("ann", 1, "pool")])) fails :unknown_approval(
+  expect Election(vote_by([("ann", each(1, 3), "pool"), ("ann", 2, "a")])) fails :unknown_approval(
+    "ann",
+    "pool",
+  )
+  expect Election(vote_by([("ann", 2, "a"), ("ann", 1, "pool")])) fails :unknown_approval(
     "ann",
     "pool",
   )

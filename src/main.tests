@@ -1,10 +1,12 @@
 // These tests run the real main on a simulated machine.
 import server/scenarios { CommandResult, run_command, start_command }
+import ./election { CastAt, Vote }
+import ./samples { json_of, vote_by, vote_of }
 
 // The samples are examples for people to read, and the fixtures are only for these tests.
-const samples = embed "../samples/"
-const fixtures = embed "../test/fixtures/"
-const files = samples[..] + fixtures[..]
+const sample_files = embed "../samples/"
+const fixture_files = embed "../test/fixtures/"
+const files = sample_files[..] + fixture_files[..]
 
 // The machine has all the samples and fixtures, in one folder.
 fn with_tool(scene: fn()) { scenarios.run(main, autostart: false, files: files, scene) }
@@ -14,11 +16,12 @@ fn text_in(name: Str) -> Text {
     else panic("it's a sample or a fixture")).1.utf8_lossy()
 }
 
-// A vote with a budget of 10, whose leftovers are kept.
-fn vote_with(members: Str) -> Text { `{"budget": 10, "leftovers": "keep", ` + members + "}" }
-
 fn refused(message: Str) -> CommandResult {
   CommandResult { exit_code: 1, stderr: "equal-shares: {message}\n" }
+}
+
+fn expect_refusal(file: Str, message: Str) {
+  with_tool(() => { expect run_command("-", input: file) == refused(message) })
 }
 
 test "each sample and fixture gives its saved output, from a file or from standard input"
@@ -103,22 +106,16 @@ test "the account names the best_value rule, and lists what it funded in order" 
 }
 
 // One voter wants a sign, and the other nine want a park on the same site.
-fn sign_or_park(members: Str) -> Text {
-  ballots = List.filled_by(10, at => {
-    project = if at == 0 { "sign" } else { "park" }
-    `{"voter": "` + "v{at + 1}" + `", "approves": ["` + project + `"]}`
-  })
-
-  `{"budget": 1000, "leftovers": "most_approved", `
-    + members
-    + `"projects": [{"id": "sign", "cost": 5}, {"id": "park", "cost": 800}], `
-    + `"rivals": [["sign", "park"]], "ballots": [`
-    + ballots.join(", ")
-    + "]}"
-}
+const sign_or_park = vote_of(
+  1000,
+  [("sign", 5), ("park", 800)],
+  ["sign"[..]] + List.filled(9, "park"[..]),
+  ["sign park"],
+  :most_approved,
+)
 
 test "by default, the smallest top contribution takes a site" with scenarios {
-  vote = sign_or_park(each("", `"ranking": "top_contribution", `))
+  vote = each(json_of(sign_or_park), json_of(sign_or_park, [("ranking", `"top_contribution"`)]))
   with_tool(() => {
     expect run_command("-", input: vote).stdout.lines() == [
       "Budget: 1,000",
@@ -143,8 +140,9 @@ test "by default, the smallest top contribution takes a site" with scenarios {
 
 test "a per_cost account names its ranking, and doesn't divide the top contribution"
     with scenarios {
+  vote = json_of(sign_or_park, [("ranking", `"per_cost"`)])
   with_tool(() => {
-    expect run_command("-", input: sign_or_park(`"ranking": "per_cost", `)).stdout.lines() == [
+    expect run_command("-", input: vote).stdout.lines() == [
       "Budget: 1,000",
       "Voters: 10, each with a purse of 100",
       "Ranking: by top contribution for each unit of cost",
@@ -208,11 +206,9 @@ test "a receipt starts from the raised purse, and takes the raise back" with sce
 
 test "a name can't forge a line, even in an account with no winners" with scenarios {
   with_tool(() => {
-    vote = vote_with(
-      `"projects": [{"id": "a", "name": "A\nWinners: a", "cost": 1}], `
-        + `"ballots": [{"voter": "ann", "approves": []}]`
-    )
-    expect run_command("-", input: vote).stdout.lines() == [
+    var vote = vote_of(10, [("a", 1)], [""])
+    vote.projects[0].name = "A\nWinners: a"
+    expect run_command("-", input: json_of(vote)).stdout.lines() == [
       "Budget: 10",
       "Voters: 1, each with a purse of 10",
       "",
@@ -230,11 +226,8 @@ test "a name can't forge a line, even in an account with no winners" with scenar
 
 test "an id can't forge a line of a receipt" with scenarios {
   with_tool(() => {
-    vote = vote_with(
-      `"projects": [{"id": "a\r\u001b[2K", "cost": 1}], `
-        + `"ballots": [{"voter": "ann", "approves": ["a\r\u001b[2K"]}]`
-    )
-    expect run_command("- --voter ann", input: vote).stdout.lines() == [
+    vote = json_of(vote_of(10, [("ID", 1)], ["ID"])).replace("ID", `a\r\u001b[2K`)
+    expect run_command("- --voter v0", input: vote).stdout.lines() == [
       "Your purse: 10",
       "  a\u{fffd}\u{fffd}[2K: 1",
       "Left after the main rounds: 9",
@@ -256,23 +249,43 @@ test "an id that has a semicolon is in quotes on a receipt" with scenarios {
   })
 }
 
-test "a mistake in the vote is named, and nothing is counted" with scenarios {
-  with_tool(() => {
-    expect run_command("-", input: "\{\n\n") == refused("line 3: must be JSON, but ends too soon")
-    expect run_command("-", input: `{"budget": -1}`) == refused(`"budget": must be at least 0`)
-    expect run_command("-", input: `{"budget": 1, "projects": [], "ballots": []}`)
-      == refused(`"leftovers": is needed`)
-    expect run_command("-", input: vote_with(`"projects": [{"id": "a", "cost": 0}]`))
-      == refused(`"projects[0].cost": must be at least 1`)
-    expect run_command("-", input: vote_with(`"rival": []`))
-      == refused(`line 1: rival isn't allowed here. Did you mean rivals?`)
-    expect run_command("-", input: vote_with(`"projects": [], "ballots": []`))
-      == refused("there are no ballots to share the budget among")
-    expect run_command(
-      "-",
-      input: vote_with(`"projects": [], "ballots": [{"voter": "王", "approves": ["a"]}]`),
-    ) == refused(`voter "王" approves "a", which isn't a project`)
-  })
+test "a mistake in the JSON is named, and nothing is counted" with scenarios {
+  (file, message) = each(
+    ("\{\n\n", "line 3: must be JSON, but ends too soon"),
+    (`{"budget": -1}`, `"budget": must be at least 0`),
+    (`{"budget": 1, "projects": [], "ballots": []}`, `"leftovers": is needed`),
+    (
+      `{"budget": 10, "leftovers": "keep", "projects": [{"id": "a", "cost": 0}]}`,
+      `"projects[0].cost": must be at least 1`,
+    ),
+    (
+      `{"budget": 10, "leftovers": "keep", "rival": []}`,
+      "line 1: rival isn't allowed here. Did you mean rivals?",
+    ),
+
+    // If the second were to replace the first, rivals could win together.
+    (
+      `{"budget": 10, "leftovers": "keep", "rivals": [["a", "b"]], "rivals": []}`,
+      `"rivals": appears twice`,
+    ),
+  )
+  expect_refusal(file, message)
+}
+
+const no_projects = vote_of(10, [], [""])
+
+test "a vote with no ballots, or with a repeated or unknown id, is told so" with scenarios {
+  (vote, message) = each(
+    (vote_of(10, [], []), "there are no ballots to share the budget among"),
+    (vote_of(10, [("a", 1), ("a", 1)], []), `two projects have the id "a"`),
+    (vote_of(10, [], [], ["a"]), `a set of rivals has "a", which isn't a project`),
+    (vote_by([("王", none, "a")], no_projects), `voter "王" approves "a", which isn't a project`),
+    (
+      vote_by([("ann\nbo", none, ""), ("ann\nbo", none, "")], no_projects),
+      `voter "ann\nbo" has more than one ballot`,
+    ),
+  )
+  expect_refusal(json_of(vote), message)
 }
 
 test "an unknown ranking is refused by name" with scenarios {
@@ -287,17 +300,8 @@ test "an unknown ranking is refused by name" with scenarios {
     `{"per_cost": 1}`,
     `{"per_cost": null}`,
   )
-  with_tool(() => {
-    vote = vote_with(
-      `"projects": [], "ballots": [{"voter": "ann", "approves": []}], "ranking": ` + ranking
-    )
-    reason = if ranking == "null" { "is null" } else { "must be top_contribution or per_cost" }
-    expect run_command("-", input: vote) == refused(`"ranking": ` + reason)
-  })
-}
-
-fn vote_raised_by(raise: Str) -> Text {
-  vote_with(`"projects": [], "ballots": [{"voter": "ann", "approves": []}], "raise": ` + raise)
+  reason = if ranking == "null" { "is null" } else { "must be top_contribution or per_cost" }
+  expect_refusal(json_of(no_projects, [("ranking", ranking)]), `"ranking": ` + reason)
 }
 
 test "a raise is refused by name unless it has just two whole numbers, each in range"
@@ -316,50 +320,29 @@ test "a raise is refused by name unless it has just two whole numbers, each in r
     ("10", `"raise": must be an object`),
     ("null", `"raise": is null`),
   )
-  with_tool(() => {
-    expect run_command("-", input: vote_raised_by(raise)) == refused(message)
-  })
-}
-
-test "a repeated or unknown id is named, and so is a repeated member" with scenarios {
-  with_tool(() => {
-    project = `{"id": "a", "cost": 1}`
-    ballot = `{"voter": "ann\nbo", "approves": []}`
-    expect run_command(
-      "-",
-      input: vote_with(`"projects": [` + "{project}, {project}" + `], "ballots": []`),
-    ) == refused(`two projects have the id "a"`)
-    expect run_command(
-      "-",
-      input: vote_with(`"projects": [], "ballots": [` + "{ballot}, {ballot}]"),
-    ) == refused(`voter "ann\nbo" has more than one ballot`)
-    expect run_command("-", input: vote_with(`"projects": [], "rivals": [["a"]], "ballots": []`))
-      == refused(`a set of rivals has "a", which isn't a project`)
-
-    // If the second were to replace the first, rivals could win together.
-    expect run_command("-", input: vote_with(`"rivals": [["a", "b"]], "rivals": []`))
-      == refused(`"rivals": appears twice`)
-  })
+  expect_refusal(json_of(no_projects, [("raise", raise)]), message)
 }
 
 test "one person can't get two purses by spelling an id in two ways" with scenarios {
   spelling = each("a123", "Ａ１２３", "A123 ", "ａ１２３\u{3000}")
-  with_tool(() => {
-    vote = `{"budget": 90, "leftovers": "keep", "projects": [{"id": "lamps", "cost": 60}], `
-      + `"ballots": [{"voter": "A123", "approves": ["lamps"]}, {"voter": "B456", "approves": []}, `
-      + `{"voter": "`
-      + spelling
-      + `", "approves": ["lamps"]}]}`
-    expect run_command("-", input: vote)
-      == refused(`voter "A123" has more than one ballot, one of them as "` + spelling + `"`)
-  })
+  vote = vote_by(
+    [("A123", none, "lamps"), ("B456", none, ""), (spelling, none, "lamps")],
+    vote_of(90, [("lamps", 60)], []),
+  )
+  expect_refusal(
+    json_of(vote),
+    `voter "A123" has more than one ballot, one of them as "` + spelling + `"`,
+  )
 }
 
 test "a voter is found by another spelling, but a space inside an id counts" with scenarios {
   with_tool(() => {
-    vote = `{"budget": 90, "leftovers": "keep", "projects": [{"id": "lamps", "cost": 40}], `
-      + `"ballots": [{"voter": "A 123", "approves": []}, {"voter": "A123", "approves": ["lamps"]}, `
-      + `{"voter": "B456", "approves": ["lamps"]}]}`
+    ballots: List<(Str, CastAt?, Str)> = [
+      ("A 123", none, ""),
+      ("A123", none, "lamps"),
+      ("B456", none, "lamps"),
+    ]
+    vote = json_of(vote_by(ballots, vote_of(90, [("lamps", 40)], [])))
     expect run_command("- --voter ' ａ123'", input: vote) == CommandResult {
       stdout: "Your purse: 30\n  lamps: 20\nLeft after the main rounds: 10\nUnspent: 10\n",
     }
@@ -370,25 +353,23 @@ test "a voter is found by another spelling, but a space inside an id counts" wit
   })
 }
 
-// The garden and the court are rivals.
-fn vote_by(ballots: [Str]) -> Text {
-  `{"budget": 90, "projects": [{"id": "garden", "cost": 60}, {"id": "court", "cost": 50}, `
-    + `{"id": "lamps", "cost": 30}], "rivals": [["garden", "court"]], `
-    + `"leftovers": "most_approved", "ballots": [`
-    + "{ballots.join(", ")}]}"
-}
+const garden_or_court =
+  vote_of(90, [("garden", 60), ("court", 50), ("lamps", 30)], [], ["garden court"], :most_approved)
 
 test "a voter's receipt is for their latest ballot, wherever it's listed" with scenarios {
-  var ballots: List<Str> = [
-    `{"voter": "a123", "cast_at": 9, "approves": ["court"]}`,
-    `{"voter": "Ａ１２３", "cast_at": 100, "approves": ["lamps"]}`,
-    `{"voter": " A123 ", "cast_at": 10, "approves": ["garden"]}`,
-    `{"voter": "bo", "approves": ["court"]}`,
-    `{"voter": "chen", "approves": ["court"]}`,
-  ]
-  ballots.swap(1, each(0, 1, 4))
+  var vote = vote_by(
+    [
+      ("a123", 9, "court"),
+      ("Ａ１２３", 100, "lamps"),
+      (" A123 ", 10, "garden"),
+      ("bo", none, "court"),
+      ("chen", none, "court"),
+    ],
+    garden_or_court,
+  )
+  vote.ballots.swap(1, each(0, 1, 4))
   with_tool(() => {
-    expect run_command("- --voter a123", input: vote_by(ballots)) == CommandResult {
+    expect run_command("- --voter a123", input: json_of(vote)) == CommandResult {
       stdout: "Your purse: 30\n  lamps: 30\nLeft after the main rounds: 0\nUnspent: 0\n",
     }
   })
@@ -397,41 +378,35 @@ test "a voter's receipt is for their latest ballot, wherever it's listed" with s
 test "a correction that can't be counted is named" with scenarios {
   repeated = `voter "ann" has more than one ballot`
   tie = ", and two share the latest cast_at"
-  cases: List<(Str, Text)> = [
-    (`{"voter": "ann", "approves": ["lamps"]}`, repeated),
-    (`{"voter": "ann", "cast_at": 2, "approves": []}`, repeated + tie),
-    (`{"voter": "Ann", "cast_at": 2, "approves": []}`, repeated + `, one of them as "Ann"` + tie),
-    (
-      `{"voter": "ann", "cast_at": 0, "approves": ["pool"]}`,
-      `voter "ann" approves "pool", which isn't a project`,
-    ),
-    (`{"voter": "ann", "cast_at": -1, "approves": []}`, `"ballots[3].cast_at": must be at least 0`),
-  ]
-  (ballot, message) = each(cases)
-  vote = vote_by([
-    `{"voter": "ann", "cast_at": 1, "approves": ["court"]}`,
-    `{"voter": "ann", "cast_at": 2, "approves": ["garden"]}`,
-    `{"voter": "bo", "approves": ["lamps"]}`,
-    ballot,
-  ])
-  with_tool(() => { expect run_command("-", input: vote) == refused(message) })
+  (ballot, message) = each<((Str, CastAt?, Str), Text)>(
+    (("ann", none, "lamps"), repeated),
+    (("ann", 2, ""), repeated + tie),
+    (("Ann", 2, ""), repeated + `, one of them as "Ann"` + tie),
+    (("ann", 0, "pool"), `voter "ann" approves "pool", which isn't a project`),
+    (("ann", 777, ""), `"ballots[3].cast_at": must be at least 0`),
+  )
+  vote = vote_by(
+    [("ann", 1, "court"), ("ann", 2, "garden"), ("bo", none, "lamps"), ballot],
+    garden_or_court,
+  )
+
+  // A Vote can't hold a negative time.
+  expect_refusal(json_of(vote).replace("777", "-1"), message)
 }
 
 test "a ballot with no voter id refuses the vote, and the first is named" with scenarios {
-  timed = vote_by([
-    `{"voter": "ann", "cast_at": 1, "approves": ["lamps"]}`,
-    `{"voter": "", "cast_at": 1, "approves": ["garden"]}`,
-    `{"voter": "", "cast_at": 2, "approves": ["garden"]}`,
-    `{"voter": " ", "cast_at": 3, "approves": ["lamps"]}`,
-  ])
-  untimed = vote_by([
-    `{"voter": "ann", "approves": ["lamps"]}`,
-    `{"voter": "bo", "approves": ["garden"]}`,
-    `{"voter": "\u3000\t", "approves": ["garden"]}`,
-  ])
+  timed = vote_by(
+    [("ann", 1, "lamps"), ("", 1, "garden"), ("", 2, "garden"), (" ", 3, "lamps")],
+    garden_or_court,
+  )
+  untimed = vote_by(
+    [("ann", none, "lamps"), ("bo", none, "garden"), ("\u{3000}\t", none, "garden")],
+    garden_or_court,
+  )
   with_tool(() => {
-    expect run_command("-", input: timed) == refused("ballot 2 has no voter id")
-    expect run_command("- --voter ann", input: untimed) == refused("ballot 3 has no voter id")
+    expect run_command("-", input: json_of(timed)) == refused("ballot 2 has no voter id")
+    expect run_command("- --voter ann", input: json_of(untimed))
+      == refused("ballot 3 has no voter id")
   })
 }
 

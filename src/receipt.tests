@@ -1,7 +1,7 @@
 import ./election { Ranking }
 import ./equal_shares { count }
 import ./model { Ratio, model_count, ratio, total }
-import ./samples { raised, random_vote, timed_vote, vote_of }
+import ./samples { raised, random_vote, vote_by, vote_of }
 
 fn listed(outcome: Outcome, payments: [Payment]) -> List<(Text, Text)> {
   payments.map(payment => (outcome.election.projects[payment.project].id, payment.amount.exact()))
@@ -39,7 +39,7 @@ test "there's no receipt for a ballot that nobody cast" {
 }
 
 test "there's no receipt for a ballot that was replaced" {
-  outcome = count(timed_vote([("ann", 1, "a"), ("ann", 2, "b")]))
+  outcome = count(vote_by([("ann", 1, "a"), ("ann", 2, "b")]))
   expect receipt_for(outcome, ["a"]) is none
   expect receipt_for(outcome, ["b"])?.purse.exact() == "9"
 }

@@ -6,7 +6,7 @@ import ./amount { Amount, natural }
 import ./election { Ballot, Budget, CastAt, Project, Ranking, Vote }
 import ./equal_shares { count }
 import ./model { Model, Ratio, model_count, ratio, total }
-import ./samples { raised, random_vote, timed_vote, vote_of }
+import ./samples { raised, random_vote, vote_by, vote_of }
 
 fn text_of(vote: Vote) -> Text { account_text(account_of(count(vote))) }
 
@@ -18,7 +18,7 @@ test "the account doesn't say that a ruled-out rival couldn't be paid for" {
 }
 
 test "the number of replaced ballots has commas" {
-  vote = timed_vote(List.filled_by(1235, at => ("ann"[..], CastAt.of(at), "a"[..])))
+  vote = vote_by(List.filled_by(1235, at => ("ann"[..], CastAt.of(at), "a"[..])))
   expect text_of(vote).lines()[1..3]
     == ["Voters: 1, each with a purse of 9", "Ballots replaced by later ones: 1,234"]
 }

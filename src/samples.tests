@@ -1,4 +1,5 @@
 // Short ways for tests to write a vote.
+import json
 import random
 import ./election {
   Ballot, Budget, CastAt, Cost, LeftoverRule, MaxSteps, Project, Raise, Ranking, StepPercent, Vote,
@@ -56,16 +57,53 @@ pub fn random_vote(seed: u64, ranking: Ranking, has_raise: Bool = false) -> Vote
   if has_raise { raised(vote, 1 + rng.below(100), 1 + rng.below(6)) } else { vote }
 }
 
-// A vote on projects a and b, in which each ballot is a voter, a time and approvals.
-pub fn timed_vote(ballots: [(Str, CastAt?, Str)]) -> Vote {
+// Each ballot is a voter, a time and approvals. Unless other terms are given, the vote is on
+// projects a and b.
+pub fn vote_by(
+  ballots: [(Str, CastAt?, Str)],
+  terms: Vote = vote_of(9, [("a", 1), ("b", 1)], []),
+) -> Vote {
   Vote {
-    ..vote_of(9, [("a", 1), ("b", 1)], []),
+    ..terms,
     ballots: ballots.map(((voter, cast_at, ids)) => Ballot {
       voter,
       cast_at,
       approves: ids_in(ids),
     }),
   }
+}
+
+// Writes a vote's file, with its terms on line 1 and each ballot on a line of its own. A ranking or
+// a raise is written only through `more`, whose members go in as they are, right or wrong.
+pub fn json_of(vote: Vote, more: [(Str, Str)] = []) -> Text {
+  var members: List<(Str, Text)> = [
+    ("budget", "{vote.budget}"),
+    ("leftovers", json.quote(vote.leftovers.name)),
+    ("projects", "[{vote.projects.map(project_json).join(", ")}]"),
+  ]
+  if not vote.rivals.is_empty() { members.push(("rivals", json.encode(vote.rivals))) }
+  for (name, value) in more { members.push((name, value)) }
+  members.push(("ballots", "[\n{vote.ballots.map(ballot_json).join(",\n")}]"))
+  object_json(members)
+}
+
+fn project_json(project: Project) -> Text {
+  var members: List<(Str, Text)> = [("id", json.quote(project.id)), ("cost", "{project.cost}")]
+  if project.name is some(name) { members.push(("name", json.quote(name))) }
+  object_json(members)
+}
+
+fn ballot_json(ballot: Ballot) -> Text {
+  var members: List<(Str, Text)> = [
+    ("voter", json.quote(ballot.voter)),
+    ("approves", json.encode(ballot.approves)),
+  ]
+  if ballot.cast_at is some(time) { members.push(("cast_at", "{time}")) }
+  object_json(members)
+}
+
+fn object_json(members: [(Str, Text)]) -> Text {
+  "\{{members.map(((name, value)) => "{json.quote(name)}: {value}").join(", ")}}"
 }
 
 // Gives each voter up to three earlier ballots, which may tie with each other, and shuffles them
