@@ -1,6 +1,6 @@
 import random
 import ./src/model { model_count, weeded }
-import ./src/samples { random_vote, with_earlier_ballots }
+import ./src/samples { random_votes, with_earlier_ballots }
 
 fn respelled(id: Str, edit rng: random.Rng) -> Text {
   spellings: List<Text> = [id, id.upper_ascii(), id.replace("v", "Ｖ"), " {id}\u{3000}"]
@@ -8,10 +8,8 @@ fn respelled(id: Str, edit rng: random.Rng) -> Text {
 }
 
 test "any spelling of my id finds what my latest ballot paid, and a stranger's finds nothing" {
-  ranking = each(Ranking.all)
-  has_raise = each(false, true)
-  for seed in 0..500 {
-    received = with_earlier_ballots(random_vote(u64(seed), ranking, has_raise), u64(seed))
+  for seed, drawn in random_votes(500) {
+    received = with_earlier_ballots(drawn, u64(seed))
     var vote = copy received, rng = random.new(u64(seed))
     for edit ballot in vote.ballots { ballot.voter = respelled(ballot.voter, edit rng) }
 

@@ -1,7 +1,6 @@
-import ./election { Ranking }
 import ./equal_shares { count }
 import ./model { model_count, total }
-import ./samples { random_vote, vote_of, with_earlier_ballots }
+import ./samples { random_votes, vote_of, with_earlier_ballots }
 
 fn sample_account() -> Account {
   ballots: List<Str> = ["a b d", "a d", "a", "b", "b c e"]
@@ -47,11 +46,8 @@ test "a loser is told of the first rival that won, even if that won from the lef
 }
 
 test "the awards' budgets and rivals agree with the vote as the organizers wrote it" {
-  ranking = each(Ranking.all)
-  has_raise = each(false, true)
   var ruled_out_after_turn = 0
-  for seed in 0..1000 {
-    vote = random_vote(u64(seed), ranking, has_raise)
+  for seed, vote in random_votes(1000) {
     account = account_of(count(vote))
     var left = vote.budget, running = copy vote.projects, beaten_by = Map<Text, Text>()
     for award in account.rounds.map(round => round.award) + account.leftover_rounds {
@@ -85,10 +81,7 @@ test "the awards' budgets and rivals agree with the vote as the organizers wrote
 }
 
 test "the account has every project once, and its figures match the model's" {
-  ranking = each(Ranking.all)
-  has_raise = each(false, true)
-  for seed in 0..1000 {
-    vote = random_vote(u64(seed), ranking, has_raise)
+  for seed, vote in random_votes(1000) {
     account = account_of(count(vote))
     voters = model_count(vote).voters
     listed = account.winners + account.unfunded.map(lost => lost.project.id)
@@ -110,10 +103,7 @@ test "the account has every project once, and its figures match the model's" {
 }
 
 test "earlier ballots change nothing in the account but the number replaced" {
-  ranking = each(Ranking.all)
-  has_raise = each(false, true)
-  for seed in 0..500 {
-    vote = random_vote(u64(seed), ranking, has_raise)
+  for seed, vote in random_votes(500) {
     received = with_earlier_ballots(vote, u64(seed))
     earlier = received.ballots.size - vote.ballots.size
     var expected = account_of(count(vote))

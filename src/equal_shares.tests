@@ -1,7 +1,7 @@
 import random
 import ./election { LeftoverRule, Ranking }
 import ./model { model_count }
-import ./samples { random_vote, vote_of, with_earlier_ballots }
+import ./samples { random_vote, random_votes, vote_of, with_earlier_ballots }
 
 // Each of the ten purses holds 10, which leaves every project short in the main rounds.
 fn too_dear(leftovers: LeftoverRule, rivals: [Str] = []) -> Outcome {
@@ -63,10 +63,7 @@ test "costs that add up to more than an Int holds are still compared exactly" {
 }
 
 test "the winners and top contributions match a plain model's" {
-  ranking = each(Ranking.all)
-  has_raise = each(false, true)
-  for seed in 0..3000 {
-    vote = random_vote(u64(seed), ranking, has_raise)
+  for seed, vote in random_votes(3000) {
     outcome = count(vote)
     model = model_count(vote)
     tops = outcome.ledger.rounds.map(round => outcome.ledger.amount(round.top).exact())
@@ -76,10 +73,8 @@ test "the winners and top contributions match a plain model's" {
 }
 
 test "the winners of a vote with corrections match the model's" {
-  ranking = each(Ranking.all)
-  has_raise = each(false, true)
-  for seed in 0..500 {
-    vote = with_earlier_ballots(random_vote(u64(seed), ranking, has_raise), u64(seed))
+  for seed, drawn in random_votes(500) {
+    vote = with_earlier_ballots(drawn, u64(seed))
     expect (seed, count(vote).winner_ids()) == (seed, model_count(vote).winners.map(won => won.id))
   }
 }

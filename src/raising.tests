@@ -1,6 +1,6 @@
-import ./election { Cost, Ranking, Vote }
+import ./election { Cost, Vote }
 import ./model { model_count }
-import ./samples { raised, random_vote, vote_of }
+import ./samples { raised, random_votes, vote_of }
 
 // Gives each step's winners, and then where and why the raising stopped.
 fn steps_of(vote: Vote) -> Text {
@@ -59,10 +59,8 @@ test "a step whose winners cost more than an Int holds is over the budget" {
 }
 
 test "the steps, and where they stop, match a plain model's" {
-  ranking = each(Ranking.all)
   var reasons = Set<Text>()
-  for seed in 0..1000 {
-    vote = random_vote(u64(seed), ranking, has_raise: true)
+  for seed, vote in random_votes(1000, all_raised: true) {
     model = model_count(vote)
     lists = model.steps.map(winners => winners.map(winner => winner.id).join(" "))
     expect (seed, steps_of(vote))

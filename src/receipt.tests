@@ -1,7 +1,6 @@
-import ./election { Ranking }
 import ./equal_shares { count }
 import ./model { Ratio, model_count, ratio, total }
-import ./samples { raised, random_vote, vote_by, vote_of }
+import ./samples { raised, random_votes, vote_by, vote_of }
 
 fn listed(outcome: Outcome, payments: [Payment]) -> List<(Text, Text)> {
   payments.map(payment => (outcome.election.projects[payment.project].id, payment.amount.exact()))
@@ -61,10 +60,7 @@ test "a raise that's past 64 bits, and isn't whole, is taken back exactly" {
 }
 
 test "receipts match the model, and add up to each purse, each winner's cost and the raise" {
-  ranking = each(Ranking.all)
-  has_raise = each(false, true)
-  for seed in 0..1000 {
-    vote = random_vote(u64(seed), ranking, has_raise)
+  for seed, vote in random_votes(1000) {
     outcome = count(vote)
     model = model_count(vote)
     var everyones = List<Payment>(), taken_back = List<Ratio>()
@@ -76,7 +72,7 @@ test "receipts match the model, and add up to each purse, each winner's cost and
       payments = receipt.payments + receipt.leftover_shares
       spent = payments.map(payment => as_ratio(payment.amount))
       taken = receipt.taken_back.map(amount => as_ratio(amount))
-      expect taken == if has_raise { model.taken_back(vote, voter) } else { none }
+      expect taken == if vote.raise is not none { model.taken_back(vote, voter) } else { none }
       expect as_ratio(receipt.purse) == model.purse
       expect total(spent + [taken else ratio(0), as_ratio(receipt.unspent)]) == model.purse
       everyones.extend(payments)

@@ -3,10 +3,10 @@ import random
 import unicode
 import ./account { account_of }
 import ./amount { Amount, natural }
-import ./election { Ballot, Budget, CastAt, Project, Ranking, Vote }
+import ./election { Ballot, Budget, CastAt, Project, Vote }
 import ./equal_shares { count }
 import ./model { Model, Ratio, model_count, ratio, total }
-import ./samples { raised, random_vote, vote_by, vote_of }
+import ./samples { raised, random_votes, vote_by, vote_of }
 
 fn text_of(vote: Vote) -> Text { account_text(account_of(count(vote))) }
 
@@ -211,10 +211,7 @@ fn Auditor.held_for(self, project: Project) -> Ratio {
 }
 
 test "every line of the account is true of the count" {
-  ranking = each(Ranking.all)
-  has_raise = each(false, true)
-  for seed in 0..1000 {
-    vote = random_vote(u64(seed), ranking, has_raise)
+  for seed, vote in random_votes(1000) {
     var auditor = Auditor { vote, model: model_count(vote), running: vote.projects }
     var false_lines = List<Text>()
     for line in text_of(vote).lines() {
@@ -232,10 +229,8 @@ fn raising_in(text: Str) -> List<Text> {
 }
 
 test "the account leaves out no change of winners" {
-  ranking = each(Ranking.all)
   var drops = 0
-  for seed in 0..1000 {
-    vote = random_vote(u64(seed), ranking, has_raise: true)
+  for seed, vote in random_votes(1000, all_raised: true) {
     lines = raising_in(text_of(vote))
     auditor = Auditor { vote, model: model_count(vote), running: vote.projects }
     expect (seed, lines) == (seed, auditor.true_raising())

@@ -57,6 +57,14 @@ pub fn random_vote(seed: u64, ranking: Ranking, has_raise: Bool = false) -> Vote
   if has_raise { raised(vote, 1 + rng.below(100), 1 + rng.below(6)) } else { vote }
 }
 
+// A vote for each seed, which is its place in the list. A test that calls this runs once for each
+// ranking, both with and without a raise unless they're `all_raised`.
+pub fn random_votes(seeds: Size, all_raised: Bool = false) -> List<Vote> {
+  ranking = each(Ranking.all)
+  has_raise = all_raised or each(false, true)
+  List.filled_by(seeds, seed => random_vote(u64(seed), ranking, has_raise))
+}
+
 // Each ballot is a voter, a time and approvals. Unless other terms are given, the vote is on
 // projects a and b.
 pub fn vote_by(
