@@ -31,8 +31,31 @@ def random_vote(rng, ranking, voters, projects):
     }
 
 
+def costs_of(vote):
+    return {project["id"]: project["cost"] for project in vote["projects"]}
+
+
+def supporters_of(vote):
+    return {id: [b["voter"] for b in vote["ballots"] if id in b["approves"]] for id in costs_of(vote)}
+
+
+def are_rivals(vote, a, b):
+    return any(a in ids and b in ids for ids in vote["rivals"])
+
+
+def still_running(vote, winners):
+    return [id for id in costs_of(vote) if not any(id == won or are_rivals(vote, id, won) for won in winners)]
+
+
+def leftover_order(vote):
+    costs, supporters = costs_of(vote), supporters_of(vote)
+    best_value = vote["leftovers"] == "best_value"
+    merit = {id: Fraction(len(supporters[id]), costs[id] if best_value else 1) for id in costs}
+    return sorted(costs, key=lambda id: (-merit[id], -len(supporters[id]), costs[id]))
+
+
 def smallest_top(purses, cost):
-    """Raises an equal share until nobody else falls short of it."""
+    """Increases an equal share until nobody else falls short of it."""
     while purses:
         share = Fraction(cost, len(purses))
         if min(purses) >= share:
@@ -47,10 +70,10 @@ def plain_rounds(vote, percent=0):
     ballots = vote["ballots"]
     purse = Fraction(vote["budget"], len(ballots)) * (1 + Fraction(percent, 100))
     purses = {ballot["voter"]: purse for ballot in ballots}
-    costs = {project["id"]: project["cost"] for project in vote["projects"]}
-    supporters = {id: [b["voter"] for b in ballots if id in b["approves"]] for id in costs}
-    running, rounds = list(costs), []
+    costs, supporters = costs_of(vote), supporters_of(vote)
+    rounds = []
     while True:
+        running = still_running(vote, [id for id, _ in rounds])
         tops = {id: smallest_top([purses[v] for v in supporters[id]], costs[id]) for id in running}
         affordable = [id for id in running if tops[id] is not None]
         if not affordable:
@@ -61,46 +84,45 @@ def plain_rounds(vote, percent=0):
         for voter in supporters[winner]:
             purses[voter] -= min(purses[voter], tops[winner])
         rounds.append((winner, tops[winner]))
-        out = {winner}.union(*(ids for ids in vote["rivals"] if winner in ids))
-        running = [id for id in running if id not in out]
 
 
 def plain_leftovers(vote, main_winners):
     """Picks the rule's first choice among the projects that have room, until none has."""
-    costs = {project["id"]: project["cost"] for project in vote["projects"]}
-    approvals = Counter(id for ballot in vote["ballots"] for id in set(ballot["approves"]))
+    costs, supporters, order = costs_of(vote), supporters_of(vote), leftover_order(vote)
     winners = list(main_winners)
     while vote["leftovers"] != "keep":
         left = vote["budget"] - sum(costs[id] for id in winners)
-        out = set(winners).union(*(ids for ids in vote["rivals"] if set(ids) & set(winners)))
-        fitting = [id for id in costs if id not in out and approvals[id] and costs[id] <= left]
+        fitting = [id for id in still_running(vote, winners) if supporters[id] and costs[id] <= left]
         if not fitting:
             break
-        per_cost = vote["leftovers"] == "best_value"
-        value = {id: Fraction(approvals[id], costs[id] if per_cost else 1) for id in fitting}
-        winners.append(max(fitting, key=lambda id: (value[id], approvals[id], -costs[id])))
+        winners.append(min(fitting, key=order.index))
     return winners[len(main_winners):]
 
 
-def check_shortfalls(vote, account, purses, picks):
-    costs = {project["id"]: project["cost"] for project in vote["projects"]}
-    held = {id: [purses[b["voter"]] for b in vote["ballots"] if id in b["approves"]] for id in costs}
-    per_cost = vote["leftovers"] == "best_value"
-    value = {id: Fraction(len(held[id]), costs[id] if per_cost else 1) for id in costs}
-    queue = sorted(costs, key=lambda id: (-value[id], -len(held[id]), costs[id]))
+def picks_ahead_of(id, order, picks):
+    return [ahead for ahead in order[:order.index(id)] if ahead in picks]
+
+
+def check_named_rivals(vote, account, picks):
+    """An approved loser is told of the first rival that won before its turn, and of no other."""
+    supporters, order = supporters_of(vote), leftover_order(vote)
     main_winners = [id for id in account["winners"] if id not in picks]
     for lost in account["unfunded"]:
         id = lost["project"]["id"]
-        earlier = main_winners + [ahead for ahead in queue[:queue.index(id)] if ahead in picks]
-        rivals = (won for won in earlier if held[id] and any(id in ids and won in ids for ids in vote["rivals"]))
+        earlier = main_winners + picks_ahead_of(id, order, picks)
+        rivals = (won for won in earlier if supporters[id] and are_rivals(vote, id, won))
         assert ("rival_won" in lost["reason"] and lost["reason"]["rival_won"]) == next(rivals, False)
 
+
+def check_shortfalls(vote, account, purses, picks):
+    costs, supporters, order = costs_of(vote), supporters_of(vote), leftover_order(vote)
     short = [lost for lost in account["unfunded"] if "supporters_had" in lost["reason"]]
     assert short
     for lost in short:
         id = lost["project"]["id"]
-        left = sum(purses.values()) - sum(costs[ahead] for ahead in queue[:queue.index(id)] if ahead in picks)
-        assert lost["short_by"]["exact"] == str(costs[id] - sum(held[id]))
+        held = sum(purses[voter] for voter in supporters[id])
+        left = sum(purses.values()) - sum(costs[ahead] for ahead in picks_ahead_of(id, order, picks))
+        assert lost["short_by"]["exact"] == str(costs[id] - held)
         assert lost.get("leftovers_at_turn") == (None if vote["leftovers"] == "keep" else left)
 
 
@@ -109,7 +131,7 @@ def check_against_plain_count(rng, ranking):
     rounds, purses = plain_rounds(vote)
     assert rounds[-1][1].denominator > 2**64
     main_winners = [id for id, _ in rounds]
-    costs = {project["id"]: project["cost"] for project in vote["projects"]}
+    costs = costs_of(vote)
     pool = sum(purses.values())
     picks = {}
     for rule in ["keep", "most_approved", "best_value"]:
@@ -119,6 +141,7 @@ def check_against_plain_count(rng, ranking):
         printed = [(r["award"]["project"]["id"], r["top_contribution"]["exact"]) for r in account["rounds"]]
         assert printed == [(id, str(top)) for id, top in rounds]
         assert account["winners"] == main_winners + picks[rule]
+        check_named_rivals(vote, account, picks[rule])
         check_shortfalls(vote, account, purses, picks[rule])
 
         unspent = pool - sum(costs[id] for id in picks[rule])
@@ -136,7 +159,7 @@ def check_against_plain_count(rng, ranking):
 
 def plain_raise(vote):
     """Returns the winners of each step that was counted, the percent that stands, and why."""
-    costs = {project["id"]: project["cost"] for project in vote["projects"]}
+    costs = costs_of(vote)
     step_percent, max_steps = vote["raise"]["step_percent"], vote["raise"]["max_steps"]
     steps = [[id for id, _ in plain_rounds(vote)[0]]]
     for step in range(max_steps + 1):
@@ -153,7 +176,7 @@ def check_a_raise(rng, ranking, step_percent, max_steps):
     """Returns why the raising stopped."""
     vote = random_vote(rng, ranking, voters=60, projects=40)
     vote["raise"] = {"step_percent": step_percent, "max_steps": max_steps}
-    costs = {project["id"]: project["cost"] for project in vote["projects"]}
+    costs = costs_of(vote)
     steps, percent, stopped = plain_raise(vote)
     account = run(vote)
     history = account["raise"]
