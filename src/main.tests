@@ -27,7 +27,11 @@ fn expect_refusal(file: Str, message: Str) {
 test "each sample and fixture gives its saved output, from a file or from standard input"
     with scenarios {
   (vote, options, ending) = each(
+    ("garden", "", "txt"),
     ("riverside", "", "txt"),
+    ("cheaper_wins_tie", "", "txt"),
+    ("no_budget", "", "txt"),
+    ("empty_purse", "--voter ann", "receipt.txt"),
 
     // Other programs read these members' names, so renaming a field has to fail a test.
     ("best_value", "--json", "account.json"),
@@ -50,6 +54,7 @@ test "each sample and fixture gives its saved output, from a file or from standa
     ("corrected", "", "txt"),
     ("corrected_to_blank", "--json", "account.json"),
     ("corrected_and_raised", "", "txt"),
+    ("tie_replaced", "", "txt"),
     ("none_replaced", "", "txt"),
 
     // An id that has a semicolon is in quotes.
@@ -188,6 +193,7 @@ test "a voter sees where the purse went" with scenarios {
     expect statement.at("payments").item(0).at("amount").at("exact").text() == "240000/7"
     expect statement.at("leftover_shares").item(0).at("amount").at("exact").text() == "345000/7"
     expect run_command("riverside.json --voter town-9") == refused(`voter "town-9" has no ballot`)
+    expect run_command("garden.json --voter dai") == refused(`voter "dai" has no ballot`)
   })
 }
 
@@ -392,6 +398,25 @@ test "a correction that can't be counted is named" with scenarios {
 
   // A Vote can't hold a negative time.
   expect_refusal(json_of(vote).replace("777", "-1"), message)
+}
+
+test "a tie is told in the spellings of the two ballots that tie" with scenarios {
+  vote = vote_by(
+    [("ann", 1, "court"), ("Ann", 2, "garden"), ("bo", none, "lamps"), ("ANN", 2, "garden")],
+    Vote { ..garden_or_court, budget: 100 },
+  )
+  expect_refusal(
+    json_of(vote),
+    `voter "Ann" has more than one ballot, one of them as "ANN", and two share the latest cast_at`,
+  )
+}
+
+test "an unknown project is named ahead of an earlier tie and a later missing id" with scenarios {
+  vote = vote_by(
+    [("ann", 2, "garden"), ("ann", 2, "court"), ("bo", none, "pool"), ("", none, "lamps")],
+    Vote { ..garden_or_court, budget: 100 },
+  )
+  expect_refusal(json_of(vote), `voter "bo" approves "pool", which isn't a project`)
 }
 
 test "a ballot with no voter id refuses the vote, and the first is named" with scenarios {
