@@ -6,34 +6,36 @@ import ./src/account as accounts
 import ./src/amount
 import ./src/election
 import ./src/equal_shares as counting
+import ./src/problem
 import ./src/raising
 import ./src/receipt as receipts
 import ./src/report
 import ./src/rounds
 import ./src/split
+import ./src/vote
 import ./src/vote_file
 
 // What the organizers supply.
-pub type Vote = election.Vote
-pub type Project = election.Project
-pub type Ballot = election.Ballot
-pub type CastAt = election.CastAt
-pub type Budget = election.Budget
-pub type Cost = election.Cost
-pub type LeftoverRule = election.LeftoverRule
-pub type Ranking = election.Ranking
-pub type Raise = election.Raise
-pub type StepPercent = election.StepPercent
-pub type MaxSteps = election.MaxSteps
+pub type Vote = vote.Vote
+pub type Project = vote.Project
+pub type Ballot = vote.Ballot
+pub type CastAt = vote.CastAt
+pub type Budget = vote.Budget
+pub type Cost = vote.Cost
+pub type LeftoverRule = vote.LeftoverRule
+pub type Ranking = vote.Ranking
+pub type Raise = vote.Raise
+pub type StepPercent = vote.StepPercent
+pub type MaxSteps = vote.MaxSteps
 
 // Why a vote is refused.
 pub type Unreadable = vote_file.Unreadable
-pub type Problem = election.Problem
+pub type Problem = problem.Problem
 
 // The result of a count, in exact amounts.
 pub type Outcome = counting.Outcome
 pub type Election = election.Election
-pub type Position = election.Position
+pub type Position = vote.Position
 pub type Ledger = rounds.Ledger
 pub type Round = rounds.Round
 pub type Percent = rounds.Percent

@@ -9,8 +9,7 @@ import ./audit {
   is_figure, is_purse, is_reason, is_ruled_out, is_running, is_statement, ruled_out_by,
 }
 import ./election {
-  Budget, Cost, Election, LeftoverRule, Position, Ranking, StepPercent, Vote,
-  dropping_a_replaced_ballot_keeps_what_stands, is_replaced, is_valid, lacks_ballot,
+  Election, dropping_a_replaced_ballot_keeps_what_stands, is_replaced, is_valid, lacks_ballot,
   same_approvals_give_same_election,
 }
 import ./equal_shares { Outcome, count }
@@ -19,6 +18,7 @@ import ./method { is_open }
 import ./raising { Stop }
 import ./receipt { Payment, Receipt, replay }
 import ./rounds { Percent, are_purses }
+import ./vote { Budget, Cost, LeftoverRule, Position, Ranking, StepPercent, Vote }
 
 pub data Account {
   budget: Budget,

@@ -5,11 +5,12 @@ import ./account {
   Unfunded,
 }
 import ./amount { Amount, is_exact, is_readable }
-import ./election { Election, Position, voters_for }
+import ./election { Election, voters_for }
 import ./equal_shares { Outcome }
 import ./leftovers { left_at_turn, ranks_above }
 import ./method { cost_in_parts, holdings }
 import ./receipt { Payment, Receipt }
+import ./vote { Position }
 
 pub spec fn has_right_totals(outcome: Outcome, account: Account) -> Bool {
   election = outcome.election

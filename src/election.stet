@@ -1,89 +1,13 @@
-// What the organizers supply, and the checked, anonymous form of it that gets counted.
+// The checked, anonymous form of a vote, which is what gets counted.
 part lemmas/election
 
 import big { Nat }
-import json { Json }
 import ./amount { natural }
+import ./problem { Problem }
+import ./vote {
+  Ballot, Budget, CastAt, Cost, LeftoverRule, Position, Project, Raise, Ranking, Vote,
+}
 import ./voter { voter_key }
-
-// Budgets and costs are whole numbers of one unit, such as New Taiwan dollars.
-pub type Budget = Int where it >= 0
-pub type Cost = Int where it >= 1
-
-// A project's position in the vote's list of projects.
-pub type Position = Size
-
-// Ballots and rival sets refer to a project by its id. The name is only for people to read.
-pub data Project { id: Text, name: Text? = none, cost: Cost }
-
-// When a ballot was cast, in a unit that the organizers choose. Larger is later.
-pub type CastAt = Int where it >= 0
-
-// `approves` has the ids of projects, in any order.
-pub data Ballot { voter: Text, cast_at: CastAt? = none, approves: List<Text> }
-
-// A null could be a time that got lost.
-Ballot is Json { null_is_none = false }
-
-// What to do with the money that the main rounds leave.
-pub type LeftoverRule =
-  | keep           // Leave it unspent.
-  | most_approved  // Fund the projects that still fit, starting with the most approved.
-  | best_value     // The same, starting with the most approvals for each unit of cost.
-
-// Which of the projects that can be paid for a main round funds.
-pub type Ranking =
-  | top_contribution  // The one with the smallest top contribution.
-  | per_cost          // The one whose top contribution, divided by its cost, is smallest.
-
-pub type StepPercent = Int where 1 <= it <= 100
-pub type MaxSteps = Int where 1 <= it <= 1_000
-
-// Each step adds `step_percent` of the starting purse to every purse, and counts again.
-pub data Raise { step_percent: StepPercent, max_steps: MaxSteps }
-
-// This has no line for Json, since `json.decode` would then skip a misspelled "rivals". Read
-// one with `read_vote`.
-pub data Vote {
-  budget: Budget,
-  leftovers: LeftoverRule,
-  ranking: Ranking = :top_contribution,
-  raise: Raise? = none,
-  projects: List<Project>,
-  rivals: List<List<Text>> = [],  // Each set has the ids of projects that need the same site.
-  ballots: List<Ballot>,
-}
-
-// Why a vote can't be counted.
-pub type Problem =
-  | no_ballots
-  | repeated_project(id: Text)
-  | no_voter_id(place: Int)                    // The ballot's place in the list, counting from 1.
-  | repeated_voter(first: Text, second: Text)  // The id as it's written on each ballot.
-  | tied_ballots(first: Text, second: Text)    // The same, for two that share the latest time.
-  | unknown_rival(id: Text)
-  | unknown_approval(voter: Text, id: Text)
-
-pub Problem is Shown {
-  fn text(self) -> Text {
-    match self {
-      :no_ballots => "there are no ballots to share the budget among"
-      :repeated_project(id) => "two projects have the id {json.quote(id)}"
-      :no_voter_id(place) => "ballot {place} has no voter id"
-      :repeated_voter(first, second) => repeated_text(first, second)
-      :tied_ballots(first, second) =>
-        "{repeated_text(first, second)}, and two share the latest cast_at"
-      :unknown_rival(id) => "a set of rivals has {json.quote(id)}, which isn't a project"
-      :unknown_approval(voter, id) =>
-        "voter {json.quote(voter)} approves {json.quote(id)}, which isn't a project"
-    }
-  }
-}
-
-fn repeated_text(first: Str, second: Str) -> Text {
-  text = "voter {json.quote(first)} has more than one ballot"
-  if first == second { text } else { "{text}, one of them as {json.quote(second)}" }
-}
 
 // There's a ballot, no project is there twice, it's clear whose each ballot is and which is their
 // latest, and every id that's named belongs to a project, even on a ballot that was replaced.

@@ -1,16 +1,18 @@
 // Chooses community projects by the method of equal shares. Start with `count`.
 import ./election {
-  Budget, Election, Position, Problem, Vote, differ_only_in_voters, is_replaced, is_shuffle,
-  is_valid, same_approvals_give_same_election, shuffling_keeps_what_stands,
+  Election, differ_only_in_voters, is_replaced, is_shuffle, is_valid,
+  same_approvals_give_same_election, shuffling_keeps_what_stands,
 }
 import ./leftovers { follows_rule, is_full, money_left, spend_leftovers }
 import ./method {
   cost_in_parts, holdings, is_best_round, is_finished, is_open, is_paid_round, loses_to,
   ranked_units, shares_budget,
 }
+import ./problem { Problem }
 import ./raising { Raising, follows_raise, run_steps }
 import ./rounds { Ledger }
 import ./split { falls_short, lower_falls_short_too, nothing_lower_pays, raised }
+import ./vote { Budget, Position, Vote }
 
 // The result of a vote. It has no voters' names.
 pub type Outcome {

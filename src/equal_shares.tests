@@ -1,7 +1,7 @@
 import random
-import ./election { LeftoverRule, Ranking }
 import ./model { model_count }
 import ./samples { random_vote, random_votes, vote_of, with_earlier_ballots }
+import ./vote { LeftoverRule, Ranking }
 
 // Each of the ten purses holds 10, which leaves every project short in the main rounds.
 fn too_dear(leftovers: LeftoverRule, rivals: [Str] = []) -> Outcome {

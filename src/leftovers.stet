@@ -1,8 +1,9 @@
 // Spends what the main rounds leave, by the rule that the vote declared.
 part lemmas/leftovers
 
-import ./election { Budget, Election, Position, voters_for }
+import ./election { Election, voters_for }
 import ./method { is_preferred }
+import ./vote { Budget, Position }
 
 // Returns the projects that the leftovers fund, in the order that they're chosen.
 pub fn spend_leftovers(election: Election, main_winners: [Position]) -> List<Position> {

@@ -1,7 +1,7 @@
 // These tests run the real main on a simulated machine.
 import server/scenarios { CommandResult, run_command, start_command }
-import ./election { CastAt, Vote }
 import ./samples { json_of, vote_by, vote_of }
+import ./vote { CastAt, Vote }
 
 // The samples are examples for people to read, and the fixtures are only for these tests.
 const sample_files = embed "../samples/"

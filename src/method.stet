@@ -2,9 +2,10 @@
 // claims use these definitions. Money is in the ledger's parts, and `done` is a number of rounds.
 part lemmas/method
 
-import ./election { Election, Position, voters_for }
+import ./election { Election, voters_for }
 import ./rounds { Ledger }
 import ./split { equal_tops_agree, falls_short, is_price, paying_top, raised }
+import ./vote { Position }
 
 // What's left in a ballot's purse. In each round whose project it approves, it pays the top
 // contribution, or all that it has if that's less.

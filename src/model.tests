@@ -1,6 +1,6 @@
 // A slow, plain count, written from SPEC.md and NOTES.md. It shares only the input's types with the
 // library, and keeps every purse as a fraction of its own.
-import ./election { Ballot, Project, Raise, Vote }
+import ./vote { Ballot, Project, Raise, Vote }
 
 pub data Ratio { over: Int, under: Int }
 

@@ -1,9 +1,10 @@
 // Runs the main rounds afresh with larger and larger purses, and finds the step that stands.
 import ./amount { is_less, natural }
-import ./election { Election, Position, Raise }
+import ./election { Election }
 import ./leftovers { is_full, nothing_fits }
 import ./method { is_count, main_winners_can_be_funded }
 import ./rounds { Ledger, run_rounds }
+import ./vote { Position, Raise }
 
 // Why the purses weren't raised any further. If several apply, it's the first.
 pub type Stop =

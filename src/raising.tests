@@ -1,6 +1,6 @@
-import ./election { Cost, Vote }
 import ./model { model_count }
 import ./samples { raised, random_votes, vote_of }
+import ./vote { Cost, Vote }
 
 // Gives each step's winners, and then where and why the raising stopped.
 fn steps_of(vote: Vote) -> Text {

@@ -5,8 +5,8 @@ import unicode
 import ./account {
   Account, Award, Change, Charge, Entry, MainRound, RaiseHistory, Reason, Statement, Unfunded,
 }
-import ./election { LeftoverRule }
 import ./raising { Stop }
+import ./vote { LeftoverRule }
 
 pub fn account_text(account: Account) -> Text {
   var lines: List<Text> = [

@@ -3,10 +3,10 @@ import random
 import unicode
 import ./account { account_of }
 import ./amount { Amount, natural }
-import ./election { Ballot, Budget, CastAt, Project, Vote }
 import ./equal_shares { count }
 import ./model { Model, Ratio, model_count, ratio, total }
 import ./samples { raised, random_votes, vote_by, vote_of }
+import ./vote { Ballot, Budget, CastAt, Project, Vote }
 
 fn text_of(vote: Vote) -> Text { account_text(account_of(count(vote))) }
 

@@ -4,7 +4,7 @@ part lemmas/rounds
 
 import big { Nat }
 import ./amount { Amount, is_less, minus, natural, quotient, times }
-import ./election { Election, Position, is_ascending }
+import ./election { Election, is_ascending }
 import ./method {
   cost_in_parts, extends, holdings, is_best_round, is_finished, is_open, is_paid_round,
   is_preferred, is_too_low, is_unaffordable, loses_to, purse_after, purse_is_cut, ranked_units,
@@ -14,6 +14,7 @@ import ./split {
   Payers, Split, cheapest_split, equal_tops_agree, falls_short, is_price, lower_falls_short_too,
   nothing_lower_pays, paying_top, raised, too_little_falls_short, values,
 }
+import ./vote { Position }
 
 // Each supporter of the project paid `top`, or all that they had left if that was less.
 pub data Round { project: Position, top: Nat, top_payers: Payers }

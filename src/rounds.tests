@@ -1,5 +1,5 @@
-import ./election { Vote }
 import ./samples { vote_of }
+import ./vote { Vote }
 
 // Lists each round's project and top contribution.
 fn rounds_of(vote: Vote, percent: Percent = 0) -> Text {

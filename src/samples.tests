@@ -1,7 +1,7 @@
 // Short ways for tests to write a vote.
 import json
 import random
-import ./election {
+import ./vote {
   Ballot, Budget, CastAt, Cost, LeftoverRule, MaxSteps, Project, Raise, Ranking, StepPercent, Vote,
 }
 

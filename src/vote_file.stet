@@ -2,7 +2,7 @@
 import format
 import json { Json }
 import scan
-import ./election { Ballot, Budget, LeftoverRule, Project, Raise, Ranking, Vote }
+import ./vote { Ballot, Budget, LeftoverRule, Project, Raise, Ranking, Vote }
 
 // What's wrong with the JSON, and where.
 pub data Unreadable { message: Text }
