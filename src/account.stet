@@ -9,7 +9,7 @@ import ./audit {
   is_figure, is_purse, is_reason, is_ruled_out, is_running, is_statement, ruled_out_by,
 }
 import ./election {
-  Election, dropping_a_replaced_ballot_keeps_what_stands, is_replaced, is_valid, lacks_ballot,
+  Election, dropping_a_replaced_ballot_keeps_what_stands, is_valid, lacks_ballot,
   same_approvals_give_same_election,
 }
 import ./equal_shares { Outcome, count }
@@ -19,6 +19,7 @@ import ./raising { Stop }
 import ./receipt { Payment, Receipt, replay }
 import ./rounds { Percent, are_purses }
 import ./vote { Budget, Cost, LeftoverRule, Position, Ranking, StepPercent, Vote }
+import ./voters { is_replaced }
 
 pub data Account {
   budget: Budget,

@@ -7,15 +7,17 @@ import ./problem { Problem }
 import ./vote {
   Ballot, Budget, CastAt, Cost, LeftoverRule, Position, Project, Raise, Ranking, Vote,
 }
-import ./voter { voter_key }
+import ./voters {
+  Roll, are_standing_places, has_no_tie, have_ids_and_times, is_replaced, place_of_latest,
+  same_voter, standing, voter_key,
+}
 
 // There's a ballot, no project is there twice, it's clear whose each ballot is and which is their
 // latest, and every id that's named belongs to a project, even on a ballot that was replaced.
 pub spec fn is_valid(vote: Vote) -> Bool {
   vote.ballots.size > 0
     and has_distinct_ids(vote.projects)
-    and (every ballot in vote.ballots { has_voter_id(ballot) })
-    and are_repeats_timed(vote.ballots)
+    and have_ids_and_times(vote.ballots)
     and has_no_tie(vote.ballots)
     and (every ids in vote.rivals { are_known(ids, vote.projects) })
     and (every ballot in vote.ballots { are_known(ballot.approves, vote.projects) })
@@ -24,48 +26,6 @@ pub spec fn is_valid(vote: Vote) -> Bool {
 pub spec fn has_distinct_ids(projects: [Project]) -> Bool {
   every j in 0..projects.size {
     every i in 0..j { projects[i].id != projects[j].id }
-  }
-}
-
-// Ballots whose ids were lost would all seem to be one voter's, and would replace each other.
-fn has_voter_id(ballot: Ballot) -> Bool { ballot.voter.chars.any(char => not char.is_space()) }
-
-pub spec fn same_voter(a: Ballot, b: Ballot) -> Bool { voter_key(a.voter) == voter_key(b.voter) }
-
-// One of these ballots is from the same voter, and was cast later.
-pub spec fn is_replaced(ballot: Ballot, ballots: [Ballot]) -> Bool {
-  any other in ballots {
-    same_voter(ballot, other)
-      and ballot.cast_at is some(time)
-      and other.cast_at is some(later)
-      and time < later
-  }
-}
-
-// The ballots that get counted.
-pub spec fn standing(ballots: [Ballot]) -> [Ballot] {
-  ballots.filter(ballot => not is_replaced(ballot, ballots))
-}
-
-// If a voter has several ballots, each says when it was cast.
-spec fn are_repeats_timed(ballots: [Ballot]) -> Bool {
-  every j in 0..ballots.size {
-    every i in 0..j {
-      if same_voter(ballots[i], ballots[j]) {
-        ballots[i].cast_at is not none and ballots[j].cast_at is not none
-      }
-    }
-  }
-}
-
-// Of any two ballots from one voter, at least one is replaced.
-spec fn has_no_tie(ballots: [Ballot]) -> Bool {
-  every j in 0..ballots.size {
-    every i in 0..j {
-      if same_voter(ballots[i], ballots[j]) {
-        is_replaced(ballots[i], ballots) or is_replaced(ballots[j], ballots)
-      }
-    }
   }
 }
 
@@ -146,7 +106,8 @@ pub fn Election.new(vote: Vote) -> Election fails Problem {
 
   index = index_by_id(vote.projects)
   check_rivals(vote.rivals, index)
-  places = places_that_stand(vote.ballots, index)
+  roll = check_and_enroll(vote.ballots, index)
+  places = roll.places_that_stand(vote.ballots)
   ballots = anonymous_ballots(vote, places, index)
   rivals = rival_sets(vote, index)
 
@@ -358,84 +319,27 @@ fn check_rivals(rivals: [List<Text>], index: Map<Text, Position>) fails Problem 
   }
 }
 
-// Checks every ballot, and returns where in the list those that stand are.
-fn places_that_stand(ballots: [Ballot], index: Map<Text, Position>) -> List<Size> fails Problem {
+// Refuses the first mistake in the list, and otherwise returns a roll of all the ballots.
+fn check_and_enroll(ballots: [Ballot], index: Map<Text, Position>) -> Roll fails Problem {
   claim succeeds
     == (ballots.size > 0
-      and (every ballot in ballots { has_voter_id(ballot) })
-      and are_repeats_timed(ballots)
-      and has_no_tie(ballots)
+      and have_ids_and_times(ballots)
       and every ballot in ballots { ballot.approves.all(id => index.has(id)) })
-  claim if succeeds { are_standing_places(result, ballots) }
+  claim if succeeds { result.is_of(ballots) }
 
   if ballots.is_empty() { fail :no_ballots }
 
-  // A tie can't be judged until every ballot has been seen, since a later one may replace both.
-  latest = latest_by_voter(ballots, index)
-  var places = List<Size>()
+  var roll = Roll.new()
   for at, ballot in ballots {
-    invariant every place in places { place < at }
-    invariant places.map(place => ballots[place])
-      == ballots[..at].filter(earlier => not is_replaced(earlier, ballots))
-    invariant every place, earlier in ballots[..at] {
-      is_replaced(earlier, ballots) or latest.get(voter_key(earlier.voter)) == place
-    }
+    invariant roll.is_of(ballots[..at])
 
-    // A ballot with no time is its voter's only one.
-    last = if ballot.cast_at is none { at } else { latest[voter_key(ballot.voter)] }
-    if last == at {
-      places.push(at)
-    } else if ballots[last].cast_at == ballot.cast_at {
-      fail :tied_ballots(ballots[last].voter, ballot.voter)
-    }
-  }
-
-  places
-}
-
-spec fn are_standing_places(places: [Size], ballots: [Ballot]) -> Bool {
-  (every at in places { at < ballots.size }) and places.map(at => ballots[at]) == standing(ballots)
-}
-
-// The map has just these ballots' voters, each with the place of a ballot that isn't replaced.
-spec fn has_latest(latest: Map<Text, Size>, ballots: [Ballot]) -> Bool {
-  (every key, at in latest { at < ballots.size and voter_key(ballots[at].voter) == key })
-    and every ballot in ballots {
-      latest.get(voter_key(ballot.voter)) is some(at)
-        and (ballot.cast_at else 0) <= (ballots[at].cast_at else 0)
-    }
-}
-
-// For each voter's key, returns the place of the first of their ballots that has their latest time.
-// It checks ids and approvals as it goes, so that it names the first mistake in the list.
-fn latest_by_voter(ballots: [Ballot], index: Map<Text, Position>) -> Map<Text, Size> fails Problem {
-  claim succeeds
-    == ((every ballot in ballots { has_voter_id(ballot) })
-      and are_repeats_timed(ballots)
-      and every ballot in ballots { ballot.approves.all(id => index.has(id)) })
-  claim if succeeds { has_latest(result, ballots) }
-
-  var latest = Map<Text, Size>()
-  for at, ballot in ballots {
-    invariant has_latest(latest, ballots[..at]) and are_repeats_timed(ballots[..at])
-
-    if not has_voter_id(ballot) { fail :no_voter_id(at + 1) }
-    key = voter_key(ballot.voter)
-    if latest.get(key) is some(place) {
-      other = ballots[place]
-      (some(other_time), some(time)) =
-        (other.cast_at, ballot.cast_at) else fail :repeated_voter(other.voter, ballot.voter)
-      if time > other_time { latest[key] = at }
-    } else {
-      latest[key] = at
-    }
-
+    roll.enroll(ballots, at)
     for id in ballot.approves {
       if not index.has(id) { fail :unknown_approval(ballot.voter, id) }
     }
   }
 
-  latest
+  roll
 }
 
 fn rival_sets(vote: Vote, index: Map<Text, Position>) -> List<List<Position>> {

@@ -3,14 +3,14 @@ part lemmas/receipt
 
 import big { Nat }
 import ./amount { Amount, minus, natural, times }
-import ./election { Election, is_ascending, is_replaced, is_valid, named }
+import ./election { Election, is_ascending, is_valid, named }
 import ./equal_shares { Outcome }
 import ./method {
   leftovers_are_in_the_purses, paid_in, purse_after, round_is_paid_whole, whole_raise,
 }
 import ./rounds { Ledger, contribution }
 import ./vote { Budget, Position, Vote }
-import ./voter { voter_key }
+import ./voters { find_latest_ballot, is_replaced, same_voter, voter_key }
 
 pub data Payment { project: Position, amount: Amount }
 
@@ -199,15 +199,10 @@ pub fn receipt_for_voter(vote: Vote, outcome: Outcome, voter: Str) -> Receipt? {
     }
   }
 
-  key = voter_key(voter)
-  theirs = vote.ballots.filter(cast => voter_key(cast.voter) == key)
-
-  // A ballot with no time is its voter's only one.
-  ballot = try theirs.max_by(cast => cast.cast_at else 0)
-  prove vote.ballots.has(ballot) and not is_replaced(ballot, vote.ballots)
+  ballot = vote.ballots[try find_latest_ballot(vote.ballots, voter)]
   prove if is_valid(vote) {
     every other in vote.ballots {
-      if voter_key(other.voter) == key and not is_replaced(other, vote.ballots) { other == ballot }
+      if same_voter(other, ballot) and not is_replaced(other, vote.ballots) { other == ballot }
     }
   }
 

@@ -61,21 +61,6 @@ proof fn shuffling_makes_no_tie(a: [Ballot], b: [Ballot]) {
   claim if has_no_tie(b) { has_no_tie(a) }
 }
 
-// Where this voter's latest ballot is, or -1 if they have none.
-spec fn place_of_latest(mine: Ballot, ballots: [Ballot]) -> Int {
-  claim -1 <= result < ballots.size and (result == -1 or same_voter(ballots[result], mine))
-  claim every other in ballots {
-    if same_voter(other, mine) {
-      result >= 0 and (other.cast_at else -1) <= (ballots[result].cast_at else -1)
-    }
-  }
-
-  last = ballots.last() else return -1
-  at = place_of_latest(mine, ballots[..ballots.size - 1])
-  is_later = at == -1 or (ballots[at].cast_at else -1) < (last.cast_at else -1)
-  if same_voter(last, mine) and is_later { ballots.size - 1 } else { at }
-}
-
 pub proof fn dropping_a_replaced_ballot_keeps_what_stands(vote: Vote, without: Vote, at: Size) {
   require lacks_ballot(without, vote, at), is_replaced(vote.ballots[at], vote.ballots)
   claim if is_valid(vote) { is_valid(without) }
