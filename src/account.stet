@@ -9,7 +9,7 @@ import ./audit {
   is_figure, is_purse, is_reason, is_ruled_out, is_running, is_statement, ruled_out_by,
 }
 import ./election {
-  Election, dropping_a_replaced_ballot_keeps_what_stands, is_valid, lacks_ballot,
+  Election, dropping_a_replaced_ballot_keeps_what_stands, lacks_ballot,
   same_approvals_give_same_election,
 }
 import ./equal_shares { Outcome, count }
@@ -18,6 +18,7 @@ import ./method { is_open }
 import ./raising { Stop }
 import ./receipt { Payment, Receipt, replay }
 import ./rounds { Percent, are_purses }
+import ./validity { is_valid }
 import ./vote { Budget, Cost, LeftoverRule, Position, Ranking, StepPercent, Vote }
 import ./voters { is_replaced }
 

@@ -4,34 +4,11 @@ part lemmas/election
 import big { Nat }
 import ./amount { natural }
 import ./problem { Problem }
+import ./validity { are_known, check_and_enroll, check_rivals, index_by_id, is_index, is_valid }
 import ./vote {
   Ballot, Budget, CastAt, Cost, LeftoverRule, Position, Project, Raise, Ranking, Vote,
 }
-import ./voters {
-  Roll, are_standing_places, has_no_tie, have_ids_and_times, is_replaced, place_of_latest,
-  same_voter, standing, voter_key,
-}
-
-// There's a ballot, no project is there twice, it's clear whose each ballot is and which is their
-// latest, and every id that's named belongs to a project, even on a ballot that was replaced.
-pub spec fn is_valid(vote: Vote) -> Bool {
-  vote.ballots.size > 0
-    and has_distinct_ids(vote.projects)
-    and have_ids_and_times(vote.ballots)
-    and has_no_tie(vote.ballots)
-    and (every ids in vote.rivals { are_known(ids, vote.projects) })
-    and (every ballot in vote.ballots { are_known(ballot.approves, vote.projects) })
-}
-
-pub spec fn has_distinct_ids(projects: [Project]) -> Bool {
-  every j in 0..projects.size {
-    every i in 0..j { projects[i].id != projects[j].id }
-  }
-}
-
-pub spec fn are_known(ids: [Text], projects: [Project]) -> Bool {
-  every id in ids { projects.any(project => project.id == id) }
-}
+import ./voters { are_standing_places, has_no_tie, is_replaced, standing, voter_key }
 
 // The positions of the projects that these ids name, in ascending order.
 pub spec fn named(ids: [Text], projects: [Project]) -> List<Position> {
@@ -68,11 +45,6 @@ pub spec fn is_ascending(numbers: [Int]) -> Bool {
   every j in 0..numbers.size {
     every i in 0..j { numbers[i] < numbers[j] }
   }
-}
-
-spec fn is_index(index: Map<Text, Position>, projects: [Project]) -> Bool {
-  (every id, at in index { at < projects.size and projects[at].id == id })
-    and (every at, project in projects { index.get(project.id) == at })
 }
 
 // A vote that can be counted, with just the ballots that stand. They're sorted and have no names or
@@ -235,21 +207,6 @@ pub proof fn rivals_are_as_listed(vote: Vote, election: Election, a: Position, b
     == vote.rivals.any(ids => ids.has(vote.projects[a].id) and ids.has(vote.projects[b].id))
 }
 
-// However often I voted, just one of my ballots is counted, so I get just one purse.
-pub proof fn one_ballot_stands_for_each_voter(vote: Vote, mine: Ballot) {
-  require is_valid(vote), vote.ballots.has(mine)
-  claim standing(vote.ballots).count(ballot => same_voter(ballot, mine)) == 1
-
-  at = place_of_latest(mine, vote.ballots)
-  prove every place, ballot in vote.ballots {
-    (same_voter(ballot, mine) and not is_replaced(ballot, vote.ballots)) == (place == at)
-  }
-
-  prove vote.ballots.count(
-    ballot => same_voter(ballot, mine) and not is_replaced(ballot, vote.ballots)
-  ) == 1
-}
-
 // If my ballot is later than all of my others, it's counted, and they aren't.
 pub proof fn my_latest_ballot_counts(vote: Vote, election: Election, mine: Ballot, time: CastAt) {
   require is_valid(vote), election.stands_for(vote), vote.ballots.has(mine), mine.cast_at == time
@@ -292,54 +249,6 @@ pub fn Election.find_ballot(self, approves: [Text]) -> List<Position>? {
   prove @ballots.is_partitioned(other => other < ballot)
   if @ballots.get(@ballots.partition_point(other => other < ballot)) != ballot { return none }
   ballot
-}
-
-fn index_by_id(projects: [Project]) -> Map<Text, Position> fails Problem {
-  claim succeeds == has_distinct_ids(projects)
-  claim if succeeds { is_index(result, projects) }
-
-  var index = Map<Text, Position>()
-  for position, project in projects {
-    invariant is_index(index, projects[..position])
-
-    if index.has(project.id) { fail :repeated_project(project.id) }
-    index[project.id] = position
-  }
-
-  index
-}
-
-fn check_rivals(rivals: [List<Text>], index: Map<Text, Position>) fails Problem {
-  claim succeeds == every ids in rivals { ids.all(id => index.has(id)) }
-
-  for ids in rivals {
-    for id in ids {
-      if not index.has(id) { fail :unknown_rival(id) }
-    }
-  }
-}
-
-// Refuses the first mistake in the list, and otherwise returns a roll of all the ballots.
-fn check_and_enroll(ballots: [Ballot], index: Map<Text, Position>) -> Roll fails Problem {
-  claim succeeds
-    == (ballots.size > 0
-      and have_ids_and_times(ballots)
-      and every ballot in ballots { ballot.approves.all(id => index.has(id)) })
-  claim if succeeds { result.is_of(ballots) }
-
-  if ballots.is_empty() { fail :no_ballots }
-
-  var roll = Roll.new()
-  for at, ballot in ballots {
-    invariant roll.is_of(ballots[..at])
-
-    roll.enroll(ballots, at)
-    for id in ballot.approves {
-      if not index.has(id) { fail :unknown_approval(ballot.voter, id) }
-    }
-  }
-
-  roll
 }
 
 fn rival_sets(vote: Vote, index: Map<Text, Position>) -> List<List<Position>> {

@@ -1,6 +1,6 @@
 // Chooses community projects by the method of equal shares. Start with `count`.
 import ./election {
-  Election, differ_only_in_voters, is_shuffle, is_valid, same_approvals_give_same_election,
+  Election, differ_only_in_voters, is_shuffle, same_approvals_give_same_election,
   shuffling_keeps_what_stands,
 }
 import ./leftovers { follows_rule, is_full, money_left, spend_leftovers }
@@ -12,6 +12,7 @@ import ./problem { Problem }
 import ./raising { Raising, follows_raise, run_steps }
 import ./rounds { Ledger }
 import ./split { falls_short, lower_falls_short_too, nothing_lower_pays, raised }
+import ./validity { is_valid }
 import ./vote { Budget, Position, Vote }
 import ./voters { is_replaced }
 

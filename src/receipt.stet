@@ -3,12 +3,13 @@ part lemmas/receipt
 
 import big { Nat }
 import ./amount { Amount, minus, natural, times }
-import ./election { Election, is_ascending, is_valid, named }
+import ./election { Election, is_ascending, named }
 import ./equal_shares { Outcome }
 import ./method {
   leftovers_are_in_the_purses, paid_in, purse_after, round_is_paid_whole, whole_raise,
 }
 import ./rounds { Ledger, contribution }
+import ./validity { is_valid }
 import ./vote { Budget, Position, Vote }
 import ./voters { find_latest_ballot, is_replaced, same_voter, voter_key }
 

@@ -2,7 +2,8 @@
 // vote's list of ballots. The code comes first, and then the terms that claims use.
 import unicode
 import ./problem { Problem }
-import ./vote { Ballot }
+import ./validity { is_valid }
+import ./vote { Ballot, Vote }
 
 // Two ids have the same key if they differ only in case, in width, or in white space at either end.
 // The key of an id that's only white space is empty.
@@ -171,8 +172,23 @@ pub spec fn Roll.is_of(self, ballots: [Ballot]) -> Bool {
     }
 }
 
+// However often I voted, just one of my ballots is counted, so I get just one purse.
+pub proof fn one_ballot_stands_for_each_voter(vote: Vote, mine: Ballot) {
+  require is_valid(vote), vote.ballots.has(mine)
+  claim standing(vote.ballots).count(ballot => same_voter(ballot, mine)) == 1
+
+  at = place_of_latest(mine, vote.ballots)
+  prove every place, ballot in vote.ballots {
+    (same_voter(ballot, mine) and not is_replaced(ballot, vote.ballots)) == (place == at)
+  }
+
+  prove vote.ballots.count(
+    ballot => same_voter(ballot, mine) and not is_replaced(ballot, vote.ballots)
+  ) == 1
+}
+
 // Where this voter's latest ballot is, or -1 if they have none.
-pub spec fn place_of_latest(mine: Ballot, ballots: [Ballot]) -> Int {
+spec fn place_of_latest(mine: Ballot, ballots: [Ballot]) -> Int {
   claim -1 <= result < ballots.size and (result == -1 or same_voter(ballots[result], mine))
   claim every other in ballots {
     if same_voter(other, mine) { result >= 0 and not was_cast_before(ballots[result], other) }
