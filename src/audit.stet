@@ -5,7 +5,7 @@ import ./account {
   Unfunded,
 }
 import ./amount { Amount, is_exact, is_readable }
-import ./election { Election, voters_for }
+import ./election { Election, lists_with }
 import ./equal_shares { Outcome }
 import ./leftovers { left_at_turn, ranks_above }
 import ./method { cost_in_parts, holdings }
@@ -132,7 +132,7 @@ pub spec fn is_entry(election: Election, project: Int, entry: Entry) -> Bool {
     and entry.id == election.projects[project].id
     and entry.name == election.projects[project].name
     and entry.cost == election.projects[project].cost
-    and entry.approvals == voters_for(project, election.ballots).size
+    and entry.approvals == lists_with(project, election.ballots).size
 }
 
 spec fn is_main_round(outcome: Outcome, at: Int, round: MainRound) -> Bool {

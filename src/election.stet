@@ -26,19 +26,19 @@ pub spec fn named(ids: [Text], projects: [Project]) -> List<Position> {
   if ids.has(last.id) { earlier + [projects.size - 1] } else { earlier }
 }
 
-// The positions of the ballots that approve a project, in ascending order.
-pub spec fn voters_for(project: Int, ballots: [[Int]]) -> [Int] {
-  claim every voter in result { 0 <= voter < ballots.size and ballots[voter].has(project) }
-  claim every voter, ballot in ballots {
-    if ballot.has(project) { result.has(voter) }
+// The positions of the ballots, or the sets of rivals, that have a project, in ascending order.
+pub spec fn lists_with(project: Int, lists: [[Int]]) -> [Int] {
+  claim every at in result { 0 <= at < lists.size and lists[at].has(project) }
+  claim every at, list in lists {
+    if list.has(project) { result.has(at) }
   }
 
   claim is_ascending(result)
-  claim result.size == ballots.count(ballot => ballot.has(project))
+  claim result.size == lists.count(list => list.has(project))
 
-  last = ballots.last() else return []
-  earlier = voters_for(project, ballots[..ballots.size - 1])
-  if last.has(project) { earlier + [ballots.size - 1] } else { earlier }
+  last = lists.last() else return []
+  earlier = lists_with(project, lists[..lists.size - 1])
+  if last.has(project) { earlier + [lists.size - 1] } else { earlier }
 }
 
 pub spec fn is_ascending(numbers: [Int]) -> Bool {
@@ -66,10 +66,9 @@ pub type Election {
   claim @ballots.size > 0 and is_index(@index, @projects)
   claim @ballots.sorted((a, b) => a < b)
   claim @supporters.size == @projects.size
-  claim every project, voters in @supporters { voters == voters_for(project, @ballots) }
+  claim every project, voters in @supporters { voters == lists_with(project, @ballots) }
   claim @sites.size == @projects.size
-  // A set of rivals is a list of positions, as a ballot is, so `voters_for` finds those too.
-  claim every project, sites in @sites { sites == voters_for(project, @rivals) }
+  claim every project, sites in @sites { sites == lists_with(project, @rivals) }
 
 pub fn Election.new(vote: Vote) -> Election fails Problem {
   claim succeeds == is_valid(vote)
@@ -302,12 +301,12 @@ fn positions_of(ids: [Text], index: Map<Text, Position>) -> List<Position> {
 fn lists_by_project(lists: [List<Position>], projects: Size) -> List<List<Size>> {
   proved require every list in lists { is_ascending(list) }
   claim result.size == projects
-  claim every project, found in result { found == voters_for(project, lists) }
+  claim every project, found in result { found == lists_with(project, lists) }
 
   var by_project = List.filled(projects, List<Size>())
   for number, list in lists {
     // The answer is complete for the lists so far.
-    invariant every project, found in by_project { found == voters_for(project, lists[..number]) }
+    invariant every project, found in by_project { found == lists_with(project, lists[..number]) }
 
     spec before = by_project
     for at, project in list {

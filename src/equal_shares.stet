@@ -5,13 +5,13 @@ import ./election {
 }
 import ./leftovers { follows_rule, is_full, money_left, spend_leftovers }
 import ./method {
-  cost_in_parts, holdings, is_best_round, is_finished, is_open, is_paid_round, loses_to,
-  ranked_units, shares_budget,
+  cost_in_parts, holdings, is_best_round, is_finished, is_open, is_paid_round, ranked_units,
+  shares_budget,
 }
 import ./problem { Problem }
 import ./raising { Raising, follows_raise, run_steps }
 import ./rounds { Ledger }
-import ./split { falls_short, lower_falls_short_too, nothing_lower_pays, raised }
+import ./split { collected, falls_short, lower_falls_short_too, nothing_lower_pays }
 import ./validity { is_valid }
 import ./vote { Budget, Position, Vote }
 import ./voters { is_replaced }
@@ -92,7 +92,7 @@ pub proof fn rounds_follow_the_declared_ranking(
   spec due = cost_in_parts(election, ledger, other)
   spec round = ledger.rounds[at]
 
-  require raised(held, top, cut) >= due * cut
+  require collected(held, top, cut) >= due * cut
 
   claim match vote.ranking {
     :top_contribution => round.top.value() * cut <= top

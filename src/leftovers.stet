@@ -1,7 +1,7 @@
 // Spends what the main rounds leave, by the rule that the vote declared.
 part lemmas/leftovers
 
-import ./election { Election, voters_for }
+import ./election { Election, lists_with }
 import ./method { is_preferred }
 import ./vote { Budget, Position }
 
@@ -80,8 +80,8 @@ pub spec fn ranks_above(election: Election, a: Int, b: Int) -> Bool {
 
   require 0 <= a < election.projects.size, 0 <= b < election.projects.size
 
-  for_a = voters_for(a, election.ballots).size
-  for_b = voters_for(b, election.ballots).size
+  for_a = lists_with(a, election.ballots).size
+  for_b = lists_with(b, election.ballots).size
   lead = match election.leftovers {
     :keep => 0
     :most_approved => for_a - for_b

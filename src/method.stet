@@ -2,9 +2,9 @@
 // claims use these definitions. Money is in the ledger's parts, and `done` is a number of rounds.
 part lemmas/method
 
-import ./election { Election, voters_for }
+import ./election { Election, lists_with }
 import ./rounds { Ledger }
-import ./split { equal_tops_agree, falls_short, is_price, paying_top, raised }
+import ./split { collected, equal_tops_agree, falls_short, is_price, paying_top }
 import ./vote { Position }
 
 // What's left in a ballot's purse. In each round whose project it approves, it pays the top
@@ -29,7 +29,7 @@ pub spec fn paid_in(ledger: Ledger, at: Int, ballot: [Int]) -> Int {
 pub spec fn holdings(election: Election, ledger: Ledger, done: Int, project: Int) -> [Int] {
   require done <= ledger.rounds.size
 
-  voters_for(project, election.ballots)
+  lists_with(project, election.ballots)
     .map(voter => purse_after(ledger, done, election.ballots[voter]))
 }
 
@@ -127,7 +127,7 @@ pub spec fn loses_to(
 pub spec fn is_preferred(election: Election, a: Int, b: Int) -> Bool {
   require 0 <= a < election.projects.size, 0 <= b < election.projects.size
 
-  lead = voters_for(a, election.ballots).size - voters_for(b, election.ballots).size
+  lead = lists_with(a, election.ballots).size - lists_with(b, election.ballots).size
   saving = election.projects[b].cost - election.projects[a].cost
   lead > 0 or (lead == 0 and (saving > 0 or (saving == 0 and a < b)))
 }
@@ -167,7 +167,7 @@ pub proof fn top_payers_paid_the_top(election: Election, ledger: Ledger, at: Int
   require 0 <= at < ledger.rounds.size, is_paid_round(election, ledger, at)
 
   spec round = ledger.rounds[at]
-  spec supporters = voters_for(round.project, election.ballots)
+  spec supporters = lists_with(round.project, election.ballots)
   claim round.top_payers
     == supporters.count(voter => paid_in(ledger, at, election.ballots[voter]) == round.top.value())
   claim every ballot in election.ballots {

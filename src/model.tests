@@ -182,7 +182,7 @@ fn Model.next_round(self, vote: Vote, queue: [Project]) -> (Project, Ratio)? {
 }
 
 // Tries every group of supporters as the ones who pay the top contribution, while the others pay
-// all that they have, and keeps the smallest top that raises the cost.
+// all that they have, and keeps the smallest top that collects the cost.
 fn Model.smallest_top(self, project: Project) -> Ratio? {
   purses = @voters.filter(voter => voter.approves.has(project.id)).map(voter => voter.purse)
   var best: Ratio? = none

@@ -12,7 +12,7 @@ import ./method {
 }
 import ./split {
   Payers, Split, cheapest_split, equal_tops_agree, falls_short, is_price, lower_falls_short_too,
-  nothing_lower_pays, paying_top, raised, too_little_falls_short, values,
+  nothing_lower_pays, paying_top, too_little_falls_short, values,
 }
 import ./vote { Position }
 
@@ -184,7 +184,7 @@ fn best_offer(
 
     // Whatever lost to the old leader loses to the new one too.
     prove every i in 0..at { is_settled(election, ledger, sorted[i].project, offer) } by {
-      // The new leader's top contribution is no higher, and it wins any tie with the old one.
+      // The new leader's score is no higher, and it wins any tie with the old one.
       stays_settled(election, ledger, sorted[i].project, best, offer)
     }
 

@@ -10,19 +10,19 @@ pub type Payers = Size where it >= 1
 // hold less than that, and pay all that they have.
 pub data Split { rest: Nat, payers: Payers }
 
-// What the purses raise if each pays `top / cut`, or all that it has if that's less. To stay whole,
-// the answer is multiplied by `cut`.
-pub spec fn raised(purses: [Int], top: Int, cut: Int) -> Int {
+// What's collected if each purse pays `top / cut`, or all that it has if that's less. To stay
+// whole, the answer is multiplied by `cut`.
+pub spec fn collected(purses: [Int], top: Int, cut: Int) -> Int {
   purses.sum(purse => min(purse * cut, top))
 }
 
 pub spec fn falls_short(purses: [Int], due: Int, top: Int, cut: Int) -> Bool {
-  raised(purses, top, cut) < due * cut
+  collected(purses, top, cut) < due * cut
 }
 
-// A top contribution of `top / cut` raises exactly what's due, and somebody does pay that much.
+// A top contribution of `top / cut` collects exactly what's due, and somebody does pay that much.
 pub spec fn is_price(purses: [Int], due: Int, top: Int, cut: Int) -> Bool {
-  raised(purses, top, cut) == due * cut and purses.any(purse => purse * cut >= top)
+  collected(purses, top, cut) == due * cut and purses.any(purse => purse * cut >= top)
 }
 
 // How many purses can pay a top contribution of `top / cut` in full.
@@ -94,5 +94,5 @@ pub proof fn nothing_lower_pays(
   require cut > 0, low_cut > 0, is_price(purses, due, top, cut), low * cut < top * low_cut
   claim falls_short(purses, due, low, low_cut)
 
-  raised_is_monotonic(purses, top, cut, low, low_cut)
+  collected_is_monotonic(purses, top, cut, low, low_cut)
 }

@@ -47,14 +47,14 @@ proof fn price_is_cut(
   claim falls_short(new_held, new_due, top, under) == falls_short(held, due, top, cut * under)
   claim paying_top(new_held, top, under) == paying_top(held, top, cut * under)
 
-  prove every at, voter in voters_for(project, election.ballots) {
+  prove every at, voter in lists_with(project, election.ballots) {
     new_held[at] == held[at] * cut
   } by {
     purse_is_cut(later, earlier, cut, done, election.ballots[voter])
   }
 
   prove every at, purse in held { new_held[at] * under == purse * (cut * under) }
-  prove raised(new_held, top, under) == raised(held, top, cut * under)
+  prove collected(new_held, top, under) == collected(held, top, cut * under)
 }
 
 pub proof fn rounds_stay_paid(election: Election, later: Ledger, earlier: Ledger, cut: Int) {
@@ -186,20 +186,20 @@ pub proof fn stays_too_low(
     cut,
   )
   price_is_cut(election, later, earlier, cut, done, project, top * cut, 1)
-  less_raises_less(
+  less_collects_less(
     holdings(election, later, done + 1, project),
     holdings(election, later, done, project),
     top * cut,
   )
 }
 
-proof fn less_raises_less(less: [Int], more: [Int], top: Int) {
+proof fn less_collects_less(less: [Int], more: [Int], top: Int) {
   require less.size == more.size, every at, purse in more { less[at] <= purse }
   decreases less.size
-  claim raised(less, top, 1) <= raised(more, top, 1)
+  claim collected(less, top, 1) <= collected(more, top, 1)
 
   if less.size > 0 {
-    less_raises_less(less[..less.size - 1], more[..more.size - 1], top)
+    less_collects_less(less[..less.size - 1], more[..more.size - 1], top)
   }
 }
 
@@ -208,8 +208,8 @@ proof fn only_supporters_pay(ballots: [List<Position>], ledger: Ledger, at: Int)
   decreases ballots.size
 
   spec round = ledger.rounds[at]
-  claim ballots.sum(ballot => paid_in(ledger, at, ballot)) == raised(
-    voters_for(round.project, ballots).map(voter => purse_after(ledger, at, ballots[voter])),
+  claim ballots.sum(ballot => paid_in(ledger, at, ballot)) == collected(
+    lists_with(round.project, ballots).map(voter => purse_after(ledger, at, ballots[voter])),
     round.top.value(),
     1,
   )
@@ -217,8 +217,8 @@ proof fn only_supporters_pay(ballots: [List<Position>], ledger: Ledger, at: Int)
   if ballots.last() is some(last) {
     others = ballots[..ballots.size - 1]
     only_supporters_pay(others, ledger, at)
-    held = voters_for(round.project, others).map(voter => purse_after(ledger, at, others[voter]))
-    prove voters_for(round.project, ballots).map(voter => purse_after(ledger, at, ballots[voter]))
+    held = lists_with(round.project, others).map(voter => purse_after(ledger, at, others[voter]))
+    prove lists_with(round.project, ballots).map(voter => purse_after(ledger, at, ballots[voter]))
       == if last.has(round.project) { held + [purse_after(ledger, at, last)] } else { held }
   }
 }

@@ -1,4 +1,4 @@
-// Facts about what a top contribution raises.
+// Facts about what a top contribution collects.
 part of split
 
 // In sorted purses, the price is found where the first purse can afford an equal share of the rest.
@@ -19,23 +19,23 @@ proof fn price_at(sorted: [Int], due: Int, at: Int) {
 
   all_pay_everything(sorted[..at], rest, payers)
   all_pay_the_top(sorted[at..], rest, payers)
-  raised_is_limited(sorted, rest, payers)
+  collected_is_limited(sorted, rest, payers)
   prove every purse in sorted[..at] { purse * payers < rest }
   prove paying_top(sorted[at..], rest, payers) == payers
 }
 
 proof fn all_pay_everything(purses: [Int], top: Int, cut: Int) {
   require every purse in purses { purse * cut <= top }
-  claim raised(purses, top, cut) == purses.sum() * cut
+  claim collected(purses, top, cut) == purses.sum() * cut
 }
 
 proof fn all_pay_the_top(purses: [Int], top: Int, cut: Int) {
   require every purse in purses { purse * cut >= top }
-  claim raised(purses, top, cut) == purses.size * top
+  claim collected(purses, top, cut) == purses.size * top
 }
 
-proof fn raised_is_limited(purses: [Int], top: Int, cut: Int) {
-  claim raised(purses, top, cut) <= purses.sum() * cut
+proof fn collected_is_limited(purses: [Int], top: Int, cut: Int) {
+  claim collected(purses, top, cut) <= purses.sum() * cut
 }
 
 proof fn price_ignores_order(a: [Int], b: [Int], due: Int, top: Int, cut: Int) {
@@ -44,17 +44,17 @@ proof fn price_ignores_order(a: [Int], b: [Int], due: Int, top: Int, cut: Int) {
   claim paying_top(a, top, cut) == paying_top(b, top, cut)
 }
 
-// A lower top contribution raises no more, and it raises less if somebody paid the higher one.
-proof fn raised_is_monotonic(purses: [Int], top: Int, cut: Int, low: Int, low_cut: Int) {
+// A lower top contribution collects no more, and less if somebody paid the higher one.
+proof fn collected_is_monotonic(purses: [Int], top: Int, cut: Int, low: Int, low_cut: Int) {
   require cut > 0, low_cut > 0, low * cut <= top * low_cut
   decreases purses.size
-  claim raised(purses, low, low_cut) * cut <= raised(purses, top, cut) * low_cut
+  claim collected(purses, low, low_cut) * cut <= collected(purses, top, cut) * low_cut
   claim if low * cut < top * low_cut and purses.any(purse => purse * cut >= top) {
-    raised(purses, low, low_cut) * cut < raised(purses, top, cut) * low_cut
+    collected(purses, low, low_cut) * cut < collected(purses, top, cut) * low_cut
   }
 
   if purses.last() is some(last) {
-    raised_is_monotonic(purses[..purses.size - 1], top, cut, low, low_cut)
+    collected_is_monotonic(purses[..purses.size - 1], top, cut, low, low_cut)
     payment_is_monotonic(last, top, cut, low, low_cut)
   }
 }
@@ -81,8 +81,8 @@ pub proof fn equal_tops_agree(
   claim falls_short(purses, due, top, cut) == falls_short(purses, due, same, same_cut)
   claim paying_top(purses, top, cut) == paying_top(purses, same, same_cut)
 
-  raised_is_monotonic(purses, top, cut, same, same_cut)
-  raised_is_monotonic(purses, same, same_cut, top, cut)
+  collected_is_monotonic(purses, top, cut, same, same_cut)
+  collected_is_monotonic(purses, same, same_cut, top, cut)
   prove every purse in purses { (purse * cut >= top) == (purse * same_cut >= same) }
 }
 
@@ -97,12 +97,12 @@ pub proof fn lower_falls_short_too(
   require cut > 0, low_cut > 0, low * cut <= top * low_cut, falls_short(purses, due, top, cut)
   claim falls_short(purses, due, low, low_cut)
 
-  raised_is_monotonic(purses, top, cut, low, low_cut)
+  collected_is_monotonic(purses, top, cut, low, low_cut)
 }
 
 pub proof fn too_little_falls_short(purses: [Int], due: Int, top: Int, cut: Int) {
   require cut > 0, purses.sum() < due
   claim falls_short(purses, due, top, cut)
 
-  raised_is_limited(purses, top, cut)
+  collected_is_limited(purses, top, cut)
 }
