@@ -20,9 +20,9 @@ pub spec fn has_right_totals(outcome: Outcome, account: Account) -> Bool {
     and account.replaced_ballots != 0
     and is_purse(election, outcome.ledger.percent, account.purse)
     and account.ranking == election.ranking
-    and account.leftovers == election.budget - election.total_cost(outcome.ledger.winners())
+    and account.leftovers == election.budget_left(outcome.ledger.winners())
     and account.leftover_rule == election.leftovers
-    and account.unspent == election.budget - election.total_cost(outcome.winners())
+    and account.unspent == election.budget_left(outcome.winners())
 }
 
 // The figure is an equal share of the budget, raised by this percent.
@@ -148,7 +148,7 @@ spec fn is_main_round(outcome: Outcome, at: Int, round: MainRound) -> Bool {
 pub spec fn is_award(election: Election, winners: [Position], at: Int, award: Award) -> Bool {
   0 <= at < winners.size
     and is_entry(election, winners[at], award.project)
-    and award.budget_left == election.budget - election.total_cost(winners[..at + 1])
+    and award.budget_left == election.budget_left(winners[..at + 1])
     and award.rules_out
       == ruled_out_by(election, winners, at).map(project => election.projects[project].id)
 }

@@ -177,6 +177,11 @@ pub spec fn Election.total_cost(self, winners: [Position]) -> Int {
   winners.sum(winner => if winner < @projects.size { @projects[winner].cost } else { 0 })
 }
 
+// It's negative if these winners cost more than the budget.
+pub spec fn Election.budget_left(self, winners: [Position]) -> Int {
+  @budget - @total_cost(winners)
+}
+
 // What these projects cost together, which may be more than an Int holds.
 pub fn Election.spending(self, winners: [Position]) -> Nat {
   claim result.value() == @total_cost(winners)

@@ -4,10 +4,7 @@ import ./election {
   shuffling_keeps_what_stands,
 }
 import ./leftovers { follows_rule, is_full, money_left, spend_leftovers }
-import ./method {
-  cost_in_parts, holdings, is_best_round, is_finished, is_open, is_paid_round, ranked_units,
-  shares_budget,
-}
+import ./method { cost_in_parts, holdings, is_count, is_open, ranked_units }
 import ./problem { Problem }
 import ./raising { Raising, follows_raise, run_steps }
 import ./rounds { Ledger }
@@ -25,11 +22,7 @@ pub type Outcome {
   pub readonly leftover_winners: List<Position>,
 }
   claim follows_raise(@election, @ledger, @raising)
-  claim shares_budget(@election, @ledger)
-  claim every at in 0..@ledger.rounds.size {
-    is_paid_round(@election, @ledger, at) and is_best_round(@election, @ledger, at)
-  }
-  claim is_finished(@election, @ledger)
+  claim is_count(@election, @ledger)
   claim @election.can_fund(@ledger.winners() + @leftover_winners)
   claim if @election.leftovers is :keep {
     @leftover_winners.is_empty()

@@ -23,7 +23,7 @@ pub fn spend_leftovers(election: Election, main_winners: [Position]) -> List<Pos
   var winners = copy main_winners, left = money_left(election, main_winners)
   for at, project in queue {
     invariant main_winners.is_prefix_of(winners) and election.can_fund(winners)
-    invariant left == election.budget - election.total_cost(winners)
+    invariant left == election.budget_left(winners)
     invariant every seen in queue[..at] { not has_room(election, winners, seen) }
     invariant follows_rule(election, winners, main_winners.size)
 
@@ -56,7 +56,7 @@ pub spec fn is_full(election: Election, winners: [Position]) -> Bool {
 spec fn has_room(election: Election, winners: [Position], project: Position) -> Bool {
   project < election.projects.size
     and election.supporters[project].size > 0
-    and election.total_cost(winners) + election.projects[project].cost <= election.budget
+    and election.projects[project].cost <= election.budget_left(winners)
     and every winner in winners {
       winner != project and not election.are_rivals(project, winner)
     }
@@ -103,7 +103,7 @@ pub spec fn left_at_turn(
   require every winner in leftover_winners { winner < election.projects.size }
 
   ahead = leftover_winners.filter(winner => ranks_above(election, winner, project))
-  election.budget - election.total_cost(main_winners) - election.total_cost(ahead)
+  election.budget_left(main_winners) - election.total_cost(ahead)
 }
 
 // Whichever rule was declared, the leftovers never pass over a project that had room for one that
@@ -122,7 +122,7 @@ pub proof fn better_project_is_not_passed_over(
 }
 
 pub fn money_left(election: Election, winners: [Position]) -> Budget {
-  claim result == election.budget - election.total_cost(winners)
+  claim result == election.budget_left(winners)
 
   election.budget - winners.sum(winner => election.cost(winner))
 }
@@ -144,7 +144,7 @@ pub fn turn_of(
     (at < result) == (at < main_winners.size or ranks_above(election, winner, project))
   }
 
-  claim election.budget - election.total_cost(winners[..result])
+  claim election.budget_left(winners[..result])
     == left_at_turn(election, main_winners, leftover_winners, project)
 
   // If the project had had room at its turn, it would have won.

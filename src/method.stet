@@ -182,7 +182,7 @@ pub proof fn leftovers_are_in_the_purses(election: Election, ledger: Ledger) {
   require shares_budget(election, ledger)
   require every at in 0..ledger.rounds.size { is_paid_round(election, ledger, at) }
 
-  spec leftovers = election.budget - election.total_cost(ledger.winners())
+  spec leftovers = election.budget_left(ledger.winners())
   claim 100 * election.ballots.sum(ballot => purse_after(ledger, ledger.rounds.size, ballot))
     == ledger.scale.value() * (100 * leftovers + whole_raise(election, ledger))
 

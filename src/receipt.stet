@@ -102,7 +102,7 @@ spec fn is_taken_back(outcome: Outcome, ballot: [Int], taken_back: Amount?) -> B
 pub spec fn is_receipt(outcome: Outcome, ballot: [Int], receipt: Receipt) -> Bool {
   election = outcome.election
   ledger = outcome.ledger
-  unspent = election.budget - election.total_cost(outcome.winners())
+  unspent = election.budget_left(outcome.winners())
   receipt.purse.equals(election.budget * (100 + ledger.percent), 100 * election.ballots.size)
     and are_payments(ledger, ledger.rounds.size, ballot, receipt.payments)
     and receipt.pooled.equals(pooled_by(outcome, ballot), ledger.scale.value())

@@ -6,9 +6,9 @@ import big { Nat }
 import ./amount { Amount, is_less, minus, natural, quotient, times }
 import ./election { Election, is_ascending }
 import ./method {
-  cost_in_parts, extends, holdings, is_best_round, is_finished, is_open, is_paid_round,
-  is_preferred, is_too_low, is_unaffordable, loses_to, purse_after, purse_is_cut, ranked_units,
-  rounds_stay_best, rounds_stay_paid, shares_budget, stays_too_low,
+  cost_in_parts, extends, holdings, is_best_round, is_count, is_open, is_paid_round, is_preferred,
+  is_too_low, is_unaffordable, loses_to, purse_after, purse_is_cut, ranked_units, rounds_stay_best,
+  rounds_stay_paid, shares_budget, stays_too_low,
 }
 import ./split {
   Payers, Split, cheapest_split, equal_tops_agree, falls_short, is_price, lower_falls_short_too,
@@ -41,10 +41,7 @@ data Candidate { project: Position, too_low: Nat }
 data Offer { project: Position, split: Split }
 
 pub fn run_rounds(election: Election, percent: Percent) -> Ledger {
-  claim result.percent == percent and shares_budget(election, result)
-  claim every at in 0..result.rounds.size { is_paid_round(election, result, at) }
-  claim every at in 0..result.rounds.size { is_best_round(election, result, at) }
-  claim is_finished(election, result)
+  claim result.percent == percent and is_count(election, result)
 
   voters = election.ballots.size
   var ledger = Ledger {

@@ -3,7 +3,7 @@ part of receipt
 
 proof fn pool_is_the_leftovers_and_the_raise(outcome: Outcome, ballot: List<Position>) {
   spec election = outcome.election
-  spec leftovers = election.budget - election.total_cost(outcome.ledger.winners())
+  spec leftovers = election.budget_left(outcome.ledger.winners())
 
   require election.ballots.has(ballot)
 
@@ -84,7 +84,7 @@ proof fn everyones_shares_add_up(
   under: Int,
 ) {
   spec election = outcome.election
-  spec leftovers = election.budget - election.total_cost(outcome.ledger.winners())
+  spec leftovers = election.budget_left(outcome.ledger.winners())
 
   require 0 <= hundredths <= 100 * leftovers + whole_raise(election, outcome.ledger)
   require shares.size == election.ballots.size, parts.size == shares.size
