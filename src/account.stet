@@ -6,7 +6,7 @@ import ./amount { Amount, minus, natural, times }
 import ./audit {
   are_changes, are_charges, are_unfunded, has_right_raise, has_right_rounds, has_right_shortfall,
   has_right_totals, has_right_turn, has_right_winners, ids_only_among, is_award, is_entry,
-  is_figure, is_purse, is_reason, is_ruled_out, is_running, is_statement, ruled_out_by,
+  is_figure, is_purse, is_reason, is_ruled_out, is_statement, ruled_out_by,
 }
 import ./election {
   Election, dropping_a_replaced_ballot_keeps_what_stands, lacks_ballot,
@@ -14,7 +14,7 @@ import ./election {
 }
 import ./equal_shares { Outcome, count }
 import ./leftovers { money_left, turn_of }
-import ./method { is_open }
+import ./method { is_running_after }
 import ./raising { Stop }
 import ./receipt { Payment, Receipt, replay }
 import ./rounds { Percent, are_purses }
@@ -290,9 +290,9 @@ fn why_unfunded(outcome: Outcome, project: Position, purses: [Nat]) -> Unfunded 
     return Unfunded { project: entry, reason: :rival_won(election.projects[winners[at]].id) }
   }
 
-  prove is_running(election, winners[..turn], project)
+  prove election.is_running(winners[..turn], project)
   prove every at in 0..ledger.rounds.size { ledger.rounds[at].project == winners[at] }
-  prove is_open(election, ledger, ledger.rounds.size, project)
+  prove is_running_after(election, ledger, ledger.rounds.size, project)
 
   var held = Nat.zero()
   for at, voter in election.supporters[project] {

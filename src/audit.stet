@@ -163,13 +163,6 @@ pub spec fn ruled_out_by(election: Election, winners: [Position], at: Int) -> [I
     .filter(project => is_ruled_out(election, winners, at, project))
 }
 
-// Neither the project nor a rival of it is among these winners.
-pub spec fn is_running(election: Election, winners: [Position], project: Position) -> Bool {
-  every winner in winners {
-    winner != project and not election.are_rivals(project, winner)
-  }
-}
-
 // The project was in the running until the winner at this position was chosen over it.
 pub spec fn is_ruled_out(
   election: Election,
@@ -179,7 +172,7 @@ pub spec fn is_ruled_out(
 ) -> Bool {
   require 0 <= at < winners.size
 
-  is_running(election, winners[..at], project) and election.are_rivals(project, winners[at])
+  election.is_running(winners[..at], project) and election.are_rivals(project, winners[at])
 }
 
 // The winner at this position won in a main round, or comes before the project in the leftovers.

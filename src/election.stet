@@ -173,6 +173,12 @@ pub fn Election.share_a_site(self, a: Position, b: Position) -> Bool {
   a != b and @sites[a].any(site => @sites[b].has(site))
 }
 
+// A project is in the running until it or a rival of it is among the winners.
+pub spec fn Election.is_running(self, winners: [Position], project: Position) -> Bool {
+  project < @projects.size
+    and every winner in winners { winner != project and not @are_rivals(project, winner) }
+}
+
 pub spec fn Election.total_cost(self, winners: [Position]) -> Int {
   winners.sum(winner => if winner < @projects.size { @projects[winner].cost } else { 0 })
 }

@@ -4,7 +4,7 @@ import ./election {
   shuffling_keeps_what_stands,
 }
 import ./leftovers { follows_rule, is_full, money_left, spend_leftovers }
-import ./method { cost_in_parts, holdings, is_count, is_open, ranked_units }
+import ./method { cost_in_parts, holdings, is_count, is_running_after, ranked_units }
 import ./problem { Problem }
 import ./raising { Raising, follows_raise, run_steps }
 import ./rounds { Ledger }
@@ -79,7 +79,7 @@ pub proof fn rounds_follow_the_declared_ranking(
   spec ledger = outcome.ledger
 
   require election.stands_for(vote), at < ledger.rounds.size, cut > 0
-  require is_open(election, ledger, at, other), other != ledger.rounds[at].project
+  require is_running_after(election, ledger, at, other), other != ledger.rounds[at].project
 
   spec held = holdings(election, ledger, at, other)
   spec due = cost_in_parts(election, ledger, other)

@@ -54,12 +54,9 @@ pub spec fn is_full(election: Election, winners: [Position]) -> Bool {
 }
 
 spec fn has_room(election: Election, winners: [Position], project: Position) -> Bool {
-  project < election.projects.size
+  election.is_running(winners, project)
     and election.supporters[project].size > 0
     and election.projects[project].cost <= election.budget_left(winners)
-    and every winner in winners {
-      winner != project and not election.are_rivals(project, winner)
-    }
 }
 
 // Each winner from position `first` on was the declared rule's first choice at its turn.

@@ -60,24 +60,25 @@ pub spec fn is_count(election: Election, ledger: Ledger) -> Bool {
     and is_finished(election, ledger)
 }
 
-// Neither the project nor a rival of it has been funded.
-pub spec fn is_open(election: Election, ledger: Ledger, done: Int, project: Position) -> Bool {
-  require done <= ledger.rounds.size
+pub spec fn is_running_after(
+  election: Election,
+  ledger: Ledger,
+  done: Int,
+  project: Position,
+) -> Bool {
+  require 0 <= done <= ledger.rounds.size
 
-  project < election.projects.size and every past in 0..done {
-    project != ledger.rounds[past].project
-      and not election.are_rivals(project, ledger.rounds[past].project)
-  }
+  election.is_running(ledger.rounds[..done].map(round => round.project), project)
 }
 
-// The round funds an open project, its supporters pay exactly what that costs, and `top_payers` of
-// them pay the top contribution.
+// The round funds a project in the running, its supporters pay exactly what that costs, and
+// `top_payers` of them pay the top contribution.
 pub spec fn is_paid_round(election: Election, ledger: Ledger, at: Int) -> Bool {
   require 0 <= at < ledger.rounds.size
 
   round = ledger.rounds[at]
   held = holdings(election, ledger, at, round.project)
-  is_open(election, ledger, at, round.project)
+  is_running_after(election, ledger, at, round.project)
     and is_price(held, cost_in_parts(election, ledger, round.project), round.top.value(), 1)
     and round.top_payers == paying_top(held, round.top.value(), 1)
 }
@@ -90,14 +91,14 @@ pub spec fn ranked_units(election: Election, project: Int) -> Int {
   if election.ranking is :per_cost { election.projects[project].cost } else { 1 }
 }
 
-// No other open project could be paid for by the top contribution that would rank it level with the
-// winner, unless that's just its price and the tie goes to the winner.
+// No other project in the running could be paid for by the top contribution that would rank it
+// level with the winner, unless that's just its price and the tie goes to the winner.
 pub spec fn is_best_round(election: Election, ledger: Ledger, at: Int) -> Bool {
   require 0 <= at < ledger.rounds.size
 
   round = ledger.rounds[at]
   round.project < election.projects.size and every other in 0..election.projects.size {
-    if other != round.project and is_open(election, ledger, at, other) {
+    if other != round.project and is_running_after(election, ledger, at, other) {
       loses_to(election, ledger, at, other, round.project, round.top.value(), 1)
     }
   }
@@ -132,10 +133,10 @@ pub spec fn is_preferred(election: Election, a: Int, b: Int) -> Bool {
   lead > 0 or (lead == 0 and (saving > 0 or (saving == 0 and a < b)))
 }
 
-// No open project's supporters can pay for it after the last round.
+// After the last round, no project in the running can be paid for by its supporters.
 pub spec fn is_finished(election: Election, ledger: Ledger) -> Bool {
   every project in 0..election.projects.size {
-    if is_open(election, ledger, ledger.rounds.size, project) {
+    if is_running_after(election, ledger, ledger.rounds.size, project) {
       is_unaffordable(election, ledger, project)
     }
   }

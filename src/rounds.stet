@@ -6,9 +6,9 @@ import big { Nat }
 import ./amount { Amount, is_less, minus, natural, quotient, times }
 import ./election { Election, is_ascending }
 import ./method {
-  cost_in_parts, extends, holdings, is_best_round, is_count, is_open, is_paid_round, is_preferred,
-  is_too_low, is_unaffordable, loses_to, purse_after, purse_is_cut, ranked_units, rounds_stay_best,
-  rounds_stay_paid, shares_budget, stays_too_low,
+  cost_in_parts, extends, holdings, is_best_round, is_count, is_paid_round, is_preferred,
+  is_running_after, is_too_low, is_unaffordable, loses_to, purse_after, purse_is_cut, ranked_units,
+  rounds_stay_best, rounds_stay_paid, shares_budget, stays_too_low,
 }
 import ./split {
   Payers, Split, cheapest_split, equal_tops_agree, falls_short, is_price, lower_falls_short_too,
@@ -146,7 +146,7 @@ fn best_offer(
   claim are_candidates(election, ledger, candidates)
   claim if result is some(offer) { is_offer(election, ledger, offer) }
   claim every project in 0..election.projects.size {
-    if is_open(election, ledger, ledger.rounds.size, project) {
+    if is_running_after(election, ledger, ledger.rounds.size, project) {
       is_settled(election, ledger, project, result)
     }
   }
@@ -193,7 +193,7 @@ fn best_offer(
 
 fn offer_for(election: Election, ledger: Ledger, purses: [Nat], project: Position) -> Offer? {
   proved require shares_budget(election, ledger), are_purses(election, ledger, purses)
-  proved require is_open(election, ledger, ledger.rounds.size, project)
+  proved require is_running_after(election, ledger, ledger.rounds.size, project)
   claim if result is some(offer) {
     offer.project == project and is_offer(election, ledger, offer)
   }

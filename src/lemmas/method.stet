@@ -62,7 +62,7 @@ pub proof fn rounds_stay_paid(election: Election, later: Ledger, earlier: Ledger
   spec newest = later.rounds[done]
   spec held = holdings(election, earlier, done, newest.project)
 
-  require extends(later, earlier, cut), is_open(election, earlier, done, newest.project)
+  require extends(later, earlier, cut), is_running_after(election, earlier, done, newest.project)
   require every at in 0..done { is_paid_round(election, earlier, at) }
   require is_price(held, cost_in_parts(election, earlier, newest.project), newest.top.value(), cut)
   require newest.top_payers == paying_top(held, newest.top.value(), cut)
@@ -102,7 +102,7 @@ pub proof fn rounds_stay_best(election: Election, later: Ledger, earlier: Ledger
   require extends(later, earlier, cut), newest.project < election.projects.size
   require every at in 0..done { is_best_round(election, earlier, at) }
   require every other in 0..election.projects.size {
-    if other != newest.project and is_open(election, earlier, done, other) {
+    if other != newest.project and is_running_after(election, earlier, done, other) {
       loses_to(election, earlier, done, other, newest.project, newest.top.value(), cut)
     }
   }
@@ -114,7 +114,7 @@ pub proof fn rounds_stay_best(election: Election, later: Ledger, earlier: Ledger
   }
 
   prove every other in 0..election.projects.size {
-    if other != newest.project and is_open(election, later, done, other) {
+    if other != newest.project and is_running_after(election, later, done, other) {
       loses_to(election, later, done, other, newest.project, newest.top.value(), 1)
     }
   } by {
@@ -133,7 +133,7 @@ proof fn round_stays_best(election: Election, later: Ledger, earlier: Ledger, cu
   winner = earlier.rounds[at].project
   top = earlier.rounds[at].top.value()
   prove every other in 0..election.projects.size {
-    if other != winner and is_open(election, later, at, other) {
+    if other != winner and is_running_after(election, later, at, other) {
       loses_to(election, later, at, other, winner, top * cut, 1)
     }
   } by {

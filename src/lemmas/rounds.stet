@@ -8,15 +8,15 @@ pub spec fn are_purses(election: Election, ledger: Ledger, purses: [Nat]) -> Boo
 }
 
 spec fn is_candidate(election: Election, ledger: Ledger, candidate: Candidate) -> Bool {
-  is_open(election, ledger, ledger.rounds.size, candidate.project)
+  is_running_after(election, ledger, ledger.rounds.size, candidate.project)
     and is_too_low(election, ledger, candidate.project, candidate.too_low.value())
 }
 
-// The candidates are the open projects.
+// The candidates are the projects in the running.
 spec fn are_candidates(election: Election, ledger: Ledger, candidates: [Candidate]) -> Bool {
   (every candidate in candidates { is_candidate(election, ledger, candidate) })
     and every project in 0..election.projects.size {
-      if is_open(election, ledger, ledger.rounds.size, project) {
+      if is_running_after(election, ledger, ledger.rounds.size, project) {
         candidates.any(candidate => candidate.project == project)
       }
     }
@@ -41,7 +41,7 @@ spec fn is_settled(election: Election, ledger: Ledger, project: Int, best: Offer
 
 spec fn is_offer(election: Election, ledger: Ledger, offer: Offer) -> Bool {
   done = ledger.rounds.size
-  if not is_open(election, ledger, done, offer.project) { return false }
+  if not is_running_after(election, ledger, done, offer.project) { return false }
   held = holdings(election, ledger, done, offer.project)
   Split { rest, payers } = offer.split
   is_price(held, cost_in_parts(election, ledger, offer.project), rest.value(), payers)
@@ -64,7 +64,7 @@ spec fn are_charged(purses: [Nat], before: [Nat], supporters: [Int], split: Spli
 }
 
 spec fn survives(election: Election, project: Position, winning: Offer) -> Bool {
-  project != winning.project and not election.are_rivals(project, winning.project)
+  election.is_running([winning.project], project)
 }
 
 spec fn are_survivors(
