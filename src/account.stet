@@ -1,5 +1,7 @@
 // The account that gets published and each voter's statement, as plain data that can be written as
 // JSON.
+part lemmas/account
+
 import big { Nat }
 import json { Json }
 import ./amount { Amount, minus, natural, times }
@@ -14,7 +16,7 @@ import ./election {
 }
 import ./equal_shares { Outcome, count }
 import ./leftovers { money_left, turn_of }
-import ./method { is_running_after }
+import ./method { cost_in_parts, holdings, is_running_after, is_unaffordable }
 import ./raising { Stop }
 import ./receipt { Payment, Receipt, replay }
 import ./rounds { Percent, are_purses }
@@ -277,37 +279,72 @@ fn why_unfunded(outcome: Outcome, project: Position, purses: [Nat]) -> Unfunded 
 
   election = outcome.election
   entry = entry_of(election, project)
-  if election.approvals(project) == 0 { return Unfunded { project: entry, reason: :no_approvals } }
-  prove election.ballots[election.supporters[project][0]].has(project)
+  if not is_approved(election, project) {
+    return Unfunded { project: entry, reason: :no_approvals }
+  }
 
   // A rival that won after the project's turn isn't why it lost.
-  ledger = outcome.ledger
+  turn = turn_of(election, outcome.ledger.winners(), outcome.leftover_winners, project)
   winners = outcome.winners()
-  turn = turn_of(election, ledger.winners(), outcome.leftover_winners, project)
-  if winners.find_where(winner => election.share_a_site(project, winner)) is some(at)
-      and at < turn {
-    prove is_ruled_out(election, winners, at, project)
+  if find_rival_before(election, winners, turn, project) is some(at) {
     return Unfunded { project: entry, reason: :rival_won(election.projects[winners[at]].id) }
   }
 
-  prove election.is_running(winners[..turn], project)
-  prove every at in 0..ledger.rounds.size { ledger.rounds[at].project == winners[at] }
-  prove is_running_after(election, ledger, ledger.rounds.size, project)
+  proof running_loser_is_unaffordable(outcome, turn, project)
+  held = held_by_supporters(outcome, purses, project)
+  left = money_left(election, winners[..turn])
+  Unfunded {
+    project: entry,
+    reason: :supporters_had(figure_of(outcome.ledger.amount(held))),
+    short_by: shortfall(outcome, held, project),
+    leftovers_at_turn: if election.leftovers is :keep { none } else { left },
+  }
+}
 
+fn is_approved(election: Election, project: Position) -> Bool {
+  claim result == election.ballots.any(ballot => ballot.has(project))
+
+  election.approvals(project) > 0
+}
+
+// Returns where the project's first rival is among the winners, if that's before its turn.
+fn find_rival_before(
+  election: Election,
+  winners: [Position],
+  turn: Size,
+  project: Position,
+) -> Size? {
+  proved require turn <= winners.size, project < election.projects.size, not winners.has(project)
+  claim (result is none) == election.is_running(winners[..turn], project)
+  claim if result is some(at) { at < turn and is_ruled_out(election, winners, at, project) }
+
+  winners[..turn].find_where(winner => election.share_a_site(project, winner))
+}
+
+// Returns the parts that the project's supporters had between them after the main rounds.
+fn held_by_supporters(outcome: Outcome, purses: [Nat], project: Position) -> Nat {
+  spec ledger = outcome.ledger
+
+  proved require are_purses(outcome.election, ledger, purses)
+  claim result.value() == holdings(outcome.election, ledger, ledger.rounds.size, project).sum()
+
+  supporters = outcome.election.supporters[project]
   var held = Nat.zero()
-  for at, voter in election.supporters[project] {
-    invariant held.value()
-      == election.supporters[project][..at].sum(earlier => purses[earlier].value())
+  for at, voter in supporters {
+    invariant held.value() == supporters[..at].sum(earlier => purses[earlier].value())
 
     held = held.add(purses[voter])
   }
 
-  left = money_left(election, winners[..turn])
-  short = minus(times(ledger.scale, election.cost(project)), held)
-  Unfunded {
-    project: entry,
-    reason: :supporters_had(figure_of(ledger.amount(held))),
-    short_by: figure_of(ledger.amount(short)),
-    leftovers_at_turn: if election.leftovers is :keep { none } else { left },
-  }
+  held
+}
+
+fn shortfall(outcome: Outcome, held: Nat, project: Position) -> Figure {
+  proved require project < outcome.election.projects.size
+
+  spec due = cost_in_parts(outcome.election, outcome.ledger, project)
+  claim is_figure(result, due - held.value(), outcome.ledger.scale.value())
+
+  cost = times(outcome.ledger.scale, outcome.election.cost(project))
+  figure_of(outcome.ledger.amount(minus(cost, held)))
 }
