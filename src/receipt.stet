@@ -98,17 +98,33 @@ spec fn is_taken_back(outcome: Outcome, ballot: [Int], taken_back: Amount?) -> B
     and is_share(outcome, ballot, whole_raise(outcome.election, outcome.ledger), share)
 }
 
+spec fn has_right_shares(outcome: Outcome, ballot: [Int], receipt: Receipt) -> Bool {
+  unspent = outcome.election.budget_left(outcome.winners())
+  are_shares(outcome, ballot, receipt.leftover_shares)
+    and is_taken_back(outcome, ballot, receipt.taken_back)
+    and is_share(outcome, ballot, 100 * unspent, receipt.unspent)
+}
+
 // Every line of the receipt is right for the ballot.
 pub spec fn is_receipt(outcome: Outcome, ballot: [Int], receipt: Receipt) -> Bool {
   election = outcome.election
   ledger = outcome.ledger
-  unspent = election.budget_left(outcome.winners())
   receipt.purse.equals(election.budget * (100 + ledger.percent), 100 * election.ballots.size)
     and are_payments(ledger, ledger.rounds.size, ballot, receipt.payments)
     and receipt.pooled.equals(pooled_by(outcome, ballot), ledger.scale.value())
-    and are_shares(outcome, ballot, receipt.leftover_shares)
-    and is_taken_back(outcome, ballot, receipt.taken_back)
-    and is_share(outcome, ballot, 100 * unspent, receipt.unspent)
+    and has_right_shares(outcome, ballot, receipt)
+}
+
+// Each part that the voter pooled is spent on a leftover project, taken back or unspent.
+spec fn divides_all_that_was_pooled(receipt: Receipt) -> Bool {
+  receipt.leftover_shares.all(share => share.amount.scale == receipt.unspent.scale)
+    and (if receipt.taken_back is some(amount) { amount.scale == receipt.unspent.scale })
+    and receipt.pooled.equals(
+      total_paid(receipt.leftover_shares)
+        + parts_taken_back(receipt)
+        + receipt.unspent.parts.value(),
+      receipt.unspent.scale.value(),
+    )
 }
 
 // Returns the receipt of a voter who approved these projects, or none if no such ballot stands.
@@ -128,61 +144,31 @@ pub fn receipt_for(outcome: Outcome, approves: [Text]) -> Receipt? {
       and total_paid(receipt.payments) + receipt.pooled.parts.value() == receipt.purse.parts.value()
   }
 
-  // Each part that I pooled is spent on a leftover project, taken back or unspent.
-  claim if result is some(receipt) {
-    receipt.leftover_shares.all(share => share.amount.scale == receipt.unspent.scale)
-      and (if receipt.taken_back is some(amount) { amount.scale == receipt.unspent.scale })
-      and receipt.pooled.equals(
-        total_paid(receipt.leftover_shares)
-          + parts_taken_back(receipt)
-          + receipt.unspent.parts.value(),
-        receipt.unspent.scale.value(),
-      )
-  }
+  claim if result is some(receipt) { divides_all_that_was_pooled(receipt) }
 
-  ballot = try outcome.election.find_ballot(approves)
+  election = outcome.election
   ledger = outcome.ledger
+  ballot = try election.find_ballot(approves)
   (payments, left) = replay(ledger, ballot)
+
+  // What everyone had left makes up the pool, which is the leftovers and the whole raise.
   pooled = ledger.amount(left)
-  raise = times(natural(outcome.election.budget), ledger.percent)
+  raise = times(natural(election.budget), ledger.percent)
   pool = in_hundredths(outcome.leftovers()).add(raise)
-  proof pool_is_the_leftovers_and_the_raise(outcome, ballot)
-  leftover_shares = outcome.leftover_winners.map(project => Payment {
-    project,
-    amount: share_of(in_hundredths(outcome.election.cost(project)), pooled, pool),
-  })
-
-  taken_back = share_of(raise, pooled, pool)
-  unspent = share_of(in_hundredths(outcome.unspent()), pooled, pool)
-
-  proof {
-    prove every at, project in outcome.leftover_winners {
-      is_share(outcome, ballot, 100 * outcome.election.cost(project), leftover_shares[at].amount)
-    } by {
-      cost = 100 * outcome.election.cost(project)
-      share_is_in_proportion(outcome, ballot, cost, pool.value(), leftover_shares[at].amount)
-    }
-
-    share_is_in_proportion(outcome, ballot, raise.value(), pool.value(), taken_back)
-    share_is_in_proportion(outcome, ballot, 100 * outcome.unspent(), pool.value(), unspent)
-    shares_add_up(outcome.election, outcome.leftover_winners, leftover_shares, left.value())
-    prove pool.value()
-      == 100 * outcome.election.total_cost(outcome.leftover_winners)
-        + raise.value()
-        + 100 * outcome.unspent()
-    prove if outcome.election.raise is none { raise.value() == 0 }
-    prove total_paid(leftover_shares) + taken_back.parts.value() + unspent.parts.value()
-      == left.value() * pool.value()
-  }
-
-  Receipt {
+  receipt = Receipt {
     purse: ledger.amount(ledger.purse),
     payments,
     pooled,
-    leftover_shares,
-    taken_back: if outcome.election.raise is none { none } else { taken_back },
-    unspent,
+    leftover_shares: outcome.leftover_winners.map(project => Payment {
+      project,
+      amount: share_of(in_hundredths(election.cost(project)), pooled, pool),
+    }),
+    taken_back: if election.raise is none { none } else { share_of(raise, pooled, pool) },
+    unspent: share_of(in_hundredths(outcome.unspent()), pooled, pool),
   }
+
+  proof pool_is_divided(outcome, ballot, pool, receipt)
+  receipt
 }
 
 // Returns the receipt for a voter's latest ballot, or none if they have no ballot. An outcome has
@@ -322,12 +308,7 @@ fn in_hundredths(money: Budget) -> Nat { times(natural(money), 100) }
 // Voters share money from the pool in proportion to what they put in. The money and the pool are
 // both in hundredths.
 fn share_of(money: Nat, pooled: Amount, pool: Nat) -> Amount {
-  claim if pool.value() == 0 {
-    result == pooled
-  } else {
-    result.parts.value() == pooled.parts.value() * money.value()
-      and result.scale == pooled.scale.mul(pool)
-  }
+  claim is_scaled(result, money.value(), pooled, pool)
 
   if pool.is_zero() { return pooled }  // Nobody put anything in.
   Amount { parts: pooled.parts.mul(money), scale: pooled.scale.mul(pool) }

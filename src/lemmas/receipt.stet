@@ -1,6 +1,56 @@
 // Facts about the pool that the leftovers are spent from.
 part of receipt
 
+// The share is what was pooled, times `money / pool`.
+spec fn is_scaled(share: Amount, money: Int, pooled: Amount, pool: Nat) -> Bool {
+  if pool.value() == 0 { return share == pooled }
+  share.parts.value() == pooled.parts.value() * money and share.scale == pooled.scale.mul(pool)
+}
+
+proof fn pool_is_divided(outcome: Outcome, ballot: List<Position>, pool: Nat, receipt: Receipt) {
+  spec election = outcome.election
+  spec raise = whole_raise(election, outcome.ledger)
+  spec unspent = 100 * election.budget_left(outcome.winners())
+  spec pooled = receipt.pooled
+  spec shares = receipt.leftover_shares
+
+  require election.ballots.has(ballot)
+  require pool.value() == 100 * election.budget_left(outcome.ledger.winners()) + raise
+  require pooled.parts.value() == pooled_by(outcome, ballot), pooled.scale == outcome.ledger.scale
+  require shares.size == outcome.leftover_winners.size
+  require every at, project in outcome.leftover_winners {
+    shares[at].project == project
+      and project < election.projects.size
+      and is_scaled(shares[at].amount, 100 * election.projects[project].cost, pooled, pool)
+  }
+
+  require (receipt.taken_back is none) == (election.raise is none)
+  require if receipt.taken_back is some(share) { is_scaled(share, raise, pooled, pool) }
+  require is_scaled(receipt.unspent, unspent, pooled, pool)
+
+  claim has_right_shares(outcome, ballot, receipt)
+  claim divides_all_that_was_pooled(receipt)
+
+  pool_is_the_leftovers_and_the_raise(outcome, ballot)
+  prove every at, project in outcome.leftover_winners {
+    is_share(outcome, ballot, 100 * election.projects[project].cost, shares[at].amount)
+  } by {
+    cost = 100 * election.projects[project].cost
+    share_is_in_proportion(outcome, ballot, cost, pool.value(), shares[at].amount)
+  }
+
+  if receipt.taken_back is some(share) {
+    share_is_in_proportion(outcome, ballot, raise, pool.value(), share)
+  }
+
+  share_is_in_proportion(outcome, ballot, unspent, pool.value(), receipt.unspent)
+  shares_add_up(election, outcome.leftover_winners, shares, pooled.parts.value())
+  prove pool.value() == 100 * election.total_cost(outcome.leftover_winners) + raise + unspent
+  prove if election.raise is none { raise == 0 }
+  prove total_paid(shares) + parts_taken_back(receipt) + receipt.unspent.parts.value()
+    == pooled.parts.value() * pool.value()
+}
+
 proof fn pool_is_the_leftovers_and_the_raise(outcome: Outcome, ballot: List<Position>) {
   spec election = outcome.election
   spec leftovers = election.budget_left(outcome.ledger.winners())
