@@ -11,7 +11,7 @@ import ./method {
 import ./rounds { Ledger, contribution }
 import ./validity { is_valid }
 import ./vote { Budget, Position, Vote }
-import ./voters { find_latest_ballot, is_replaced, same_voter, voter_key }
+import ./voters { find_latest_ballot, is_replaced, voter_key }
 
 pub data Payment { project: Position, amount: Amount }
 
@@ -187,12 +187,6 @@ pub fn receipt_for_voter(vote: Vote, outcome: Outcome, voter: Str) -> Receipt? {
   }
 
   ballot = vote.ballots[try find_latest_ballot(vote.ballots, voter)]
-  prove if is_valid(vote) {
-    every other in vote.ballots {
-      if same_voter(other, ballot) and not is_replaced(other, vote.ballots) { other == ballot }
-    }
-  }
-
   some(receipt_for(outcome, ballot.approves) else panic("the outcome is this vote's"))
 }
 

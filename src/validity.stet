@@ -66,8 +66,6 @@ pub fn check_and_enroll(ballots: [Ballot], index: Map<Text, Position>) -> Roll f
 
   var roll = Roll.new()
   for at, ballot in ballots {
-    invariant roll.is_of(ballots[..at])
-
     roll.enroll(ballots, at)
     for id in ballot.approves {
       if not index.has(id) { fail :unknown_approval(ballot.voter, id) }

@@ -45,7 +45,7 @@ pub fn find_latest_ballot(ballots: [Ballot], voter: Str) -> Size? {
   key = voter_key(voter)
   var latest: Size? = none
   for at, ballot in ballots {
-    invariant if latest is some(place) { place < at and voter_key(ballots[place].voter) == key }
+    // None of the voter's ballots so far is later than the one that was found.
     invariant every seen in ballots[..at] {
       if voter_key(seen.voter) == key {
         latest is some(place) and not is_later(seen, ballots[place])

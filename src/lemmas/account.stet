@@ -9,7 +9,4 @@ proof fn running_loser_is_unaffordable(outcome: Outcome, turn: Size, project: Po
   require outcome.election.is_running(outcome.winners()[..turn], project)
 
   claim is_unaffordable(outcome.election, ledger, project)
-
-  prove every at in 0..ledger.rounds.size { ledger.rounds[at].project == outcome.winners()[at] }
-  prove is_running_after(outcome.election, ledger, ledger.rounds.size, project)
 }

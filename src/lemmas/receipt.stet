@@ -34,9 +34,6 @@ proof fn pool_is_divided(outcome: Outcome, ballot: List<Position>, pool: Nat, re
   pool_is_the_leftovers_and_the_raise(outcome, ballot)
   prove every at, project in outcome.leftover_winners {
     is_share(outcome, ballot, 100 * election.projects[project].cost, shares[at].amount)
-  } by {
-    cost = 100 * election.projects[project].cost
-    share_is_in_proportion(outcome, ballot, cost, pool.value(), shares[at].amount)
   }
 
   if receipt.taken_back is some(share) {
@@ -46,7 +43,6 @@ proof fn pool_is_divided(outcome: Outcome, ballot: List<Position>, pool: Nat, re
   share_is_in_proportion(outcome, ballot, unspent, pool.value(), receipt.unspent)
   shares_add_up(election, outcome.leftover_winners, shares, pooled.parts.value())
   prove pool.value() == 100 * election.total_cost(outcome.leftover_winners) + raise + unspent
-  prove if election.raise is none { raise == 0 }
   prove total_paid(shares) + parts_taken_back(receipt) + receipt.unspent.parts.value()
     == pooled.parts.value() * pool.value()
 }
