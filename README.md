@@ -82,7 +82,7 @@ Any other difference makes two voters, such as a space inside an id, an accent o
 
 An id that's empty or only white space refuses the vote, as in "ballot 2 has no voter id". That's the first such ballot's place in the list, counting from 1.
 
-It exits with 1 for a mistake in the vote or an unknown voter, with 2 for a wrong option, a second `--voter` or a file that can't be read, and with 3 if output was lost. With about ten approvals on a ballot, a count of 100,000 ballots and 200 projects takes about 2 seconds and 120 MB, and one of a million ballots and 500 projects takes about a minute and 1.3 GB. The time grows with the number of ballots, and with the square of the number of winners.
+It exits with 1 for a mistake in the vote or an unknown voter, with 2 for a wrong option, a second `--voter` or a file that can't be read, and with 3 if output was lost.
 
 ## Correcting a ballot
 
@@ -142,8 +142,6 @@ The raise was never real money, so a receipt gives it back. What a voter has lef
 
 **Suggested values.** Start with 10% and 20 steps, which lets the purses triple. Smaller steps, such as 2% and 100, usually leave a little less to the leftovers, and take longer. If a trial count stops with "the vote allows no more steps", allow more. Steps that aren't reached cost nothing.
 
-**Time.** Each step is a whole count of the main rounds. 100,000 ballots, 200 projects and 100 steps take about 45 seconds and 120 MB, on a machine that counts those ballots without a raise in 0.6 seconds.
-
 ## The library
 
 Add it to a Stet project with `stet add DIR civic/equal_shares`, where DIR is this folder. It does no input or output, and equal_shares.stet lists its calls and types. A `Vote` comes from `read_vote`, which takes the JSON above, or can be written out:
@@ -178,6 +176,25 @@ fn main() {
 ```
 
 `receipt_for_voter` gives the same answer as `--voter`. An outcome has no names, so it also takes the vote that was counted, and each call looks through its ballots. `receipt_for` finds a receipt by the approvals of a ballot that stands.
+
+## Time and memory
+
+These figures were measured in January 2027 on a shared machine with an AMD EPYC processor, and they vary from run to run. Each vote has 200 projects unless its row says otherwise, and a budget of half their total cost. A *mixed* ballot approves up to 20 projects, about ten on average, drawn at random.
+
+| Load | Default ranking | `per_cost` | Memory |
+|-|-|-|-|
+| 100,000 mixed ballots | 0.9 s | 0.8 s | 120 MB |
+| A million mixed ballots, and 500 projects | 31 s | 30 s | 1.4 GB |
+| 100,000 ballots in four groups, each of which approves its own 50 projects | 1.6 s | 8 s | 470 MB |
+| 100,000 ballots that each approve every project | 6 s | 50 s | 1.8 GB |
+| 80,000 mixed and 20,000 blank ballots, raised in 100 steps of 1% | 54 s | 47 s | 100 MB |
+| 1,000 mixed and 9,000 blank ballots, raised in 1,000 steps of 1% | 12 s | 11 s | 20 MB |
+
+The time grows with the number of ballots, and with the square of the number of winners. **`per_cost` is several times slower when ballots are long and alike,** as in the third and fourth rows. Each step of a raise is a whole count of the main rounds, even if it changes no winner. Steps that aren't reached cost nothing.
+
+After the count, each call of the library's `receipt_for_voter` takes 3 to 10 ms with 100,000 mixed ballots, so everyone's receipts take several minutes.
+
+To measure the table's times on your own machine, run `PROGRAM=tmp/main slow/timings.py`.
 
 ## What's proved
 
@@ -228,4 +245,4 @@ The proofs start at a `Vote`, stop at an `Account` or a `Statement`, and cover e
 - The command's options and exit codes, and that it prints the account or the receipt that was asked for.
 - That a count, an account or a receipt finishes without a crash. Indexes and arithmetic are checked as it runs.
 
-The tests compare thousands of small votes, and each line of their text accounts, with a separate, plain count. They compare the command's whole output with the files in samples/. test/run.py compares larger votes with Python's fractions under each ranking and leftover rule and with raises, counts 100,000 ballots in two orders, and compares 100,000 of which half are replaced with just those that stand. test/rivals.py times votes that have thousands of sets of rivals, test/lost_output.sh tries each option on a full disk, and test/package.sh uses the library from another project. slow/many_steps.py, which is run by hand as `PROGRAM=tmp/main slow/many_steps.py`, times raises of 100 and 1,000 steps.
+The tests compare thousands of small votes, and each line of their text accounts, with a separate, plain count. They compare the command's whole output with the files in samples/. test/run.py compares larger votes with Python's fractions under each ranking and leftover rule and with raises, counts 100,000 ballots in two orders, and compares 100,000 of which half are replaced with just those that stand. test/rivals.py times votes that have thousands of sets of rivals, test/lost_output.sh tries each option on a full disk, and test/package.sh uses the library from another project.
