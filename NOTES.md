@@ -17,10 +17,8 @@
 
 ## Other rules that a user would notice
 - In the main rounds and the leftovers, a tie goes to the project with more approvals, then to the cheaper one, and then to the one that's listed first. To settle the last kind by lot, draw the order of the list before the vote.
-- Each vote has to declare its leftover rule. There's no default.
 - A blank ballot gets a purse, which makes every purse smaller and is pooled whole after the main rounds.
 - Nothing is set aside for people whose only project loses its site. Their purses are pooled with the rest.
-- A cost is at least 1, and the budget may be 0. Both have to fit a signed 64-bit number.
 - One bad ballot refuses the whole vote, since dropping it would change everyone's purse. Ballots are checked in the order of the list, so the mistake that's named is on the earliest bad one. A tie for the latest `cast_at` is named last.
 - A JSON member that isn't known, or that's there twice, is refused, so a misspelled or repeated `rivals` can't go unnoticed. So is a `null` for `ranking`, `raise` or `cast_at`. To do without one of those, leave it out.
 - The raising asks whether another project fits even under `keep`, whose leftovers would fund nothing.
@@ -28,10 +26,5 @@
 - If two ballots that clash spell their voter's id differently, the message gives both spellings, in the order of the ballots.
 - A project that's named twice on a ballot, or in a set of rivals, counts once.
 - A project can be in several sets of rivals. A rival's rival isn't a rival.
-- A project that nobody approved is never funded, even from the leftovers.
-- A project that lost to more than one rival before its turn is told of the first that won, even if that won from the leftovers, and even if the project wouldn't have fit. One that nobody approved is told that instead.
-- A receipt charges each voter for the leftover projects, and takes back any raise, in proportion to what was left in their purse, whether or not they approved those projects.
-- The account names no voters, and neither it nor a receipt shows when a ballot was cast. A receipt shows which winners its voter approved, so give it only to that voter.
-- Text rounds an amount to two places, half up, and then says "about" or "less than 0.01". Nothing is rounded in the count.
 - Control characters in names and ids are replaced in text, so they can't forge a line of the account.
 - Text puts an id in quotes if it's empty or `none`, has a comma (`,` `，` `、`), a semicolon (`;` `；`) or a `"`, or starts or ends with a space, so that a list of winners or a step's line can't be misread. Names aren't quoted.

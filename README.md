@@ -1,19 +1,19 @@
 # Equal Shares Community Budget
 
-A library and a small command that choose community projects by the method of equal shares.
+This program counts a public vote on which community projects to fund. It uses the method of equal shares, so that a small neighborhood can win its part of the budget even when a large one outvotes it. It publishes a round-by-round account of the count, and gives each voter a receipt that shows where their share went. You can run it as a command, or call it as a Stet library.
 
-Every voter gets an equal purse. Each round funds the project whose supporters can pay for it with the smallest top contribution: they pay equally, and anyone who has too little pays what's left. A vote may choose to rank by the top contribution for each unit of cost instead. A winner rules out its rivals. When no project can be paid for, what's left of the budget is spent by the rule that the vote declared. To leave less to that rule, a vote may raise the purses step by step. NOTES.md has the tie rule and other details.
+Each voter approves any number of projects, and gets an equal share of the budget, called a *purse*. A project's supporters pay for it equally from their purses, and anyone who has too little pays what's left. The most that any of them pays is the *top contribution*. Each *main round* funds the project with the smallest top contribution, and rules out its *rivals*, which are the projects that need the same site. When no project can be paid for, the rest of the budget, called the *leftovers*, is spent by a rule that the vote declared.
 
-## The command
+It's proved that the winners fit the budget, that no two rivals win, that no purse is overdrawn, and that shuffling the ballots changes nothing. So are the figures in the account and on the receipts. Reading the vote's file, matching voters' ids and laying out the text are only tested. [What's proved](#whats-proved) and [What's only tested](#whats-only-tested) have the full lists.
 
-    stet build                                       # writes tmp/main
-    tmp/main samples/riverside.json                  # the round-by-round account
-    tmp/main samples/riverside.json --voter town-6   # where one voter's purse went
-    tmp/main samples/riverside.json --json           # either of those, with exact fractions
+## Counting a vote
 
-[samples/riverside.txt](samples/riverside.txt) is the first one's output. A vote is one JSON file, or `-` for standard input:
+Run `stet build` in this folder, which writes the command to tmp/main.
 
-```json
+A vote is one JSON file. In this one, three voters share a budget of 100, and the garden and the court need the same site.
+
+```console
+$ cat samples/garden.json
 {
   "budget": 100,
   "leftovers": "most_approved",
@@ -31,58 +31,102 @@ Every voter gets an equal purse. Each round funds the project whose supporters c
 }
 ```
 
-The budget and costs are whole numbers. `name`, `rivals`, `ranking`, `raise` and a ballot's `cast_at` may be left out. `leftovers` is one of:
+Give the file to the command, and it prints the account.
 
-| Rule | What happens to the leftovers |
+```console
+$ tmp/main samples/garden.json
+Budget: 100
+Voters: 3, each with a purse of about 33.33
+
+Round 1: 社區菜園 (garden), cost 60, 2 approvals
+  Top contribution: 30, paid by 2 supporters
+  Rules out: court
+  Budget left: 40
+
+Round 2: lamps, cost 30, 1 approval
+  Top contribution: 30, paid by 1 supporter
+  Budget left: 10
+
+No project that's still in the running can be paid for from its supporters' purses.
+Leftovers: 10, for the most approved projects that fit
+
+Not funded
+  court, cost 50, 1 approval: its rival garden won
+
+Winners: garden, lamps
+Unspent: 10
+```
+
+The garden and the lamps each need a top contribution of 30, and the garden goes first because it has more approvals. Only Chen wants the lamps, but Chen's purse is enough to pay for them.
+
+## Getting a receipt
+
+Add `--voter` and a voter's id to see where that voter's purse went.
+
+```console
+$ tmp/main samples/garden.json --voter ann
+Your purse: about 33.33
+  社區菜園 (garden): 30
+Left after the main rounds: about 3.33
+Unspent: about 3.33
+```
+
+If the leftovers fund any projects, a receipt lists those too. Voters share their cost in proportion to what was left in their purses, whether or not they approved them.
+
+**A receipt shows which winners its voter approved, so give it only to that voter.** The account names no voters.
+
+Nothing is rounded in the count. The text rounds an amount to two places, half up, and then says "about" or "less than 0.01". Add `--json` to get the account or the receipt as JSON, which has the exact fractions.
+
+## Writing your own vote
+
+samples/ has more votes, each beside its account. [samples/riverside.json](samples/riverside.json) is a good one to read next. A vote has these members:
+
+| Member | What it holds |
+|-|-|
+| `budget` | It's a whole number, and may be 0. |
+| `leftovers` | It names the rule for the leftovers. There's no default. |
+| `projects` | Each has an `id` and a `cost`, and may have a `name`. A cost is a whole number, and is at least 1. |
+| `ballots` | Each has the id of its `voter`, and lists the ids of the projects that it `approves`. It may also have a `cast_at`, which lets a voter [correct a ballot](#correcting-a-ballot). |
+| `rivals` | Each set lists the ids of projects that need the same site. You can leave this out. |
+| `ranking` | It says how the main rounds rank projects. You can leave this out. |
+| `raise` | It [raises the purses](#raising-the-purses), so that less is left over. You can leave this out. |
+
+The budget and each cost have to fit a signed 64-bit number.
+
+**Voters' codes must differ by more than case.** If two people are given `aB3x` and `Ab3X`, they count as one voter, and the later ballot replaces the other's. [Voters' ids](#voters-ids) says just which ids match.
+
+### The leftovers
+
+| `leftovers` | What happens to them |
 |-|-|
 | `keep` | They stay unspent. |
 | `most_approved` | They fund each project that still fits, starting with the most approved. |
-| `best_value` | The same, starting with the most approvals for each unit of cost. |
+| `best_value` | They fund each project that still fits, starting with the most approvals for each unit of cost. |
 
-`ranking` says which project each main round funds, among those that their supporters can pay for:
+They skip a project that doesn't fit in favor of later ones that do. They never fund a winner's rival, or a project that nobody approved.
 
-| Ranking | What comes first |
+### The ranking
+
+| `ranking` | What a main round funds, of the projects that can be paid for |
 |-|-|
-| `top_contribution`, the default | The smallest top contribution. |
-| `per_cost` | The smallest top contribution divided by the project's cost. |
+| `top_contribution`, the default | It funds the one with the smallest top contribution. |
+| `per_cost` | It funds the one whose top contribution, divided by its cost, is smallest. |
 
-The default favors cheap projects. Say that 1,000 voters share 1,000,000. One approves a sign that costs 500, and the other 999 a park on the same site that costs 900,000. By default the sign wins, since 500 is less than 900.90:
+**The default favors cheap projects.** Say that 1,000 voters share 1,000,000. One approves a sign that costs 500, and the other 999 approve a park on the same site that costs 900,000. By default the sign wins and rules out the park, since 500 is less than 900.90. With `"ranking": "per_cost"` the park wins, since its top contribution is 1/999 of its cost, and the sign's is all of it.
 
-    Round 1: sign, cost 500, 1 approval
-      Top contribution: 500, paid by 1 supporter
-      Rules out: park
-      Budget left: 999,500
+Ties, who pays what, rivals, the leftovers and receipts follow the same rules under both. [NOTES.md](NOTES.md) has the rule for ties, and other fine points.
 
-With `"ranking": "per_cost"` the park wins, since its top contribution is 1/999 of its cost, and the sign's is all of it:
+## Why a project lost
 
-    Ranking: by top contribution for each unit of cost
+The account gives each project that lost the first of these reasons that applies.
 
-    Round 1: park, cost 900,000, 999 approvals
-      Top contribution: about 900.90, paid by 999 supporters
-      Rules out: sign
-      Budget left: 100,000
+1. Nobody approved it.
+2. A rival won in a main round, or won from the leftovers before the project's turn came in their order. The account names the first rival that won, even if the project wouldn't have fit.
+3. There was too little money. The account says how far short its supporters were. Unless the rule is `keep`, it also says what the leftovers had at the project's turn. In JSON, those are `short_by` and `leftovers_at_turn`.
 
-Ties, who pays what, rivals, the leftovers and receipts follow the same rules under both.
+So a project that didn't fit at its turn gets the third reason even if its rival won afterward, although the rival's round lists it under "Rules out". That happens to the hall in [samples/hall_too_dear.txt](samples/hall_too_dear.txt):
 
-A project that lost for lack of money is told how far short its supporters were. Unless the rule is `keep`, it's also told what the leftovers had when its turn came in the rule's order. In JSON, those are `short_by` and `leftovers_at_turn`.
-
-    hall, cost 95, 4 approvals: its supporters had 70 left, which is 25 short; the leftovers had 90 at its turn
-
-That includes a project that didn't fit at its turn, and whose rival won only afterward, although the rival's round lists it under "Rules out" ([samples/hall_too_dear.txt](samples/hall_too_dear.txt)).
-
-Only one of a voter's ballots counts (see [Correcting a ballot](#correcting-a-ballot)). The count, `--voter` and the library's `receipt_for_voter` all ignore just these differences between voters' ids:
-
-- **Letter case,** by Unicode's full case folding. So `a123` is `A123`, and `ß` is `SS` as `ﬁ` is `FI`. The Turkish `ı` and `İ` don't match `I` and `i`.
-- **Full or half width.** So `Ａ１２３` is `A123`, `ｶﾞ` is `ガ`, and a full-width space is a space. A character that comes in two widths is compared in its NFKD form, so `ガ` is also `カ` with a combining mark.
-- **White space at either end,** which includes tabs, line breaks, and full-width and no-break spaces.
-
-Any other difference makes two voters, such as a space inside an id, an accent or how it's encoded, a zero-width character, or `①` for `1`. Projects' ids are compared exactly.
-
-**Voters' codes must differ by more than case.** If two people are given `aB3x` and `Ab3X`, they count as one voter, and the later ballot replaces the other's.
-
-An id that's empty or only white space refuses the vote, as in "ballot 2 has no voter id". That's the first such ballot's place in the list, counting from 1.
-
-It exits with 1 for a mistake in the vote or an unknown voter, with 2 for a wrong option, a second `--voter` or a file that can't be read, and with 3 if output was lost.
+    hall, cost 80, 9 approvals: its supporters had 60 left, which is 20 short; the leftovers had 70 at its turn
 
 ## Correcting a ballot
 
@@ -103,13 +147,7 @@ A voter with one ballot needs no `cast_at`. The vote is refused if one of a vote
 
 ## Raising the purses
 
-The main rounds often leave much of the budget to the leftover rule, which tends to favor large neighborhoods. In [samples/hill.json](samples/hill.json), eight voters in town want a park, five of them a stage and one a bench, and two on the hill want lamps. Without its raise, the hill gets nothing:
-
-    Leftovers: 500, for the most approved projects that fit
-    ...
-      lamps, cost 240, 2 approvals: its supporters had 200 left, which is 40 short; the leftovers had 50 at its turn
-    ...
-    Winners: park, stage
+The main rounds often leave much of the budget to the leftover rule, which tends to favor large neighborhoods. In [samples/hill.json](samples/hill.json), eight voters in town want a park, five of them a stage and one a bench, and two on the hill want lamps. Without its raise, the hill gets nothing. The park wins in the main rounds, the lamps are 40 short, and the leftovers go to the stage.
 
 With `"raise": {"step_percent": 10, "max_steps": 20}`, the lamps win in the main rounds ([samples/hill.txt](samples/hill.txt)):
 
@@ -133,14 +171,35 @@ That step stands. The account's purse, rounds and losers' reasons are that step'
 
 The raise was never real money, so a receipt gives it back. What a voter has left is divided among the leftover winners, the whole raise and the unspent money, in proportion to their amounts. In JSON, the raise's part is `taken_back`.
 
-    Your purse: 150
-      lamps: 120
-    Left after the main rounds: 30
-      bench: about 5.92
-    Raise taken back: about 19.74
-    Unspent: about 4.34
+```console
+$ tmp/main samples/hill.json --voter hill-1
+Your purse: 150
+  lamps: 120
+Left after the main rounds: 30
+  bench: about 5.92
+Raise taken back: about 19.74
+Unspent: about 4.34
+```
 
 **Suggested values.** Start with 10% and 20 steps, which lets the purses triple. Smaller steps, such as 2% and 100, usually leave a little less to the leftovers, and take longer. If a trial count stops with "the vote allows no more steps", allow more. Steps that aren't reached cost nothing.
+
+## Voters' ids
+
+The count, `--voter` and the library's `receipt_for_voter` all match ids in the same way.
+
+- **They ignore letter case,** by Unicode's full case folding. So `a123` is `A123`, and `ß` is `SS` as `ﬁ` is `FI`. The Turkish `ı` and `İ` don't match `I` and `i`.
+- **They ignore full or half width.** So `Ａ１２３` is `A123`, `ｶﾞ` is `ガ`, and a full-width space is a space. A character that comes in two widths is compared in its NFKD form, so `ガ` is also `カ` with a combining mark.
+- **They ignore white space at either end,** which includes tabs, line breaks, and full-width and no-break spaces.
+
+Any other difference makes two voters, such as a space inside an id, an accent or how it's encoded, a zero-width character, or `①` for `1`. Projects' ids are compared exactly, including case and spaces.
+
+An id that's empty or only white space refuses the vote, as in "ballot 2 has no voter id". That's the first such ballot's place in the list, counting from 1.
+
+## Standard input and exit codes
+
+To read the vote from standard input, give `-` in place of its file.
+
+The command exits with 1 for a mistake in the vote or an unknown voter. It exits with 2 for a wrong option, a second `--voter` or a file that can't be read, and with 3 if output was lost.
 
 ## The library
 
@@ -200,14 +259,14 @@ To measure the table's times on your own machine, run `PROGRAM=tmp/main slow/tim
 
 These rules hold under either ranking, and with or without a raise. With one, the purses and main rounds are those of the step that stands. A project is *in the running* until it or a rival wins.
 
-The proofs start at a `Vote`, stop at an `Account` or a `Statement`, and cover every call that finishes. They rely on the claims of Stet's own libraries, such as its big integers. Where a rule speaks of one voter, it means the ids that the program matches. Which ids match is only tested.
+The proofs start at a `Vote`, stop at an `Account` or a `Statement`, and cover every call that finishes. They rely on the claims of Stet's own libraries, such as its big integers. Where a rule speaks of one voter, it means the ids that the program matches. Which ids match, and which count as missing, is only tested.
 
-**Corrections.** src/election.stet and src/account.stet have the claims.
+**Corrections.** src/voters.stet, src/election.stet and src/account.stet have the claims.
 
 - Exactly one of each voter's ballots counts, and it's their latest.
 - Taking a replaced ballot out of a vote that was counted doesn't get the vote refused, and changes nothing in the account but the number replaced.
 
-**The count.** src/equal_shares.stet has the claims, and src/method.stet, src/raising.stet and src/leftovers.stet define their terms.
+**The count.** src/equal_shares.stet has the claims, and src/validity.stet, src/election.stet, src/method.stet, src/raising.stet and src/leftovers.stet define their terms.
 
 - The winners cost no more than the budget, none wins twice, and no two are in the same set of rivals. That includes those that the leftovers fund.
 - The purses are equal, and add up to the budget plus any raise. In each main round, only the project's supporters pay, nobody pays more than is in their purse, and together they pay exactly its cost.
@@ -238,11 +297,19 @@ The proofs start at a `Vote`, stop at an `Account` or a `Statement`, and cover e
 
 ## What's only tested
 
-- Reading the JSON into a `Vote`, including a raise and `cast_at`, and which mistake a refusal names.
-- That two voters' ids match if they differ only in case, width or white space at either end, and otherwise don't. Also that an id counts as missing just if it's empty or only white space.
-- Laying out an `Account` or a `Statement` as text or JSON: the wording, which figure goes on which line, the commas in whole numbers such as costs, quoting odd ids and replacing control characters.
-- That each call in equal_shares.stet passes its arguments on to the code in src/.
-- The command's options and exit codes, and that it prints the account or the receipt that was asked for.
-- That a count, an account or a receipt finishes without a crash. Indexes and arithmetic are checked as it runs.
+No proof covers the following, so the tests check them.
 
-The tests compare thousands of small votes, and each line of their text accounts, with a separate, plain count. They compare the command's whole output with the files in samples/. test/run.py compares larger votes with Python's fractions under each ranking and leftover rule and with raises, counts 100,000 ballots in two orders, and compares 100,000 of which half are replaced with just those that stand. test/rivals.py times votes that have thousands of sets of rivals, test/lost_output.sh tries each option on a full disk, and test/package.sh uses the library from another project.
+- The JSON is read into the right `Vote`, including a raise and `cast_at`, and a refusal names the right mistake.
+- Two voters' ids match if they differ only in case, width or white space at either end, and otherwise they don't. An id counts as missing just if it's empty or only white space.
+- An `Account` or a `Statement` is laid out correctly as text or JSON. That covers the wording, which figure goes on which line, the commas in whole numbers such as costs, quoting odd ids and replacing control characters.
+- Each call in equal_shares.stet passes its arguments on to the code in src/.
+- The command takes the options and gives the exit codes above, and prints the account or the receipt that was asked for.
+- A count, an account or a receipt finishes without a crash. Indexes and arithmetic are checked as it runs.
+
+`stet prove` checks the proofs, and `stet test --scripts` runs the tests. Those in src/ compare thousands of small votes, and each line of their text accounts, with a separate, plain count. They also compare the command's whole output with the files in samples/ and test/fixtures/. The scripts in test/ run the built program:
+
+- run.py compares larger votes with Python's fractions, under each ranking and leftover rule and with raises. It counts 100,000 ballots in two orders, and compares 100,000 of which half are replaced with just those that stand.
+- rivals.py times votes that have thousands of sets of rivals.
+- lost_output.sh tries each option on a full disk.
+- package.sh uses the library from another project.
+- readme.py checks that each command after a `$` on this page prints what's shown.
