@@ -16,7 +16,7 @@ import ./election {
 }
 import ./equal_shares { Outcome, count }
 import ./leftovers { money_left, turn_of }
-import ./method { cost_in_parts, holdings, is_running_after, is_unaffordable }
+import ./method { cost_in_parts, holdings, is_unaffordable }
 import ./raising { Stop }
 import ./receipt { Payment, Receipt, replay }
 import ./rounds { Percent, are_purses }
