@@ -4,7 +4,7 @@ This program counts a public vote on which community projects to fund. It uses t
 
 Each voter approves any number of projects, and gets an equal share of the budget, called a *purse*. A project's supporters pay for it equally from their purses, and anyone who has too little pays what's left. The most that any of them pays is the *top contribution*. Each *main round* funds the project with the smallest top contribution, and rules out its *rivals*, which are the projects that need the same site. When no project can be paid for, the rest of the budget, called the *leftovers*, is spent by a rule that the vote declared.
 
-It's proved that the winners fit the budget, that no two rivals win, that no purse is overdrawn, and that shuffling the ballots changes nothing. So are the figures in the account and on the receipts. Reading the vote's file, matching voters' ids and laying out the text are only tested. [What's proved](#whats-proved) and [What's only tested](#whats-only-tested) have the full lists.
+It's proved that the winners fit the budget, that no two rivals win, that no purse is overdrawn, and that shuffling the ballots changes nothing. The figures in the account and on the receipts are proved too. Reading the vote's file, matching voters' ids and laying out the text are only tested. [What's proved](#whats-proved) and [What's only tested](#whats-only-tested) have the full lists.
 
 ## Counting a vote
 
@@ -249,7 +249,7 @@ These figures were measured in January 2027 on a shared machine with an AMD EPYC
 | 80,000 mixed and 20,000 blank ballots, raised in 100 steps of 1% | 54 s | 47 s | 100 MB |
 | 1,000 mixed and 9,000 blank ballots, raised in 1,000 steps of 1% | 12 s | 11 s | 20 MB |
 
-The time grows with the number of ballots, and with the square of the number of winners. **`per_cost` is several times slower when ballots are long and alike,** as in the third and fourth rows. Each step of a raise is a whole count of the main rounds, even if it changes no winner. Steps that aren't reached cost nothing.
+The time grows with the number of ballots, and with the square of the number of winners. **`per_cost` is several times slower when ballots are long and alike,** as in the third and fourth rows. Each step of a raise is a whole count of the main rounds, even if it changes no winner.
 
 After the count, each call of the library's `receipt_for_voter` takes 3 to 10 ms with 100,000 mixed ballots, so everyone's receipts take several minutes.
 
